@@ -1,0 +1,94 @@
+// What the customer has agreed to: a limit for each cycle, and the times at which it may be used.
+import ./charge { Amount, Refusal }
+
+// Version 1 is the mandate as it was signed. Each amendment that takes effect makes another.
+pub data Version { number: Int, limit: Amount, since: Moment, amendment: Text? }
+
+pub data Amendment { id: Text, limit: Amount }
+pub type Pause = not_paused | until(Moment) | until_resumed
+
+pub type Permission {
+  pub readonly starts: Moment,
+  pub readonly expires: Moment?,
+  pub readonly version: Version,
+  pub readonly earlier_versions: List<Version> = [],
+  pub readonly unconfirmed_raise: Amendment? = none,
+  pub readonly pause: Pause = :not_paused,
+  pub readonly is_revoked: Bool = false,
+}
+  claim every pub method except [confirm_amendment] { @version.limit <= old @version.limit }
+  claim every method {
+    if old @is_revoked { @is_revoked }
+  }
+
+pub fn Permission.new(limit: Amount, starts: Moment, expires: Moment?) -> Permission {
+  version = Version { number: 1, limit, since: starts, amendment: none }
+  Permission { starts, expires, version }
+}
+
+// Any amendment replaces a raise that's still waiting, so that a late confirmation of an old offer
+// can't undo a newer choice.
+pub fn Permission.amend(edit self, amendment: Amendment, at: Moment) {
+  claim @version.limit == min(old @version.limit, amendment.limit)
+  claim @unconfirmed_raise == if amendment.limit > old @version.limit { amendment } else { none }
+
+  if amendment.limit > @version.limit {
+    @unconfirmed_raise = amendment
+  } else {
+    @adopt(amendment, at)
+  }
+}
+
+// Does nothing unless this amendment is the raise that's waiting.
+pub fn Permission.confirm_amendment(edit self, id: Str, at: Moment) {
+  claim if old @unconfirmed_raise is some(raise) and raise.id == id {
+    @version.limit == raise.limit and @unconfirmed_raise is none
+  } else {
+    identical(self, old self)
+  }
+
+  if @unconfirmed_raise is some(raise) and raise.id == id { @adopt(raise, at) }
+}
+
+fn Permission.adopt(edit self, amendment: Amendment, at: Moment) {
+  @earlier_versions.push(@version)
+  @version = Version {
+    number: @earlier_versions.size + 1,
+    limit: amendment.limit,
+    since: at,
+    amendment: amendment.id,
+  }
+
+  @unconfirmed_raise = none
+}
+
+pub fn Permission.set_pause(edit self, pause: Pause) { @pause = pause }
+
+pub fn Permission.revoke(edit self) { @is_revoked = true }
+
+// Lists the reasons that nothing may be charged at this time.
+pub fn Permission.refusals(self, at: Moment) -> List<Refusal> {
+  claim result.is_empty() == @is_active(at)
+
+  var refusals = List<Refusal>()
+  if @is_revoked { refusals.push(:revoked) }
+  if at < @starts { refusals.push(:not_started) }
+  if @expires is some(end) and at >= end { refusals.push(:expired) }
+  if @is_paused(at) { refusals.push(:paused) }
+  refusals
+}
+
+fn Permission.is_paused(self, at: Moment) -> Bool {
+  match @pause {
+    :not_paused => false
+    :until(end) => at < end
+    :until_resumed => true
+  }
+}
+
+pub spec fn Permission.is_active(self, at: Moment) -> Bool {
+  not @is_revoked
+    and @starts <= at
+    and (if @expires is some(end) { at < end } else { true })
+    and (@pause is :not_paused or (@pause is :until(resumes) and resumes <= at))
+}

@@ -5,4 +5,13 @@ pub type Amount = Int where it >= 1
 
 pub data Charge { amount: Amount, at: Moment }
 
-pub type Refusal = revoked | not_started | expired | paused
+pub type Refusal =
+  | revoked
+  | not_started
+  | expired
+  | paused
+  | notice_not_due     // it's before the time that the notice announced
+  | notice_too_recent  // the notice period hasn't passed
+  | notice_lapsed
+  | above_notice  // the notice announced a smaller amount
+  | needs_confirmation

@@ -1,0 +1,13 @@
+// The rules that a payments company sets for all of its mandates.
+
+pub type Span = Duration where it >= 0s
+pub type Threshold = Int where it >= 0
+
+pub data Rules {
+  // How long before a charge its notice has to be sent.
+  notice_period: Span,
+  // How long after it's due a notice lapses. With none, it lasts to the end of its cycle.
+  notice_valid_for: Span? = none,
+  // The customer has to confirm each charge that's larger than this.
+  confirm_above: Threshold? = none,
+}

@@ -10,6 +10,9 @@ pub type Refusal =
   | not_started
   | expired
   | paused
+  | over_limit  // the cycle would collect more than its limit
+  | no_notice
+  | notice_used        // each notice has a charge that succeeded, or may yet
   | notice_not_due     // it's before the time that the notice announced
   | notice_too_recent  // the notice period hasn't passed
   | notice_lapsed

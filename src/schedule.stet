@@ -12,7 +12,7 @@ pub type Cycle = Size
 // The calendar has fewer days than this, so no schedule gets as far as this cycle.
 const beyond_last_cycle = 10_000 * 366
 
-pub type Schedule { first_day: time.Date, period: Period, time_zone: zone.Zone }
+pub type Schedule { pub readonly first_day: time.Date, period: Period, time_zone: zone.Zone }
 
 // Returns none if no time zone has that IANA name.
 pub fn Schedule.of(first_day: time.Date, period: Period, time_zone: Str) -> Schedule? {

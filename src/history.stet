@@ -1,0 +1,35 @@
+// The things that can happen to a mandate, and the ways in which a history can be impossible.
+import ./charge { Amount }
+import ./permission { Amendment }
+
+pub data Entry { at: Moment, event: Event }
+
+pub type Event =
+  | amend(Amendment)
+  | confirm_amendment(Reference)
+  | pause(PauseRequest)
+  | resume
+  | revoke
+  | notice(Announcement)
+  | confirm_notice(Reference)
+  | withdraw_notice(Reference)
+  | attempt(Collection)
+  | succeeded(Reference)
+  | failed(Decline)
+
+// The id of an earlier amendment, notice or attempt.
+pub data Reference { id: Text }
+
+pub data PauseRequest { until: Moment? = none }
+pub data Announcement { id: Text, amount: Amount, due: Moment }
+pub data Collection { id: Text, amount: Amount }
+pub data Decline { id: Text, code: Text? = none }
+
+pub table Problem    | message: LogLine {
+  out_of_order       | "the history already has a later event"
+  duplicate_id       | "an earlier event of this kind has the same id"
+  unknown_id         | "no earlier event of the right kind has this id"
+  conflicting_result | "the attempt already has a different result"
+  empty_pause        | "a pause has to end after it starts"
+  total_too_large    | "the cycle's attempts add up to more than 64 bits can hold"
+}

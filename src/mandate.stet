@@ -1,0 +1,156 @@
+// Replays a mandate's history, and decides whether a charge may be made.
+import time
+import ./charge { Amount, Charge, Refusal }
+import ./company { Rules }
+import ./history { Announcement, Entry, Problem }
+import ./ledger { Ledger, Outcome }
+import ./notice { Notice }
+import ./permission { Amendment, Permission }
+import ./schedule { Cycle, Schedule }
+
+// The mandate as it was signed. `expires` is the first day on which nothing may be charged.
+pub data Terms { schedule: Schedule, limit: Amount, expires: time.Date? = none }
+
+// What a charge rests on. If it's refused, `notice` is the one that came closest to supporting it.
+pub data Verdict { cycle: Cycle, version: Int, notice: Text?, refusals: List<Refusal> }
+
+pub fn Verdict.is_approved(self) -> Bool { @refusals.is_empty() }
+
+pub type Mandate {
+  pub readonly rules: Rules,
+  pub readonly schedule: Schedule,
+  pub readonly permission: Permission,
+  pub readonly ledgers: Map<Cycle, Ledger> = Map(),
+  // How each attempt stood when it was made, in the order that they were made.
+  pub readonly verdicts: Map<Text, Verdict> = Map(),
+  amendment_ids: Set<Text> = Set(),
+  notice_cycles: Map<Text, Cycle> = Map(),
+  last_event: Moment? = none,
+}
+  claim every pub method {
+    if old @permission.is_revoked { @permission.is_revoked }
+  }
+
+const empty_ledger = Ledger()
+
+pub fn Mandate.new(rules: Rules, terms: Terms) -> Mandate {
+  schedule = terms.schedule
+  starts = schedule.start_of_day(schedule.first_day)
+  expires = terms.expires.map(day => schedule.start_of_day(day))
+  Mandate { rules, schedule, permission: Permission(terms.limit, starts, expires) }
+}
+
+fn Mandate.ledger(self, cycle: Cycle) -> read Ledger { @ledgers.get(cycle) else empty_ledger }
+
+// Adds the next event. An attempt is recorded even if it broke the rules, since it may have taken
+// money.
+pub fn Mandate.record(edit self, entry: Entry) fails Problem {
+  claim if fails { identical(self, old self) }
+  claim if succeeds and entry.event is :revoke { @permission.is_revoked }
+
+  // The limit only rises when the customer confirms an amendment that asked for just that limit.
+  claim if @permission.version.limit > old @permission.version.limit {
+    entry.event is :confirm_amendment(confirmed)
+      and old @permission.unconfirmed_raise is some(raise)
+      and raise.id == confirmed.id
+      and raise.limit == @permission.version.limit
+  }
+
+  // An attempt is counted in its cycle at once, and only a failure takes anything off a cycle.
+  claim if succeeds and entry.event is :attempt(attempt) {
+    cycle = @schedule.cycle_at(entry.at)
+    @ledger(cycle).committed == (old self).ledger(cycle).committed + attempt.amount
+  }
+
+  claim every cycle: Cycle {
+    entry.event is :failed(_) or @ledger(cycle).committed >= (old self).ledger(cycle).committed
+  }
+
+  at = entry.at
+  @check_order(at)
+  match entry.event {
+    :amend(amendment) => @amend(amendment, at)
+    :confirm_amendment(amendment) => @confirm_amendment(amendment.id, at)
+    :pause(pause) => @pause(pause.until, at)
+    :resume => @permission.set_pause(:not_paused)
+    :revoke => @permission.revoke()
+    :notice(announcement) => @announce(announcement, at)
+    :confirm_notice(notice) => @ledgers[@cycle_of_notice(notice.id)].confirm_notice(notice.id)
+    :withdraw_notice(notice) => @ledgers[@cycle_of_notice(notice.id)].withdraw_notice(notice.id)
+    :attempt(attempt) => @add_attempt(attempt.id, Charge { amount: attempt.amount, at })
+    :succeeded(attempt) => @settle(attempt.id, :succeeded)
+    :failed(decline) => @settle(decline.id, :failed)
+  }
+
+  @last_event = at
+}
+
+fn Mandate.check_order(self, at: Moment) fails Problem {
+  if @last_event is some(last) and at < last { fail :out_of_order }
+}
+
+fn Mandate.amend(edit self, amendment: Amendment, at: Moment) fails Problem {
+  if @amendment_ids.has(amendment.id) { fail :duplicate_id }
+  @amendment_ids.add(amendment.id)
+  @permission.amend(amendment, at)
+}
+
+fn Mandate.confirm_amendment(edit self, id: Str, at: Moment) fails Problem {
+  if not @amendment_ids.has(id) { fail :unknown_id }
+  @permission.confirm_amendment(id, at)
+}
+
+fn Mandate.pause(edit self, until: Moment?, at: Moment) fails Problem {
+  end = until else return @permission.set_pause(:until_resumed)
+
+  // Otherwise a mistyped date would lift the pause that's already in force.
+  if end <= at { fail :empty_pause }
+  @permission.set_pause(:until(end))
+}
+
+// A notice belongs to the cycle in which it's due, which may be later than the one it's sent in.
+fn Mandate.announce(edit self, announcement: Announcement, sent: Moment) fails Problem {
+  Announcement { id, amount, due } = announcement
+  if @notice_cycles.has(id) { fail :duplicate_id }
+  cycle = @schedule.cycle_at(due)
+  @notice_cycles[id] = cycle
+  @ledgers.get_or_insert(cycle, Ledger()).add_notice(id, Notice { amount, sent, due })
+}
+
+fn Mandate.cycle_of_notice(self, id: Str) -> Cycle fails Problem {
+  @notice_cycles.get(id) else fail :unknown_id
+}
+
+fn Mandate.add_attempt(edit self, id: Str, charge: Charge) fails Problem {
+  if @verdicts.has(id) { fail :duplicate_id }
+  verdict = @assess(charge)
+  if charge.amount > Int.max_value() - @ledger(verdict.cycle).committed { fail :total_too_large }
+  @ledgers.get_or_insert(verdict.cycle, Ledger()).add_attempt(id, charge, verdict.notice)
+  @verdicts[id] = verdict
+}
+
+// A result goes to its attempt's cycle, however late it comes. Banks may send it more than once.
+fn Mandate.settle(edit self, id: Str, outcome: Outcome) fails Problem {
+  verdict = @verdicts.get(id) else fail :unknown_id
+  edit ledger = @ledgers[verdict.cycle]
+  known = ledger.attempts[id].outcome
+  if known == outcome { return }
+  if known is not :unknown { fail :conflicting_result }
+  if outcome is :failed { ledger.decline(id) } else { ledger.succeed(id) }
+}
+
+fn Mandate.assess(self, charge: Charge) -> Verdict {
+  claim result.is_approved() == @allows(charge)
+  claim result.cycle == @schedule.cycle_at(charge.at)
+
+  cycle = @schedule.cycle_at(charge.at)
+  version = @permission.version
+  assessment = @ledger(cycle).assess(@rules, version.limit, charge)
+  refusals = @permission.refusals(charge.at) + assessment.refusals
+  Verdict { cycle, version: version.number, notice: assessment.notice, refusals }
+}
+
+pub spec fn Mandate.allows(self, charge: Charge) -> Bool {
+  @permission.is_active(charge.at)
+    and @ledger(@schedule.cycle_at(charge.at)).allows(@rules, @permission.version.limit, charge)
+}

@@ -1,0 +1,80 @@
+import ./events { amend, attempt, confirm_amendment, confirm_notice, failed, notice, on, pause }
+import ./events { succeeded, withdraw_notice }
+import ./helpers { day }
+import ./history { Event }
+
+const rules = Rules { notice_period: 24h, confirm_above: 150 }
+
+// Up to 100 a month, for the first half of 2027.
+fn terms() -> Terms {
+  schedule = Schedule.of(day("2027-01-01"), :months(1), "UTC") else panic("UTC is a time zone")
+  Terms { schedule, limit: 100, expires: day("2027-07-01") }
+}
+
+fn Mandate.add(edit self, time: Str, event: Event) { @record(Entry { at: on(time), event }) }
+
+// A mandate whose customer has been told of a charge on January 10.
+fn announced(amount: Amount) -> Mandate {
+  var mandate = Mandate(rules, terms())
+  mandate.add("01-05 09:00", notice("jan", amount, on("01-10 09:00")))
+  mandate
+}
+
+test "each attempt gets its cycle, its notice and the version that was in force" {
+  var mandate = announced(100)
+  mandate.add("01-10 09:00", attempt("a", 100))
+  mandate.add("01-20 09:00", amend("up", 200))
+  mandate.add("01-21 09:00", notice("feb", 200, on("02-10 09:00")))
+  mandate.add("01-22 09:00", confirm_amendment("up"))
+  mandate.add("01-22 09:00", confirm_notice("feb"))
+  mandate.add("02-10 09:00", attempt("b", 200))
+  expect mandate.verdicts["a"] == Verdict { cycle: 1, version: 1, notice: "jan", refusals: [] }
+  expect mandate.verdicts["b"] == Verdict { cycle: 2, version: 2, notice: "feb", refusals: [] }
+}
+
+test "an attempt that broke the rules is flagged, and still counted" {
+  var mandate = announced(100)
+  mandate.add("01-06 09:00", withdraw_notice("jan"))
+  mandate.add("01-06 09:00", pause(none))
+  mandate.add("01-10 09:00", attempt("a", 120))
+  expect mandate.verdicts["a"].refusals == [:paused, :over_limit, :no_notice]
+  expect mandate.ledger(1).committed == 120
+}
+
+test "a result that comes in the next cycle frees only its own" {
+  var mandate = announced(100)
+  mandate.add("01-31 23:59", attempt("a", 100))
+  mandate.add("02-01 00:00", attempt("b", 70))
+  mandate.add("02-02 09:00", failed("a"))
+  expect mandate.ledger(1).committed == 0 and mandate.ledger(2).committed == 70
+  expect mandate.verdicts["b"].refusals == [:no_notice]
+}
+
+test "a result may be repeated, but not contradicted" {
+  var mandate = announced(100)
+  (result, opposite) = each((succeeded("a"), failed("a")), (failed("a"), succeeded("a")))
+  mandate.add("01-10 09:00", attempt("a", 100))
+  mandate.add("01-11 09:00", result)
+  settled = copy mandate.ledger(1)
+  mandate.add("01-12 09:00", result)
+  expect mandate.ledger(1) == settled
+  expect mandate.add("01-13 09:00", opposite) fails :conflicting_result
+}
+
+test "impossible events are refused" {
+  var mandate = announced(100)
+  now = "01-10 09:00"
+  mandate.add(now, amend("up", 200))
+  mandate.add(now, attempt("a", 1))
+  for event in [amend("up", 300), notice("jan", 1, on(now)), attempt("a", 1)] {
+    expect mandate.add(now, event) fails :duplicate_id
+  }
+
+  for event in [confirm_amendment("jan"), confirm_notice("a"), withdraw_notice("x"), failed("up")] {
+    expect mandate.add(now, event) fails :unknown_id
+  }
+
+  expect mandate.add("01-10 08:59", :revoke) fails :out_of_order
+  expect mandate.add(now, pause(on(now))) fails :empty_pause
+  expect mandate.add(now, attempt("b", Int.max_value())) fails :total_too_large
+}

@@ -18,3 +18,6 @@ pub type Refusal =
   | notice_lapsed
   | above_notice  // the notice announced a smaller amount
   | needs_confirmation
+  | retry_too_soon
+  | retries_exhausted
+  | final_decline  // the bank gave a code after which the company allows no retry

@@ -10,4 +10,8 @@ pub data Rules {
   notice_valid_for: Span? = none,
   // The customer has to confirm each charge that's larger than this.
   confirm_above: Threshold? = none,
+  // How long to wait after a cycle's first failure, its second, and so on. Each allows one retry.
+  retry_waits: List<Span> = [],
+  // The decline codes after which nothing more is tried in that cycle.
+  final_declines: List<Text> = [],
 }

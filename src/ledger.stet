@@ -2,9 +2,10 @@
 import ./charge { Amount, Charge, Refusal }
 import ./company { Rules }
 import ./notice { Notice }
+import ./retries { Failure }
 
 pub type Total = Int where it >= 0
-pub type Outcome = unknown | succeeded | failed
+pub type Outcome = unknown | succeeded | failed(Failure)
 pub data Attempt { charge: Charge, notice: Text?, outcome: Outcome = :unknown }
 
 pub type Ledger {
@@ -30,11 +31,11 @@ pub type Ledger {
   }
 
 pub spec fn Attempt.exposure(self) -> Int {
-  if @outcome is :failed { 0 } else { @charge.amount }
+  if @outcome is :failed(_) { 0 } else { @charge.amount }
 }
 
 pub spec fn Attempt.held_notice(self) -> Text? {
-  if @outcome is :failed { none } else { @notice }
+  if @outcome is :failed(_) { none } else { @notice }
 }
 
 pub fn Ledger.new() -> Ledger { Ledger {} }
@@ -64,13 +65,21 @@ pub fn Ledger.succeed(edit self, id: Str) {
 }
 
 // Frees the attempt's amount and its notice, for a retry.
-pub fn Ledger.decline(edit self, id: Str) {
+pub fn Ledger.decline(edit self, id: Str, failure: Failure) {
   require @attempts.get(id) is some(attempt) and attempt.outcome is :unknown
 
   edit attempt = @attempts[id]
-  attempt.outcome = :failed
+  attempt.outcome = :failed(failure)
   @committed -= attempt.charge.amount
   if attempt.notice is some(notice) { _ = @used_notices.swap_remove(notice) }
+}
+
+pub fn Ledger.failures(self) -> List<Failure> {
+  @attempts.filter_map((_, attempt) => if attempt.outcome is :failed(failure) {
+    failure
+  } else {
+    none
+  })
 }
 
 // Finds the unused notice that supports the charge, or else the one that comes closest. Preferring
@@ -116,9 +125,12 @@ pub fn Ledger.assess(self, rules: Rules, limit: Amount, charge: Charge) -> Asses
     refusals.push(if @notices.is_empty() { :no_notice } else { :notice_used })
   }
 
+  if retries.refusal(rules, @failures(), charge.at) is some(refusal) { refusals.push(refusal) }
   Assessment { notice, refusals }
 }
 
 pub spec fn Ledger.allows(self, rules: Rules, limit: Amount, charge: Charge) -> Bool {
-  @committed + charge.amount <= limit and @has_notice(rules, charge)
+  @committed + charge.amount <= limit
+    and @has_notice(rules, charge)
+    and retries.may_try(rules, @failures(), charge.at)
 }

@@ -1,7 +1,7 @@
 import ./helpers { moment }
 
 const now = moment("2027-02-01T09:00:00Z")
-const rules = Rules { notice_period: 24h }
+const rules = Rules { notice_period: 24h, retry_waits: [2h] }
 
 fn with_notices(notices: [(Str, Amount)]) -> Ledger {
   var ledger = Ledger()
@@ -26,8 +26,8 @@ test "an attempt counts toward the limit until it's known to have failed" {
   expect ledger.ask(40).refusals.is_empty()
   expect ledger.ask(41).refusals == [:over_limit]
 
-  ledger.decline("first")
-  expect ledger.ask(60).refusals.is_empty()
+  ledger.decline("first", Failure { at: now, code: none })
+  expect ledger.ask(60, now + 2h).refusals.is_empty()
 }
 
 test "a notice is good for one charge, even a smaller one" {
@@ -62,4 +62,15 @@ test "a withdrawn notice supports nothing, even if it's then confirmed" {
   ledger.withdraw_notice("a")
   ledger.confirm_notice("a")
   expect ledger.ask(30) == Assessment { notice: none, refusals: [:no_notice] }
+}
+
+test "another notice doesn't get around the retry rules" {
+  var ledger = with_notices([("a", 30), ("b", 30)])
+  ledger.attempt("first", 30)
+  ledger.decline("first", Failure { at: now, code: none })
+  expect ledger.ask(30, now + 1h).refusals == [:retry_too_soon]
+
+  ledger.attempt("second", 30, now + 2h)
+  ledger.decline("second", Failure { at: now + 2h, code: none })
+  expect ledger.ask(30, now + 99h).refusals == [:retries_exhausted]
 }

@@ -2,10 +2,11 @@
 import time
 import ./charge { Amount, Charge, Refusal }
 import ./company { Rules }
-import ./history { Announcement, Entry, Problem }
-import ./ledger { Ledger, Outcome }
+import ./history { Announcement, Decline, Entry, Problem }
+import ./ledger { Ledger }
 import ./notice { Notice }
 import ./permission { Amendment, Permission }
+import ./retries { Failure }
 import ./schedule { Cycle, Schedule }
 
 // The mandate as it was signed. `expires` is the first day on which nothing may be charged.
@@ -78,8 +79,8 @@ pub fn Mandate.record(edit self, entry: Entry) fails Problem {
     :confirm_notice(notice) => @ledgers[@cycle_of_notice(notice.id)].confirm_notice(notice.id)
     :withdraw_notice(notice) => @ledgers[@cycle_of_notice(notice.id)].withdraw_notice(notice.id)
     :attempt(attempt) => @add_attempt(attempt.id, Charge { amount: attempt.amount, at })
-    :succeeded(attempt) => @settle(attempt.id, :succeeded)
-    :failed(decline) => @settle(decline.id, :failed)
+    :succeeded(attempt) => @succeed(attempt.id)
+    :failed(decline) => @decline(decline, at)
   }
 
   @last_event = at
@@ -129,14 +130,28 @@ fn Mandate.add_attempt(edit self, id: Str, charge: Charge) fails Problem {
   @verdicts[id] = verdict
 }
 
-// A result goes to its attempt's cycle, however late it comes. Banks may send it more than once.
-fn Mandate.settle(edit self, id: Str, outcome: Outcome) fails Problem {
+// A result goes to its attempt's cycle, however late it comes.
+fn Mandate.cycle_of_attempt(self, id: Str) -> Cycle fails Problem {
   verdict = @verdicts.get(id) else fail :unknown_id
-  edit ledger = @ledgers[verdict.cycle]
-  known = ledger.attempts[id].outcome
-  if known == outcome { return }
-  if known is not :unknown { fail :conflicting_result }
-  if outcome is :failed { ledger.decline(id) } else { ledger.succeed(id) }
+  verdict.cycle
+}
+
+fn Mandate.succeed(edit self, id: Str) fails Problem {
+  edit ledger = @ledgers[@cycle_of_attempt(id)]
+  match ledger.attempts[id].outcome {
+    :unknown => ledger.succeed(id)
+    :succeeded => {}  // Banks may send a result more than once.
+    :failed(_) => fail :conflicting_result
+  }
+}
+
+fn Mandate.decline(edit self, decline: Decline, at: Moment) fails Problem {
+  edit ledger = @ledgers[@cycle_of_attempt(decline.id)]
+  match ledger.attempts[decline.id].outcome {
+    :unknown => ledger.decline(decline.id, Failure { at, code: decline.code })
+    :failed(known) if known.code == decline.code => {}
+    :failed(_) | :succeeded => fail :conflicting_result
+  }
 }
 
 fn Mandate.assess(self, charge: Charge) -> Verdict {

@@ -52,7 +52,11 @@ test "a result that comes in the next cycle frees only its own" {
 
 test "a result may be repeated, but not contradicted" {
   var mandate = announced(100)
-  (result, opposite) = each((succeeded("a"), failed("a")), (failed("a"), succeeded("a")))
+  (result, opposite) = each(
+    (succeeded("a"), failed("a")),
+    (failed("a"), succeeded("a")),
+    (failed("a"), failed("a", "closed")),
+  )
   mandate.add("01-10 09:00", attempt("a", 100))
   mandate.add("01-11 09:00", result)
   settled = copy mandate.ledger(1)

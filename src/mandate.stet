@@ -2,7 +2,7 @@
 import time
 import ./charge { Amount, Charge, Refusal }
 import ./company { Rules }
-import ./history { Announcement, Decline, Entry, Problem }
+import ./history { Announcement, Collection, Decline, Entry, Problem }
 import ./ledger { Ledger }
 import ./notice { Notice }
 import ./permission { Amendment, Permission }
@@ -26,7 +26,7 @@ pub type Mandate {
   pub readonly verdicts: Map<Text, Verdict> = Map(),
   amendment_ids: Set<Text> = Set(),
   notice_cycles: Map<Text, Cycle> = Map(),
-  last_event: Moment? = none,
+  pub readonly last_event: Moment? = none,
 }
   claim every pub method {
     if old @permission.is_revoked { @permission.is_revoked }
@@ -39,6 +39,67 @@ pub fn Mandate.new(rules: Rules, terms: Terms) -> Mandate {
   starts = schedule.start_of_day(schedule.first_day)
   expires = terms.expires.map(day => schedule.start_of_day(day))
   Mandate { rules, schedule, permission: Permission(terms.limit, starts, expires) }
+}
+
+// `index` is the entry's position in the history as it was given.
+pub data BadEntry { index: Size, problem: Problem }
+
+// Records a whole history in order of time. Entries with the same time keep their order.
+pub fn replay(rules: Rules, terms: Terms, entries: [Entry]) -> Mandate fails BadEntry {
+  claim if succeeds and entries.any(entry => entry.event is :revoke) {
+    result.permission.is_revoked
+  }
+
+  // Without a confirmation, no run of amendments gets above the limit that was signed.
+  claim if succeeds and not entries.any(entry => entry.event is :confirm_amendment(_)) {
+    result.permission.version.limit <= terms.limit
+  }
+
+  var mandate = Mandate(rules, terms)
+  var order = List.filled_by(entries.size, index => index)
+  prove every index in 0..entries.size { order[index] == index and order.has(index) }
+  order.sort_by(index => entries[index].at)
+  for done, index in order {
+    invariant every earlier in order[..done] {
+      if entries[earlier].event is :revoke { mandate.permission.is_revoked }
+    }
+
+    mandate.record(entries[index]) catch problem { fail BadEntry { index, problem } }
+  }
+
+  mandate
+}
+
+// Decides whether the charge may be made. It can't be dated before the last event, since the answer
+// would then overlook a revocation or an attempt that's already known.
+pub fn Mandate.decide(self, charge: Charge) -> Verdict fails Problem {
+  claim fails == (@last_event is some(last) and charge.at < last)
+  claim if succeeds { result.is_approved() == @allows(charge) }
+  claim if succeeds and @permission.is_revoked { not result.is_approved() }
+
+  @check_order(charge.at)
+  @assess(charge)
+}
+
+// Decides, and records the charge as an attempt if it's approved, so that the next one counts it.
+pub fn Mandate.authorize(edit self, id: Str, charge: Charge) -> Verdict fails Problem {
+  claim if succeeds { result.is_approved() == (old self).allows(charge) }
+  claim if fails or not result.is_approved() { identical(self, old self) }
+  claim if succeeds and result.is_approved() {
+    attempts = @ledger(@schedule.cycle_at(charge.at)).attempts
+    attempts.get(id) is some(attempt)
+      and attempt.exposure() == charge.amount
+      and attempts.values().sum(each => each.exposure()) <= old @permission.version.limit
+  }
+
+  // A caller who repeats a request mustn't take a refusal to mean that the first one wasn't made.
+  if @verdicts.has(id) { fail :duplicate_id }
+  verdict = @decide(charge)
+  if verdict.is_approved() {
+    @record(Entry { at: charge.at, event: :attempt(Collection { id, amount: charge.amount }) })
+  }
+
+  verdict
 }
 
 fn Mandate.ledger(self, cycle: Cycle) -> read Ledger { @ledgers.get(cycle) else empty_ledger }

@@ -82,3 +82,72 @@ test "impossible events are refused" {
   expect mandate.add(now, pause(on(now))) fails :empty_pause
   expect mandate.add(now, attempt("b", Int.max_value())) fails :total_too_large
 }
+
+fn Mandate.ask(self, time: Str, amount: Amount) -> List<Refusal> {
+  @decide(Charge { amount, at: on(time) }).refusals
+}
+
+test "no charge is approved after revocation, though its notice was sent" {
+  var mandate = announced(100)
+  expect mandate.ask("01-10 09:00", 100).is_empty()
+
+  mandate.add("01-10 09:00", :revoke)
+  mandate.add("01-10 09:00", :resume)
+  expect mandate.ask("01-10 09:00", 100) == [:revoked]
+  expect mandate.ask("01-10 08:59", 100) fails :out_of_order
+}
+
+test "a higher limit applies only after the customer confirms it" {
+  var mandate = announced(120)
+  mandate.add("01-06 09:00", amend("up", 120))
+  mandate.add("01-07 09:00", confirm_notice("jan"))
+  expect mandate.ask("01-10 09:00", 120) == [:over_limit]
+
+  mandate.add("01-10 09:00", confirm_amendment("up"))
+  expect mandate.ask("01-10 09:00", 120).is_empty()
+}
+
+test "a limit that's lowered below what was collected stops the cycle" {
+  var mandate = announced(60)
+  mandate.add("01-05 09:00", notice("extra", 10, on("01-10 09:00")))
+  mandate.add("01-10 09:00", attempt("a", 60))
+  mandate.add("01-11 09:00", amend("cut", 50))
+  expect mandate.ask("01-12 09:00", 1) == [:over_limit]
+}
+
+test "of two charges at once that each fit the limit, only the first is authorized" {
+  var mandate = announced(60)
+  mandate.add("01-05 09:00", notice("extra", 60, on("01-10 09:00")))
+  charge = Charge { amount: 60, at: on("01-10 09:00") }
+  expect mandate.authorize("a", charge).is_approved()
+  expect mandate.authorize("b", charge).refusals == [:over_limit]
+  expect mandate.authorize("a", charge) fails :duplicate_id
+  expect mandate.verdicts.keys() == ["a"]
+}
+
+fn replayed(events: [(Str, Event)]) -> Mandate {
+  replay(rules, terms(), events.map(((time, event)) => Entry { at: on(time), event }))
+}
+
+test "a history is replayed by time, and ties keep their order" {
+  mandate = replayed([
+    ("01-10 09:00", attempt("before", 10)),
+    ("01-10 09:00", :revoke),
+    ("01-10 09:00", attempt("after", 10)),
+    ("01-05 09:00", notice("jan", 10, on("01-10 09:00"))),
+  ])
+  expect mandate.verdicts["before"].is_approved()
+  expect mandate.verdicts["after"].refusals == [:revoked, :notice_used]
+}
+
+test "a bad entry is named by its place in the history as it was given" {
+  expect replayed([
+    ("01-10 09:00", attempt("a", 10)),
+    ("01-09 09:00", succeeded("a")),
+  ]) fails BadEntry { index: 1, problem: :unknown_id }
+}
+
+test "an empty history supports no charge" {
+  expect replayed([]).ask("01-10 09:00", 1) == [:no_notice]
+  expect replayed([]).ask("07-01 00:00", 1) == [:expired, :no_notice]
+}

@@ -5,6 +5,8 @@ pub type Amount = Int where it >= 1
 
 pub data Charge { amount: Amount, at: Moment }
 
+pub fn Charge.made_at(self, at: Moment) -> Charge { Charge { ..self, at } }
+
 pub type Refusal =
   | revoked
   | not_started

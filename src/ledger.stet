@@ -134,3 +134,39 @@ pub spec fn Ledger.allows(self, rules: Rules, limit: Amount, charge: Charge) -> 
     and @has_notice(rules, charge)
     and retries.may_try(rules, @failures(), charge.at)
 }
+
+// Returns the first time, from the charge's own on, at which this ledger would allow its amount.
+pub fn Ledger.earliest(self, rules: Rules, limit: Amount, charge: Charge) -> Moment? {
+  claim if result is some(at) {
+    at >= charge.at and @allows(rules, limit, charge.made_at(at))
+  }
+
+  claim every at: Moment {
+    if at >= charge.at and @allows(rules, limit, charge.made_at(at)) {
+      result is some(earliest) and earliest <= at
+    }
+  }
+
+  from = max(charge.at, retries.wait_ends(rules, @failures()) else charge.at)
+  first = try @first_notice_time(rules, charge.made_at(from))
+  if @assess(rules, limit, charge.made_at(first)).refusals.is_empty() { first } else { none }
+}
+
+fn Ledger.first_notice_time(self, rules: Rules, charge: Charge) -> Moment? {
+  claim if result is some(at) { at >= charge.at and @has_notice(rules, charge.made_at(at)) }
+  claim every at: Moment {
+    if at >= charge.at and @has_notice(rules, charge.made_at(at)) {
+      result is some(earliest) and earliest <= at
+    }
+  }
+
+  var first: Moment? = none
+  for id, notice in @notices {
+    at = max(charge.at, notice.ready_at(rules))
+    if not @used_notices.has(id) and notice.refusals(rules, charge.made_at(at)).is_empty() {
+      first = min(at, first else at)
+    }
+  }
+
+  first
+}

@@ -28,6 +28,10 @@ pub type Mandate {
   notice_cycles: Map<Text, Cycle> = Map(),
   pub readonly last_event: Moment? = none,
 }
+  claim every cycle, book in @ledgers {
+    every _, notice in book.notices { @schedule.cycle_at(notice.due) == cycle }
+  }
+
   claim every pub method {
     if old @permission.is_revoked { @permission.is_revoked }
   }
@@ -100,6 +104,66 @@ pub fn Mandate.authorize(edit self, id: Str, charge: Charge) -> Verdict fails Pr
   }
 
   verdict
+}
+
+// Returns the first time, from the charge's own on, at which its amount would be approved if
+// nothing else happened. That may be in a later cycle that has a notice. Returns none if waiting
+// won't help.
+pub fn Mandate.earliest_retry(self, charge: Charge) -> Moment? fails Problem {
+  claim fails == (@last_event is some(last) and charge.at < last)
+  claim if succeeds and result is some(at) { at >= charge.at and @allows(charge.made_at(at)) }
+  claim every at: Moment {
+    if succeeds and at >= charge.at and @allows(charge.made_at(at)) {
+      result is some(earliest) and earliest <= at
+    }
+  }
+
+  @check_order(charge.at)
+
+  from = charge.made_at(max(charge.at, @permission.ready_at()))
+  var first: Moment? = none
+  for cycle, _ in @ledgers {
+    invariant every at: Moment {
+      if at >= from.at and @allows(from.made_at(at)) and not _rest.has(@schedule.cycle_at(at)) {
+        first is some(earliest) and earliest <= at
+      }
+    }
+
+    if @earliest_in(cycle, from) is some(at) { first = min(at, first else at) }
+  }
+
+  first
+}
+
+fn Mandate.earliest_in(self, cycle: Cycle, charge: Charge) -> Moment? {
+  require charge.at >= @permission.ready_at()
+  claim if result is some(at) { at >= charge.at and @allows(charge.made_at(at)) }
+  claim every at: Moment {
+    if at >= charge.at and @schedule.cycle_at(at) == cycle and @allows(charge.made_at(at)) {
+      result is some(earliest) and earliest <= at
+    }
+  }
+
+  first = try @ledger(cycle).earliest(@rules, @permission.version.limit, charge)
+
+  // By then the cycle may be over. If so, it's over at every later time too.
+  prove every at: Moment {
+    if first <= at { @schedule.cycle_at(first) <= @schedule.cycle_at(at) }
+  } by {
+    if first <= at { schedule.cycles_only_advance(@schedule, first, at) }
+  }
+
+  prove every _, notice in @ledger(cycle).notices {
+    if notice.due <= first { cycle <= @schedule.cycle_at(first) }
+  } by {
+    if notice.due <= first { schedule.cycles_only_advance(@schedule, notice.due, first) }
+  }
+
+  if @schedule.cycle_at(first) == cycle and @permission.refusals(first).is_empty() {
+    first
+  } else {
+    none
+  }
 }
 
 fn Mandate.ledger(self, cycle: Cycle) -> read Ledger { @ledgers.get(cycle) else empty_ledger }

@@ -3,7 +3,7 @@ import ./events { succeeded, withdraw_notice }
 import ./helpers { day }
 import ./history { Event }
 
-const rules = Rules { notice_period: 24h, confirm_above: 150 }
+const rules = Rules { notice_period: 24h, confirm_above: 150, retry_waits: [48h] }
 
 // Up to 100 a month, for the first half of 2027.
 fn terms() -> Terms {
@@ -150,4 +150,45 @@ test "a bad entry is named by its place in the history as it was given" {
 test "an empty history supports no charge" {
   expect replayed([]).ask("01-10 09:00", 1) == [:no_notice]
   expect replayed([]).ask("07-01 00:00", 1) == [:expired, :no_notice]
+}
+
+fn Mandate.retry(self, time: Str, amount: Amount) -> Moment? {
+  @earliest_retry(Charge { amount, at: on(time) })
+}
+
+test "the earliest retry is after the notice, the wait and the pause" {
+  var mandate = announced(100)
+  expect mandate.retry("01-06 09:00", 100) == on("01-10 09:00")
+  expect mandate.retry("01-10 09:30", 100) == on("01-10 09:30")
+
+  mandate.add("01-10 10:00", attempt("a", 100))
+  expect mandate.retry("01-10 10:00", 100) is none
+
+  mandate.add("01-11 12:00", failed("a"))
+  mandate.add("01-12 12:00", failed("a"))
+  expect mandate.retry("01-12 12:00", 100) == on("01-13 12:00")
+
+  mandate.add("01-12 12:00", pause(on("01-20 00:00")))
+  expect mandate.retry("01-12 12:00", 100) == on("01-20 00:00")
+}
+
+test "a retry that would fall in the next cycle needs that cycle's notice" {
+  var mandate = announced(100)
+  mandate.add("01-30 09:00", attempt("a", 100))
+  mandate.add("01-31 09:00", failed("a"))
+  expect mandate.retry("01-31 09:00", 100) is none
+
+  mandate.add("01-31 09:00", notice("feb", 100, on("02-10 09:00")))
+  expect mandate.retry("01-31 09:00", 100) == on("02-10 09:00")
+}
+
+test "no retry is offered if waiting won't help" {
+  var mandate = announced(100)
+  mandate.add(
+    "01-06 09:00",
+    each(Event.revoke, pause(none), amend("cut", 99), withdraw_notice("jan")),
+  )
+  mandate.add("01-06 09:00", notice("after expiry", 100, on("07-01 00:00")))
+  mandate.add("01-06 09:00", notice("far off", 100, on("01-01 00:00") + 24h * 2_000_000))
+  expect mandate.retry("01-06 09:00", 100) is none
 }

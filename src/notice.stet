@@ -23,6 +23,8 @@ pub fn Notice.refusals(self, rules: Rules, charge: Charge) -> List<Refusal> {
   refusals
 }
 
+pub fn Notice.ready_at(self, rules: Rules) -> Moment { max(@due, @sent + rules.notice_period) }
+
 pub spec fn Notice.supports(self, rules: Rules, charge: Charge) -> Bool {
   charge.amount <= @amount
     and @due <= charge.at

@@ -78,6 +78,11 @@ pub fn Permission.refusals(self, at: Moment) -> List<Refusal> {
   refusals
 }
 
+// The time at which the term has begun and any timed pause is over.
+pub fn Permission.ready_at(self) -> Moment {
+  if @pause is :until(end) { max(@starts, end) } else { @starts }
+}
+
 fn Permission.is_paused(self, at: Moment) -> Bool {
   match @pause {
     :not_paused => false

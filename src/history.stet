@@ -1,4 +1,5 @@
 // The things that can happen to a mandate, and the ways in which a history can be impossible.
+import json { Json }
 import ./charge { Amount }
 import ./permission { Amendment }
 
@@ -16,6 +17,8 @@ pub type Event =
   | attempt(Collection)
   | succeeded(Reference)
   | failed(Decline)
+
+pub Event is Json { tag = :member("type") }
 
 // The id of an earlier amendment, notice or attempt.
 pub data Reference { id: Text }

@@ -12,6 +12,8 @@ import ./report
 type Command =
   // approve (exit 0) or refuse (exit 1) a charge, in the currency's smallest unit
   | decide(rules: cli.File, mandate: cli.File, amount: Amount, DecideOptions)
+  // show what supports each attempt, and exit with 1 if any broke the rules
+  | replay(rules: cli.File, mandate: cli.File)
 
 data DecideOptions {
   at: Moment?,  // when the charge would be made, such as 2027-02-01T09:00:00Z, if not now
@@ -51,6 +53,10 @@ fn answer(command: Command) -> Answer fails BadInput {
       }
 
       Answer { json: json.encode(decision), is_lawful: decision.approved }
+    }
+    :replay(rules_file, mandate_file) => {
+      statement = report.statement(load(rules_file, mandate_file))
+      Answer { json: json.encode(statement), is_lawful: statement.is_lawful() }
     }
   }
 }

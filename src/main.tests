@@ -73,3 +73,39 @@ test "an approval that can't be printed doesn't exit with 0" with scenarios {
     expect process.wait_for_exit(1m) == 3
   })
 }
+
+test "replay shows the versions, the cycles and what supports each attempt" with scenarios {
+  with_tool(() => {
+    expect run_command("replay rules gym") == prints(
+      0,
+      `{"revoked":false,"versions":[{"number":1,"limit":4000,"since":"2026-09-30T23:00:00.000Z"},`
+        + `{"number":2,"limit":4500,"since":"2026-10-21T18:30:00.000Z","amendment":"new-price"}],`
+        + `"cycles":[{"cycle":1,"first_day":"2026-10-01","collected":4000,"unknown":0},`
+        + `{"cycle":2,"first_day":"2026-11-01","collected":0,"unknown":0}],`
+        + `"attempts":[{"id":"oct-1","at":"2026-10-05T09:00:00.000Z","amount":4000,`
+        + `"outcome":"succeeded","cycle":1,"version":1,"notice":"oct","violations":[]},`
+        + `{"id":"nov-1","at":"2026-11-05T09:00:00.000Z","amount":4500,`
+        + `"outcome":"failed","cycle":2,"version":2,"notice":"nov","violations":[]}]}`,
+    )
+  })
+}
+
+test "replay exits with 1 if an attempt broke the rules" with scenarios {
+  with_tool(() => {
+    write_file(
+      "early",
+      `{"starts":"2027-01-01","period":{"days":7},"time_zone":"UTC","limit":5,"history":[`
+        + `{"at":"2026-12-31T00:00:00Z","type":"amend","id":"up","limit":9},`
+        + `{"at":"2026-12-31T00:00:00Z","type":"revoke"},`
+        + `{"at":"2026-12-31T00:00:00Z","type":"attempt","id":"a","amount":9}]}`,
+    )
+    expect run_command("replay rules early") == prints(
+      1,
+      `{"revoked":true,"versions":[{"number":1,"limit":5,"since":"2027-01-01T00:00:00.000Z"}],`
+        + `"unconfirmed_raise":{"id":"up","limit":9},`
+        + `"cycles":[{"cycle":0,"collected":0,"unknown":9}],`
+        + `"attempts":[{"id":"a","at":"2026-12-31T00:00:00.000Z","amount":9,"outcome":"unknown",`
+        + `"cycle":0,"version":1,"violations":["revoked","not_started","over_limit","no_notice"]}]}`,
+    )
+  })
+}

@@ -1,0 +1,92 @@
+// Runs random histories through the library and the model, and compares every answer.
+import random { Rng }
+import ./charge { Charge, Refusal }
+import ./company { Rules }
+import ./events { amend, attempt, confirm_amendment, confirm_notice, failed, notice, on, pause }
+import ./events { succeeded, withdraw_notice }
+import ./helpers { day }
+import ./history { Entry, Event }
+import ./mandate { Mandate, Terms }
+import ./model { Model }
+import ./schedule { Schedule }
+
+// Every time is a whole number of ticks, so ties are common, and trying each tick finds a retry.
+const tick = 6h
+const starts = on("01-01 00:00")
+
+fn random_rules(edit rng: Rng) -> Rules {
+  Rules {
+    notice_period: tick * rng.below(3),
+    notice_valid_for: if rng.below(2) == 0 { none } else { tick * rng.below(5) },
+    confirm_above: if rng.below(2) == 0 { none } else { rng.below(4) },
+    retry_waits: List.filled_by(rng.below(4), _ => tick * rng.below(4)),
+    final_declines: ["closed"],
+  }
+}
+
+// Returns none if there's nothing for the chosen kind of event to refer to.
+fn random_event(edit rng: Rng, past: [Entry], now: Moment) -> Event? {
+  id = "{past.size}"
+  amendments = past.filter_map(it => if it.event is :amend(made) { made.id } else { none })
+  notices = past.filter_map(it => if it.event is :notice(sent) { sent.id } else { none })
+  attempts = past.filter_map(it => if it.event is :attempt(made) { made.id } else { none })
+  unsettled = attempts.filter(attempt_id => not past.any(it => is_result_of(it.event, attempt_id)))
+  match rng.below(100) {
+    0..=24 => notice(id, 1 + rng.below(5), now + tick * (rng.below(8) - 1))
+    25..=44 => attempt(id, 1 + rng.below(4))
+    45..=59 => failed(try rng.choice(unsettled), if rng.below(6) == 0 { "closed" } else { none })
+    60..=65 => succeeded(try rng.choice(unsettled))
+    66..=73 => amend(id, 1 + rng.below(12))
+    74..=81 => confirm_amendment(try rng.choice(amendments.last_items(2)))
+    82..=87 => confirm_notice(try rng.choice(notices.last_items(3)))
+    88..=90 => withdraw_notice(try rng.choice(notices.last_items(3)))
+    91..=93 => pause(now + tick * (1 + rng.below(6)))
+    94 => pause(none)
+    95..=98 => Event.resume
+    else => Event.revoke
+  }
+}
+
+fn is_result_of(event: Event, id: Str) -> Bool {
+  (event is :succeeded(success) and success.id == id) or (event is :failed(it) and it.id == id)
+}
+
+// Returns the refusals of each charge that it proposed.
+fn compare_with_model(seed: Int) -> List<List<Refusal>> {
+  var rng = random.new(seed)
+  rules = random_rules(edit rng)
+  schedule = Schedule.of(day("2027-01-01"), :days(2), "UTC") else panic("UTC is a time zone")
+  var real = Mandate(rules, Terms { schedule, limit: 6, expires: day("2027-01-08") })
+  var model = Model { rules, starts, signed_limit: 6 }
+  var now = starts - tick * 2, answers = List<List<Refusal>>()
+  while now < on("01-09 00:00") {
+    if random_event(edit rng, model.entries, now) is some(event) {
+      expected = if event is :attempt(made) { model.verdict(made.amount, now) } else { none }
+      real.record(Entry { at: now, event })
+      model.record(Entry { at: now, event })
+      if event is :attempt(made) { expect real.verdicts.get(made.id) == expected }
+    }
+
+    if rng.below(2) == 0 { now += tick }
+    charge = Charge { amount: 1 + rng.below(5), at: now }
+    verdict = real.decide(charge)
+    expect verdict == model.verdict(charge.amount, now)
+    answers.push(verdict.refusals)
+
+    // No notice is due more than 6 ticks ahead, and a cycle lasts for 8.
+    times = List.filled_by(15, ticks => now + tick * ticks)
+    lawful = times.first_where(at => model.verdict(charge.amount, at).refusals.is_empty())
+    expect real.earliest_retry(charge) == lawful
+  }
+
+  answers
+}
+
+test "the library agrees with the model, on approvals and on every kind of refusal" {
+  set_time_limit(120s)
+  answers = List.filled_by(1000, seed => seed).flat_map(seed => compare_with_model(seed))
+  expect answers.count(refusals => refusals.is_empty()) > 500
+
+  // Each reason has to stand alone somewhere, or another could hide a mistake in it.
+  for reason in Refusal.all { expect answers.has([reason]) }
+}

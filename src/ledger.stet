@@ -75,6 +75,11 @@ pub fn Ledger.decline(edit self, id: Str, failure: Failure) {
 }
 
 pub fn Ledger.failures(self) -> List<Failure> {
+  claim result.size == @attempts.values().count(attempt => attempt.outcome is :failed(_))
+  claim every _, attempt in @attempts {
+    if attempt.outcome is :failed(failure) { result.has(failure) }
+  }
+
   @attempts.filter_map((_, attempt) => if attempt.outcome is :failed(failure) {
     failure
   } else {

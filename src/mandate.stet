@@ -81,6 +81,15 @@ pub fn Mandate.decide(self, charge: Charge) -> Verdict fails Problem {
   claim if succeeds { result.is_approved() == @allows(charge) }
   claim if succeeds and @permission.is_revoked { not result.is_approved() }
 
+  // An approval names a notice that supports the charge, and that no other charge may have used.
+  claim if succeeds and result.is_approved() {
+    book = @ledger(result.cycle)
+    result.notice is some(id)
+      and book.notices.get(id) is some(notice)
+      and notice.supports(@rules, charge)
+      and every _, attempt in book.attempts { attempt.held_notice() != id }
+  }
+
   @check_order(charge.at)
   @assess(charge)
 }
@@ -93,6 +102,7 @@ pub fn Mandate.authorize(edit self, id: Str, charge: Charge) -> Verdict fails Pr
     attempts = @ledger(@schedule.cycle_at(charge.at)).attempts
     attempts.get(id) is some(attempt)
       and attempt.exposure() == charge.amount
+      and attempt.held_notice() is not none
       and attempts.values().sum(each => each.exposure()) <= old @permission.version.limit
   }
 
@@ -190,6 +200,16 @@ pub fn Mandate.record(edit self, entry: Entry) fails Problem {
 
   claim every cycle: Cycle {
     entry.event is :failed(_) or @ledger(cycle).committed >= (old self).ledger(cycle).committed
+  }
+
+  // An attempt keeps its amount and its notice until that very attempt is reported to have failed.
+  claim every cycle: Cycle {
+    every id, before in (old self).ledger(cycle).attempts {
+      (entry.event is :failed(decline) and decline.id == id)
+        or (@ledger(cycle).attempts.get(id) is some(after)
+          and after.exposure() == before.exposure()
+          and after.held_notice() == before.held_notice())
+    }
   }
 
   at = entry.at

@@ -1,0 +1,38 @@
+#!/bin/sh
+# Runs the built program on a very long history, and on one with a very busy cycle.
+set -eu
+
+echo '{"notice_period": "24h"}' > rules.json
+
+# Prints a mandate that has $2 paid bills in each of its first $1 months, and leaves $3 unpaid.
+mandate() {
+  awk -v months="$1" -v bills="$2" -v unpaid="$3" 'BEGIN {
+    printf "{\"starts\": \"2000-01-01\", \"period\": {\"months\": 1}, \"time_zone\": \"Europe/London\","
+    printf "\"limit\": %d, \"history\": [{\"at\": \"1999-01-01T00:00:00Z\", \"type\": \"resume\"}", 5 * (bills + unpaid)
+    for (m = 0; m < months; m++) for (b = 0; b < bills + unpaid; b++) {
+      at = sprintf("\"%d-%02d-%%02dT09:00:00Z\"", 2000 + int(m / 12), m % 12 + 1)
+      event = ",\n{\"at\": " at ", \"id\": \"" m "-" b "\", \"type\": "
+      printf event "\"notice\", \"amount\": 5, \"due\": " at "}", 1, 5
+      if (b >= bills) continue
+      printf event "\"attempt\", \"amount\": 5}", 5
+      printf event "\"succeeded\"}", 6
+    }
+    print "]}"
+  }'
+}
+
+# Every month up to the end of the year 9999.
+mandate 96000 1 1 > long.json
+"$PROGRAM" replay rules.json long.json > out
+[ "$(grep -c '"collected": 5,' out)" = 96000 ]
+"$PROGRAM" decide rules.json long.json 5 --at 9999-12-31T23:59:59Z > out
+grep -qF '"cycle": 96000,' out
+
+mandate 1 3000 0 > busy.json
+"$PROGRAM" replay rules.json busy.json > out
+grep -qF '"collected": 15000,' out
+
+code=0
+"$PROGRAM" decide rules.json busy.json 1 --at 2000-01-07T00:00:00Z > out || code=$?
+[ "$code" = 1 ]
+grep -qF over_limit out

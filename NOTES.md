@@ -4,6 +4,8 @@
 - **Which cycle does a late retry belong to?** We count every attempt in the cycle in which it's made. So a January bill that's retried in February needs a February notice and uses February's limit. Carrying it back would let two cycles' limits be taken within one cycle.
 - **What if the history shows an attempt that broke the rules?** The money may have moved, so we count it like any other, and report what it broke. The limit is a promise about what we approve.
 - **What if the limit is lowered below what the cycle has already collected?** The lower limit applies at once, and the cycle gets nothing more. No refund is worked out.
+- **Are retries counted for each bill or for each cycle?** For each cycle, so that a new notice can't reset them. Each cycle starts afresh, even after a final decline.
+- **Can a result be reversed?** Refunds and chargebacks aren't modeled. A history that gives one attempt two different results, or two different decline codes, is rejected, and so gets no approvals.
 
 ## Rules that must always hold
 1. I'm never charged more in a cycle than I permitted, counting attempts whose results aren't known yet.
@@ -13,3 +15,17 @@
 5. I'm not charged twice on one notice.
 6. A failed charge isn't retried sooner or more often than the company's rules allow.
 7. The retry time that a merchant is given is lawful, and no earlier time is.
+
+## Other rules
+- Cycles start at midnight in the mandate's time zone. One that's due to start on a day that the month lacks starts on its last day. Cycle 0 is all the time before the mandate starts.
+- A day in a length of time is 24 hours, whatever the clocks do.
+- Events are replayed by time, and those with the same time in the order given.
+- A charge can't be dated before the history's last event. That's an error, and not a refusal.
+- Amendments, notices and attempts each have their own ids. A repeated id, or one that no earlier event has, is an error. A repeated result or confirmation changes nothing.
+- An amendment changes only the limit. It replaces any raise that's still waiting, and confirming the replaced one does nothing. A confirmed raise applies to the current cycle too.
+- Confirming a raise doesn't confirm a large charge, nor the other way around. `confirm_above` applies to each charge, and not to the cycle's total.
+- A new pause replaces the one in force. A pause that ends no later than it starts is an error. Pauses don't move cycles or cancel notices.
+- A new notice adds a bill. To correct a notice, withdraw it and send another.
+- A charge takes the unused notice of its cycle that has the fewest faults, then the nearest amount, then the earliest due time, then the first id. An attempt that broke the rules uses up that notice too, so the same bill isn't collected again.
+- A retry's wait runs from the cycle's latest `failed` event, and not from its attempt.
+- An unknown field in either file is an error.

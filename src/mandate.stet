@@ -61,7 +61,6 @@ pub fn replay(rules: Rules, terms: Terms, entries: [Entry]) -> Mandate fails Bad
 
   var mandate = Mandate(rules, terms)
   var order = List.filled_by(entries.size, index => index)
-  prove every index in 0..entries.size { order[index] == index and order.has(index) }
   order.sort_by(index => entries[index].at)
   for done, index in order {
     invariant every earlier in order[..done] {

@@ -30,6 +30,7 @@ pub type Ledger {
     }
   }
 
+// The most that this attempt may have taken from the customer.
 pub spec fn Attempt.exposure(self) -> Int {
   if @outcome is :failed(_) { 0 } else { @charge.amount }
 }
@@ -111,6 +112,7 @@ pub spec fn Ledger.has_notice(self, rules: Rules, charge: Charge) -> Bool {
 
 pub data Assessment { notice: Text?, refusals: List<Refusal> }
 
+// Checks the charge against the cycle's limit, its notices and its failures.
 pub fn Ledger.assess(self, rules: Rules, limit: Amount, charge: Charge) -> Assessment {
   claim result.refusals.is_empty() == @allows(rules, limit, charge)
   claim if result.notice is some(id) { not @used_notices.has(id) }

@@ -140,6 +140,19 @@ test "a history is replayed by time, and ties keep their order" {
   expect mandate.verdicts["after"].refusals == [:revoked, :notice_used]
 }
 
+test "a replayed history honors each way that a charge can be stopped" {
+  (stop, refusal) = each(
+    (pause(none), Refusal.paused),
+    (pause(on("01-10 09:01")), Refusal.paused),
+    (withdraw_notice("jan"), Refusal.no_notice),
+    (amend("cut", 99), Refusal.over_limit),
+    (Event.revoke, Refusal.revoked),
+  )
+  announcement = ("01-05 09:00", notice("jan", 100, on("01-10 09:00")))
+  expect replayed([announcement]).ask("01-10 09:00", 100).is_empty()
+  expect replayed([("01-06 09:00", stop), announcement]).ask("01-10 09:00", 100) == [refusal]
+}
+
 test "a bad entry is named by its place in the history as it was given" {
   expect replayed([
     ("01-10 09:00", attempt("a", 10)),

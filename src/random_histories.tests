@@ -51,12 +51,27 @@ fn is_result_of(event: Event, id: Str) -> Bool {
   (event is :succeeded(success) and success.id == id) or (event is :failed(it) and it.id == id)
 }
 
+// Mixes the entries up, except that those with the same time stay in order.
+fn shuffled(edit rng: Rng, entries: [Entry]) -> List<Entry> {
+  var times = entries.map(entry => entry.at)
+  rng.shuffle(edit times)
+
+  var left = copy entries, mixed = List<Entry>()
+  for at in times {
+    next = left.find_where(entry => entry.at == at) else panic("each time has an entry")
+    mixed.push(left.remove(next))
+  }
+
+  mixed
+}
+
 // Returns the refusals of each charge that it proposed.
 fn compare_with_model(seed: Int) -> List<List<Refusal>> {
   var rng = random.new(seed)
   rules = random_rules(edit rng)
   schedule = Schedule.of(day("2027-01-01"), :days(2), "UTC") else panic("UTC is a time zone")
-  var real = Mandate(rules, Terms { schedule, limit: 6, expires: day("2027-01-08") })
+  terms = Terms { schedule, limit: 6, expires: day("2027-01-08") }
+  var real = Mandate(rules, terms)
   var model = Model { rules, starts, signed_limit: 6 }
   var now = starts - tick * 2, answers = List<List<Refusal>>()
   while now < on("01-09 00:00") {
@@ -78,6 +93,13 @@ fn compare_with_model(seed: Int) -> List<List<Refusal>> {
     lawful = times.first_where(at => model.verdict(charge.amount, at).refusals.is_empty())
     expect real.earliest_retry(charge) == lawful
   }
+
+  // The command takes the whole history at once, in any order, and has to end up in the same place.
+  replayed = mandate.replay(rules, terms, shuffled(edit rng, model.entries))
+  expect replayed.permission == real.permission
+  expect replayed.ledgers == real.ledgers
+  expect replayed.verdicts == real.verdicts
+  expect replayed.last_event == real.last_event
 
   answers
 }

@@ -1,6 +1,6 @@
 import ./events { amend, attempt, confirm_amendment, confirm_notice, failed, notice, on, pause }
 import ./events { succeeded, withdraw_notice }
-import ./helpers { day }
+import ./helpers { day, moment }
 import ./history { Event }
 
 const rules = Rules { notice_period: 24h, confirm_above: 150, retry_waits: [48h] }
@@ -163,6 +163,16 @@ test "a bad entry is named by its place in the history as it was given" {
 test "an empty history supports no charge" {
   expect replayed([]).ask("01-10 09:00", 1) == [:no_notice]
   expect replayed([]).ask("07-01 00:00", 1) == [:expired, :no_notice]
+}
+
+test "the term starts and ends at midnight in the mandate's own time zone" {
+  (time_zone, starts, expires) = each(
+    ("America/New_York", "2027-01-01T00:00:00-05:00", "2027-07-01T00:00:00-04:00"),
+    ("Pacific/Auckland", "2027-01-01T00:00:00+13:00", "2027-07-01T00:00:00+12:00"),
+  )
+  schedule = Schedule.of(day("2027-01-01"), :months(1), time_zone) else panic("no such zone")
+  permission = Mandate(rules, Terms { ..terms(), schedule }).permission
+  expect permission.starts == moment(starts) and permission.expires == moment(expires)
 }
 
 fn Mandate.retry(self, time: Str, amount: Amount) -> Moment? {

@@ -1,14 +1,14 @@
 // A slow, plain version of the rules in README.md. It works each answer out from the list of
 // events, with its own calendar, and calls none of the library's functions.
+import ./calendars { Calendar }
 import ./charge { Amount, Refusal }
 import ./company { Rules }
 import ./history { Announcement, Entry, Event }
 import ./mandate { Verdict }
 
-// The mandate has cycles of two days, and expires one day into its fourth.
 pub data Model {
   rules: Rules,
-  starts: Moment,
+  calendar: Calendar,
   signed_limit: Amount,
   entries: List<Entry> = [],
   // The notice that each attempt took.
@@ -29,7 +29,7 @@ pub fn Model.verdict(self, amount: Amount, at: Moment) -> Verdict {
   var refusals = List<Refusal>()
   if @has(event => event is :revoke) { refusals.push(:revoked) }
   if cycle == 0 { refusals.push(:not_started) }
-  if at >= @starts + 24h * 7 { refusals.push(:expired) }
+  if at >= @calendar.expires() { refusals.push(:expired) }
   last_pause = @entries.last_where(entry => entry.event is :pause(_) | :resume)
   if last_pause is some(entry) and entry.event is :pause(pause) {
     if at < (pause.until else at + 1h) { refusals.push(:paused) }
@@ -75,9 +75,7 @@ pub fn Model.verdict(self, amount: Amount, at: Moment) -> Verdict {
   Verdict { cycle, version, notice: notices.first()?.0.id, refusals }
 }
 
-fn Model.cycle(self, at: Moment) -> Int {
-  if at < @starts { 0 } else { (at - @starts) / 48h + 1 }
-}
+fn Model.cycle(self, at: Moment) -> Int { @calendar.cycles.count(((_, starts)) => starts <= at) }
 
 fn Model.has(self, matches: fn(Event) -> Bool) -> Bool {
   @entries.any(entry => matches(entry.event))

@@ -1,8 +1,9 @@
 // Runs random histories through the library and the model, and compares every answer.
 import random { Rng }
+import ./calendars { Calendar }
 import ./charge { Charge, Refusal }
 import ./company { Rules }
-import ./events { amend, attempt, confirm_amendment, confirm_notice, failed, notice, on, pause }
+import ./events { amend, attempt, confirm_amendment, confirm_notice, failed, notice, pause }
 import ./events { succeeded, withdraw_notice }
 import ./helpers { day }
 import ./history { Entry, Event }
@@ -11,10 +12,7 @@ import ./model { Model }
 import ./schedule { Schedule }
 
 // Every time is a whole number of ticks, so ties are common, and trying each tick finds a retry.
-const tick = 6h
-const starts = on("01-01 00:00")
-
-fn random_rules(edit rng: Rng) -> Rules {
+fn random_rules(edit rng: Rng, tick: Duration) -> Rules {
   Rules {
     notice_period: tick * rng.below(3),
     notice_valid_for: if rng.below(2) == 0 { none } else { tick * rng.below(5) },
@@ -25,7 +23,7 @@ fn random_rules(edit rng: Rng) -> Rules {
 }
 
 // Returns none if there's nothing for the chosen kind of event to refer to.
-fn random_event(edit rng: Rng, past: [Entry], now: Moment) -> Event? {
+fn random_event(edit rng: Rng, past: [Entry], now: Moment, tick: Duration) -> Event? {
   id = "{past.size}"
   amendments = past.filter_map(it => if it.event is :amend(made) { made.id } else { none })
   notices = past.filter_map(it => if it.event is :notice(sent) { sent.id } else { none })
@@ -65,17 +63,29 @@ fn shuffled(edit rng: Rng, entries: [Entry]) -> List<Entry> {
   mixed
 }
 
+fn terms_of(calendar: Calendar) -> Terms {
+  first_day = day(calendar.cycles[0].0)
+  schedule = Schedule.of(first_day, calendar.period, calendar.time_zone) else panic("no such zone")
+  Terms { schedule, limit: 6, expires: day(calendar.expiry.0) }
+}
+
+// Returns the next time at which a cycle starts or the mandate expires.
+fn next_boundary(calendar: Calendar, now: Moment) -> Moment {
+  boundaries = calendar.cycles.map(cycle => cycle.1) + [calendar.expires()]
+  boundaries.filter(at => at > now).min() else panic("no history reaches the sixth cycle")
+}
+
 // Returns the refusals of each charge that it proposed.
-fn compare_with_model(seed: Int) -> List<List<Refusal>> {
+fn compare_with_model(calendar: Calendar, seed: Int) -> List<List<Refusal>> {
   var rng = random.new(seed)
-  rules = random_rules(edit rng)
-  schedule = Schedule.of(day("2027-01-01"), :days(2), "UTC") else panic("UTC is a time zone")
-  terms = Terms { schedule, limit: 6, expires: day("2027-01-08") }
+  tick = calendar.tick
+  rules = random_rules(edit rng, tick)
+  terms = terms_of(calendar)
   var real = Mandate(rules, terms)
-  var model = Model { rules, starts, signed_limit: 6 }
-  var now = starts - tick * 2, answers = List<List<Refusal>>()
-  while now < on("01-09 00:00") {
-    if random_event(edit rng, model.entries, now) is some(event) {
+  var model = Model { rules, calendar, signed_limit: 6 }
+  var now = calendar.starts() - tick * 2, answers = List<List<Refusal>>()
+  while now < calendar.expires() + tick * 4 {
+    if random_event(edit rng, model.entries, now, tick) is some(event) {
       expected = if event is :attempt(made) { model.verdict(made.amount, now) } else { none }
       real.record(Entry { at: now, event })
       model.record(Entry { at: now, event })
@@ -88,7 +98,13 @@ fn compare_with_model(seed: Int) -> List<List<Refusal>> {
     expect verdict == model.verdict(charge.amount, now)
     answers.push(verdict.refusals)
 
-    // No notice is due more than 6 ticks ahead, and a cycle lasts for 8.
+    // A boundary that was an hour out could fall between two ticks.
+    boundary = next_boundary(calendar, now)
+    for at in [boundary - 1us, boundary] {
+      expect real.decide(charge.made_at(at)) == model.verdict(charge.amount, at)
+    }
+
+    // No notice is due more than 6 ticks ahead, and a cycle lasts for about 8.
     times = List.filled_by(15, ticks => now + tick * ticks)
     lawful = times.first_where(at => model.verdict(charge.amount, at).refusals.is_empty())
     expect real.earliest_retry(charge) == lawful
@@ -106,7 +122,8 @@ fn compare_with_model(seed: Int) -> List<List<Refusal>> {
 
 test "the library agrees with the model, on approvals and on every kind of refusal" {
   set_time_limit(120s)
-  answers = List.filled_by(1000, seed => seed).flat_map(seed => compare_with_model(seed))
+  calendar = each(calendars.utc, calendars.santiago, calendars.new_york, calendars.sydney)
+  answers = List.filled_by(1000, seed => seed).flat_map(seed => compare_with_model(calendar, seed))
   expect answers.count(refusals => refusals.is_empty()) > 500
 
   // Each reason has to stand alone somewhere, or another could hide a mistake in it.

@@ -36,6 +36,19 @@ test "the retry time isn't rounded down" with scenarios {
   })
 }
 
+test "a retry in a later cycle names that cycle and its notice" with scenarios {
+  with_tool(() => {
+    december = `{"at": "2026-11-30T09:00:00Z", "type": "notice", "id": "dec", "amount": 4500, `
+      + `"due": "2026-12-05T09:00:00Z"},`
+    write_file("gym", gym_json.replace(`"history": [`, `"history": [` + december))
+    expect run_command("decide rules gym 4500 --at 2026-11-30T09:00:00Z") == prints(
+      1,
+      `{"approved":false,"cycle":2,"version":2,"notice":"nov","refusals":["notice_lapsed"],`
+        + `"earliest_retry":{"at":"2026-12-05T09:00:00.000Z","cycle":3,"notice":"dec"}}`,
+    )
+  })
+}
+
 test "a charge with no time is made now" with scenarios {
   with_tool(() => {
     history = `"history": [{"at": "{now}", "type": "revoke"}]`.replace(`{now}`, "{Clock.now()}")

@@ -3,29 +3,29 @@
 import ./calendars { Calendar }
 import ./charge { Amount, Refusal }
 import ./company { Rules }
+import ./helpers { day }
 import ./history { Announcement, Entry, Event }
 import ./mandate { Verdict }
+import ./permission { Amendment, Version }
+import ./report { AttemptLine, CycleTotal, Decision, Retry, Statement }
 
 pub data Model {
   rules: Rules,
   calendar: Calendar,
   signed_limit: Amount,
   entries: List<Entry> = [],
-  // The notice that each attempt took.
-  taken: Map<Text, Text> = Map(),
+  // How each attempt stood when it was made.
+  verdicts: Map<Text, Verdict> = Map(),
 }
 
 pub fn Model.record(edit self, entry: Entry) {
-  if entry.event is :attempt(attempt) and @verdict(attempt.amount, entry.at).notice is some(id) {
-    @taken[attempt.id] = id
-  }
-
+  if entry.event is :attempt(made) { @verdicts[made.id] = @verdict(made.amount, entry.at) }
   @entries.push(entry)
 }
 
 pub fn Model.verdict(self, amount: Amount, at: Moment) -> Verdict {
   cycle = @cycle(at)
-  (version, limit) = @version_and_limit()
+  version = @version()
   var refusals = List<Refusal>()
   if @has(event => event is :revoke) { refusals.push(:revoked) }
   if cycle == 0 { refusals.push(:not_started) }
@@ -44,11 +44,11 @@ pub fn Model.verdict(self, amount: Amount, at: Moment) -> Verdict {
       failures.push(found)
     } else {
       total += attempt.amount
-      if @taken.get(attempt.id) is some(id) { used.add(id) }
+      if @verdicts[attempt.id].notice is some(id) { used.add(id) }
     }
   }
 
-  if total > limit { refusals.push(:over_limit) }
+  if total > version.limit { refusals.push(:over_limit) }
 
   var notices = List<(Announcement, List<Refusal>)>(), has_notice = false
   for entry in @entries {
@@ -72,7 +72,66 @@ pub fn Model.verdict(self, amount: Amount, at: Moment) -> Verdict {
   }
 
   if @retry_fault(failures, at) is some(fault) { refusals.push(fault) }
-  Verdict { cycle, version, notice: notices.first()?.0.id, refusals }
+  Verdict { cycle, version: version.number, notice: notices.first()?.0.id, refusals }
+}
+
+// Tries each tick. No notice is due more than 6 ahead, and a cycle lasts for about 8.
+pub fn Model.earliest_retry(self, amount: Amount, now: Moment) -> Retry? {
+  for ticks in 0..15 {
+    at = now + @calendar.tick * ticks
+    then = @verdict(amount, at)
+    if then.refusals.is_empty() { return Retry { at, cycle: then.cycle, notice: then.notice } }
+  }
+
+  none
+}
+
+pub fn Model.decision(self, amount: Amount, at: Moment) -> Decision {
+  Verdict { cycle, version, notice, refusals } = @verdict(amount, at)
+  approved = refusals.is_empty()
+  earliest_retry = if approved { none } else { @earliest_retry(amount, at) }
+  Decision { approved, cycle, version, notice, refusals, earliest_retry }
+}
+
+pub fn Model.statement(self) -> Statement {
+  attempts = @entries.filter_map(entry => @attempt_line(entry))
+  var cycles = List<CycleTotal>()
+  for cycle in 0..=@calendar.cycles.size {
+    lines = attempts.filter(line => line.cycle == cycle)
+    has_notice = @has(event => event is :notice(it) and @cycle(it.due) == cycle)
+    if lines.is_empty() and not has_notice { continue }
+    cycles.push(CycleTotal {
+      cycle,
+      first_day: if cycle == 0 { none } else { day(@calendar.cycles[cycle - 1].0) },
+      collected: lines.filter(line => line.outcome == "succeeded").sum(line => line.amount),
+      unknown: lines.filter(line => line.outcome == "unknown").sum(line => line.amount),
+    })
+  }
+
+  Statement {
+    revoked: @has(event => event is :revoke),
+    versions: @versions(),
+    unconfirmed_raise: @unconfirmed_raise(),
+    cycles,
+    attempts,
+  }
+}
+
+fn Model.attempt_line(self, entry: Entry) -> AttemptLine? {
+  :attempt(made) = entry.event else return none
+  has_failed = @has(event => event is :failed(it) and it.id == made.id)
+  has_succeeded = @has(event => event is :succeeded(it) and it.id == made.id)
+  verdict = @verdicts[made.id]
+  AttemptLine {
+    id: made.id,
+    at: entry.at,
+    amount: made.amount,
+    outcome: if has_failed { "failed" } else if has_succeeded { "succeeded" } else { "unknown" },
+    cycle: verdict.cycle,
+    version: verdict.version,
+    notice: verdict.notice,
+    violations: verdict.refusals,
+  }
 }
 
 fn Model.cycle(self, at: Moment) -> Int { @calendar.cycles.count(((_, starts)) => starts <= at) }
@@ -81,22 +140,33 @@ fn Model.has(self, matches: fn(Event) -> Bool) -> Bool {
   @entries.any(entry => matches(entry.event))
 }
 
-// A raise counts if it's confirmed before the next amendment.
-fn Model.version_and_limit(self) -> (Int, Int) {
-  var version = 1, limit: Int = @signed_limit
+// A raise counts from its confirmation, if that comes before the next amendment.
+fn Model.versions(self) -> List<Version> {
+  var limit = @signed_limit
+  var versions: List<Version> = [
+    Version { number: 1, limit, since: @calendar.starts(), amendment: none },
+  ]
   for index, entry in @entries {
     :amend(amendment) = entry.event else continue
     rest = @entries[index + 1..]
     until_next = rest[..rest.find_where(later => later.event is :amend(_)) else rest.size]
-    is_confirmed =
-      until_next.any(later => later.event is :confirm_amendment(it) and it.id == amendment.id)
-    if is_confirmed or amendment.limit <= limit {
-      version += 1
-      limit = amendment.limit
-    }
+    confirmation = until_next.first_where(
+      later => later.event is :confirm_amendment(it) and it.id == amendment.id
+    )
+    since = if amendment.limit <= limit { entry.at } else { confirmation?.at else continue }
+    limit = amendment.limit
+    versions.push(Version { number: versions.size + 1, limit, since, amendment: amendment.id })
   }
 
-  (version, limit)
+  versions
+}
+
+fn Model.version(self) -> Version { @versions().last() else panic("there's always a version 1") }
+
+fn Model.unconfirmed_raise(self) -> Amendment? {
+  amendments = @entries.filter_map(it => if it.event is :amend(made) { made } else { none })
+  latest = try amendments.last()
+  if @version().amendment == latest.id { none } else { latest }
 }
 
 fn Model.faults(

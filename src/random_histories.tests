@@ -9,6 +9,7 @@ import ./helpers { day }
 import ./history { Entry, Event }
 import ./mandate { Mandate, Terms }
 import ./model { Model }
+import ./report
 import ./schedule { Schedule }
 
 // Every time is a whole number of ticks, so ties are common, and trying each tick finds a retry.
@@ -104,10 +105,8 @@ fn compare_with_model(calendar: Calendar, seed: Int) -> List<List<Refusal>> {
       expect real.decide(charge.made_at(at)) == model.verdict(charge.amount, at)
     }
 
-    // No notice is due more than 6 ticks ahead, and a cycle lasts for about 8.
-    times = List.filled_by(15, ticks => now + tick * ticks)
-    lawful = times.first_where(at => model.verdict(charge.amount, at).refusals.is_empty())
-    expect real.earliest_retry(charge) == lawful
+    expect real.earliest_retry(charge) == model.earliest_retry(charge.amount, now)?.at
+    expect report.decision(real, charge) == model.decision(charge.amount, now)
   }
 
   // The command takes the whole history at once, in any order, and has to end up in the same place.
@@ -116,6 +115,7 @@ fn compare_with_model(calendar: Calendar, seed: Int) -> List<List<Refusal>> {
   expect replayed.ledgers == real.ledgers
   expect replayed.verdicts == real.verdicts
   expect replayed.last_event == real.last_event
+  expect report.statement(replayed) == model.statement()
 
   answers
 }

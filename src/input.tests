@@ -16,6 +16,14 @@ test "rules are read, with lengths of time as text" {
   }
 }
 
+test "the waits keep their order, and every final decline is kept" {
+  rules = read_rules(
+    `{"notice_period": "0s", "retry_waits": ["3d", "1h", "1h"], "final_declines": ["b", "a"]}`
+  )
+  expect rules
+    == Rules { notice_period: 0s, retry_waits: [72h, 1h, 1h], final_declines: ["b", "a"] }
+}
+
 test "rules that are missing, negative or misspelled are refused" {
   (source, path) = each(
     (`{}`, "notice_period"),
@@ -55,6 +63,33 @@ test "the terms and each kind of event are read" {
   expect terms.limit == 100 and terms.expires == day("2028-01-01")
   expect terms.schedule.first_day_of(2) == day("2027-01-15")
   expect entries == [Entry { at: on("01-05 09:00"), event }]
+}
+
+test "every entry is read, in the order given" {
+  source = """
+    \{"starts": "2027-01-01", "period": \{"days": 1}, "time_zone": "UTC", "limit": 1, "history": [
+      \{"at": "2027-01-03T00:00:00Z", "type": "resume"},
+      \{"at": "2027-01-03T00:00:00Z", "type": "pause"},
+      \{"at": "2027-01-03T00:00:00Z", "type": "resume"},
+      \{"at": "2027-01-02T00:00:00Z", "type": "revoke"}
+    ]}
+    """
+  (terms, entries) = read_mandate(source)
+  expect terms.expires is none
+  expect entries == [
+    Entry { at: on("01-03 00:00"), event: :resume },
+    Entry { at: on("01-03 00:00"), event: pause(none) },
+    Entry { at: on("01-03 00:00"), event: :resume },
+    Entry { at: on("01-02 00:00"), event: :revoke },
+  ]
+}
+
+test "a field that's given twice is refused, since either value could be meant" {
+  twice = each(
+    with_event(`"type": "revoke", "type": "resume"`),
+    with_event(`"type": "revoke"`).replace("}]}", `}], "history": []}`),
+  )
+  expect read_mandate(twice) fails json.Error(e) and e.reason == "appears twice"
 }
 
 test "a bad mandate is refused, with the place of the mistake" {

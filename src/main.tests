@@ -8,6 +8,11 @@ fn with_tool(scene: fn()) {
   scenarios.run(main, autostart: false, files: [("rules", rules_json), ("gym", gym_json)], scene)
 }
 
+// Puts more events at the top of the example's history.
+fn add_to_gym(events: Str) {
+  write_file("gym", gym_json.replace(`"history": [`, `"history": [` + events + ","))
+}
+
 fn prints(exit_code: u8, answer: Str) -> CommandResult {
   CommandResult { exit_code, stdout: "{json.pretty(answer)}\n" }
 }
@@ -38,9 +43,10 @@ test "the retry time isn't rounded down" with scenarios {
 
 test "a retry in a later cycle names that cycle and its notice" with scenarios {
   with_tool(() => {
-    december = `{"at": "2026-11-30T09:00:00Z", "type": "notice", "id": "dec", "amount": 4500, `
-      + `"due": "2026-12-05T09:00:00Z"},`
-    write_file("gym", gym_json.replace(`"history": [`, `"history": [` + december))
+    add_to_gym(
+      `{"at": "2026-11-30T09:00:00Z", "type": "notice", "id": "dec", "amount": 4500, `
+        + `"due": "2026-12-05T09:00:00Z"}`
+    )
     expect run_command("decide rules gym 4500 --at 2026-11-30T09:00:00Z") == prints(
       1,
       `{"approved":false,"cycle":2,"version":2,"notice":"nov","refusals":["notice_lapsed"],`
@@ -63,6 +69,23 @@ test "a charge with no time is made now" with scenarios {
   })
 }
 
+test "a charge with no time isn't moved forward to a notice or an event" with scenarios {
+  with_tool(() => {
+    soon = "{Clock.now() + 1m}"
+    add_to_gym(
+      `{"at": "2026-12-01T00:00:00Z", "type": "notice", "id": "soon", "amount": 1, "due": "TIME"}`.replace(
+        "TIME",
+        soon,
+      )
+    )
+    early = run_command("decide rules gym 1")
+    expect early.exit_code == 1 and early.stdout.contains("notice_not_due")
+
+    add_to_gym(`{"at": "TIME", "type": "resume"}`.replace("TIME", soon))
+    expect run_command("decide rules gym 1").exit_code == 2
+  })
+}
+
 test "bad input gets no answer, and says where the mistake is" with scenarios {
   with_tool(() => {
     write_file("twice", gym_json.replace("nov-1", "oct-1"))
@@ -74,6 +97,8 @@ test "bad input gets no answer, and says where the mistake is" with scenarios {
     expect run_command("decide rules gym 1 --at 2026-11-01T00:00:00Z") == complains(
       "can't decide a charge at 2026-11-01T00:00:00.000Z: the history already has a later event"
     )
+    expect run_command("replay rules twice")
+      == complains("twice: history[6]: an earlier event of this kind has the same id")
     expect run_command("decide gym gym 1").exit_code == 2
     expect run_command("decide rules gym 0").exit_code == 2
   })
@@ -120,5 +145,37 @@ test "replay exits with 1 if an attempt broke the rules" with scenarios {
         + `"attempts":[{"id":"a","at":"2026-12-31T00:00:00.000Z","amount":9,"outcome":"unknown",`
         + `"cycle":0,"version":1,"violations":["revoked","not_started","over_limit","no_notice"]}]}`,
     )
+  })
+}
+
+test "an unlawful attempt among lawful ones exits with 1, however it ended" with scenarios {
+  result = each(
+    "",
+    `, {"at": "2026-12-01T00:00:00Z", "type": "succeeded", "id": "extra"}`,
+    `, {"at": "2026-12-01T00:00:00Z", "type": "failed", "id": "extra"}`,
+  )
+  (at, violation) =
+    each(("2026-10-07T09:00:00Z", "notice_used"), ("2026-11-07T09:00:00Z", "retry_too_soon"))
+  attempt = `{"at": "TIME", "type": "attempt", "id": "extra", "amount": 1}`.replace("TIME", at)
+  with_tool(() => {
+    add_to_gym(attempt + result)
+    replayed = run_command("replay rules gym")
+    expect replayed.exit_code == 1 and replayed.stdout.contains(violation)
+  })
+}
+
+test "a stop that comes after every attempt refuses the next, but isn't a violation"
+    with scenarios {
+  (stop, refusal) = each(
+    (`"type": "revoke"`, "revoked"),
+    (`"type": "pause"`, "paused"),
+    (`"type": "withdraw_notice", "id": "nov"`, "no_notice"),
+    (`"type": "amend", "id": "cut", "limit": 4499`, "over_limit"),
+  )
+  with_tool(() => {
+    add_to_gym(`{"at": "2026-11-07T00:00:00Z", ` + stop + "}")
+    decided = run_command("decide rules gym 4500 --at 2026-11-09T00:00:00Z")
+    expect decided.exit_code == 1 and decided.stdout.contains(refusal)
+    expect run_command("replay rules gym").exit_code == 0
   })
 }

@@ -4,7 +4,7 @@ import ./calendars { Calendar }
 import ./charge { Amount, Refusal }
 import ./company { Rules }
 import ./helpers { day }
-import ./history { Announcement, Entry, Event }
+import ./history { Announcement, Entry, Event, Problem }
 import ./mandate { Verdict }
 import ./permission { Amendment, Version }
 import ./report { AttemptLine, CycleTotal, Decision, Retry, Statement }
@@ -21,6 +21,35 @@ pub data Model {
 pub fn Model.record(edit self, entry: Entry) {
   if entry.event is :attempt(made) { @verdicts[made.id] = @verdict(made.amount, entry.at) }
   @entries.push(entry)
+}
+
+// Returns the reason, if any, that this can't be the next entry.
+pub fn Model.problem(self, entry: Entry) -> Problem? {
+  if @entries.any(earlier => earlier.at > entry.at) { return :out_of_order }
+  match entry.event {
+    :amend(it) if @has_amendment(it.id) => :duplicate_id
+    :notice(it) if @has_notice(it.id) => :duplicate_id
+    :attempt(it) if @verdicts.has(it.id) => :duplicate_id
+    :confirm_amendment(it) if not @has_amendment(it.id) => :unknown_id
+    :confirm_notice(it) | :withdraw_notice(it) if not @has_notice(it.id) => :unknown_id
+    :succeeded(it) => @result_problem(it.id, entry.event)
+    :failed(it) => @result_problem(it.id, entry.event)
+    :pause(it) if it.until is some(end) and end <= entry.at => :empty_pause
+    else => none
+  }
+}
+
+fn Model.has_amendment(self, id: Str) -> Bool { @has(event => event is :amend(it) and it.id == id) }
+fn Model.has_notice(self, id: Str) -> Bool { @has(event => event is :notice(it) and it.id == id) }
+
+fn Model.result_problem(self, id: Str, outcome: Event) -> Problem? {
+  if not @verdicts.has(id) { return :unknown_id }
+  if @has(event => is_result_of(event, id) and event != outcome) { return :conflicting_result }
+  none
+}
+
+pub fn is_result_of(event: Event, id: Str) -> Bool {
+  (event is :succeeded(success) and success.id == id) or (event is :failed(it) and it.id == id)
 }
 
 pub fn Model.verdict(self, amount: Amount, at: Moment) -> Verdict {

@@ -6,9 +6,9 @@ import ./company { Rules }
 import ./events { amend, attempt, confirm_amendment, confirm_notice, failed, notice, pause }
 import ./events { succeeded, withdraw_notice }
 import ./helpers { day }
-import ./history { Entry, Event }
-import ./mandate { Mandate, Terms }
-import ./model { Model }
+import ./history { Entry, Event, Problem }
+import ./mandate { BadEntry, Mandate, Terms }
+import ./model { Model, is_result_of }
 import ./report
 import ./schedule { Schedule }
 
@@ -44,10 +44,6 @@ fn random_event(edit rng: Rng, past: [Entry], now: Moment, tick: Duration) -> Ev
     95..=98 => Event.resume
     else => Event.revoke
   }
-}
-
-fn is_result_of(event: Event, id: Str) -> Bool {
-  (event is :succeeded(success) and success.id == id) or (event is :failed(it) and it.id == id)
 }
 
 // Mixes the entries up, except that those with the same time stay in order.
@@ -128,4 +124,78 @@ test "the library agrees with the model, on approvals and on every kind of refus
 
   // Each reason has to stand alone somewhere, or another could hide a mistake in it.
   for reason in Refusal.all { expect answers.has([reason]) }
+}
+
+// All kinds of event share a few ids, so that many are repeated, unknown or contradictory.
+fn careless_event(edit rng: Rng, now: Moment, tick: Duration) -> Event {
+  id = "{rng.below(6)}"
+  match rng.below(12) {
+    0..=1 => notice(id, 1 + rng.below(3), now + tick * (rng.below(4) - 1))
+    2 => attempt(id, 1 + rng.below(3))
+    3..=4 => failed(id, if rng.below(3) == 0 { "closed" } else { none })
+    5 => succeeded(id)
+    6 => amend(id, 1 + rng.below(12))
+    7 => confirm_amendment(id)
+    8 => confirm_notice(id)
+    9 => withdraw_notice(id)
+    10 => pause(now + tick * (rng.below(3) - 1))
+    else => Event.resume
+  }
+}
+
+// Returns the problem, if any, with each entry that it tried to record.
+fn compare_careless_caller(seed: Int) -> List<Problem?> {
+  var rng = random.new(seed)
+  calendar = calendars.new_york
+  rules = random_rules(edit rng, calendar.tick)
+  terms = terms_of(calendar)
+  var real = Mandate(rules, terms), model = Model { rules, calendar, signed_limit: 6 }
+  var now = calendar.starts(), problems = List<Problem?>()
+  while now < calendar.expires() {
+    at = if rng.below(10) == 0 { now - calendar.tick } else { now }
+    entry = Entry { at, event: careless_event(edit rng, at, calendar.tick) }
+    problem = model.problem(entry)
+    problems.push(problem)
+    if problem is some(expected) {
+      expect real.record(entry) fails Problem(found) and found == expected
+      if expected != :out_of_order {
+        expect mandate.replay(rules, terms, model.entries + [entry]) fails BadEntry(bad)
+          and bad == BadEntry { index: model.entries.size, problem: expected }
+      }
+    } else {
+      real.record(entry)
+      model.record(entry)
+    }
+
+    compare_authorize(edit real, edit model, "{rng.below(12)}", Charge {
+      amount: 1 + rng.below(3),
+      at,
+    })
+
+    expect report.statement(real) == model.statement()
+    if rng.below(3) == 0 { now += calendar.tick }
+  }
+
+  problems
+}
+
+fn compare_authorize(edit real: Mandate, edit model: Model, id: Str, charge: Charge) {
+  entry = Entry { at: charge.at, event: attempt(id, charge.amount) }
+  if model.verdicts.has(id) {
+    expect real.authorize(id, charge) fails :duplicate_id
+  } else if model.problem(entry) is not none {
+    expect real.authorize(id, charge) fails :out_of_order
+  } else {
+    expected = model.verdict(charge.amount, charge.at)
+    expect real.authorize(id, charge) == expected
+    if expected.refusals.is_empty() { model.record(entry) }
+  }
+}
+
+test "record, replay and authorize reject just the entries that the model does" {
+  set_time_limit(120s)
+  problems = List.filled_by(300, seed => seed).flat_map(seed => compare_careless_caller(seed))
+
+  // mandate.tests has a total that's too large.
+  for problem in Problem.all { expect problem == :total_too_large or problems.has(problem) }
 }

@@ -36,13 +36,35 @@ pub type Mandate {
     if old @permission.is_revoked { @permission.is_revoked }
   }
 
+  // No event changes the company's rules, the schedule or the term.
+  claim every pub method {
+    identical(@rules, old @rules)
+      and identical(@schedule, old @schedule)
+      and @permission.starts == old @permission.starts
+      and @permission.expires == old @permission.expires
+  }
+
 const empty_ledger = Ledger()
 
 pub fn Mandate.new(rules: Rules, terms: Terms) -> Mandate {
+  claim result.is_under(rules, terms)
+
   schedule = terms.schedule
   starts = schedule.start_of_day(schedule.first_day)
   expires = terms.expires.map(day => schedule.start_of_day(day))
   Mandate { rules, schedule, permission: Permission(terms.limit, starts, expires) }
+}
+
+// True if the mandate has these rules and this schedule, and its term starts and ends at local
+// midnight on the signed dates.
+pub spec fn Mandate.is_under(self, rules: Rules, terms: Terms) -> Bool {
+  identical(@rules, rules)
+    and identical(@schedule, terms.schedule)
+    and @schedule.day_begins_at(@schedule.first_day, @permission.starts)
+    and match terms.expires {
+      some(day) => @permission.expires is some(end) and @schedule.day_begins_at(day, end)
+      none => @permission.expires is none
+    }
 }
 
 // `index` is the entry's position in the history as it was given.
@@ -50,6 +72,7 @@ pub data BadEntry { index: Size, problem: Problem }
 
 // Records a whole history in order of time. Entries with the same time keep their order.
 pub fn replay(rules: Rules, terms: Terms, entries: [Entry]) -> Mandate fails BadEntry {
+  claim if succeeds { result.is_under(rules, terms) }
   claim if succeeds and entries.any(entry => entry.event is :revoke) {
     result.permission.is_revoked
   }

@@ -19,7 +19,21 @@ pub fn Schedule.of(first_day: time.Date, period: Period, time_zone: Str) -> Sche
   Schedule { first_day, period, time_zone: try tzdata.load(time_zone) }
 }
 
-pub fn Schedule.start_of_day(self, day: time.Date) -> Moment { @time_zone.start_of_day(day) }
+pub fn Schedule.start_of_day(self, day: time.Date) -> Moment {
+  claim @day_begins_at(day, result)
+
+  @time_zone.start_of_day(day)
+}
+
+// True if this is the first instant at which the mandate's local date reaches `day`. The zone
+// library promises nothing for the calendar's first and last years.
+pub spec fn Schedule.day_begins_at(self, day: time.Date, at: Moment) -> Bool {
+  if 0 < day.year < 9999 {
+    not @time_zone.to_local(at).date.is_before(day) and every earlier: Moment {
+      if earlier < at { @time_zone.to_local(earlier).date.is_before(day) }
+    }
+  }
+}
 
 // Returns none for cycle 0, and for a cycle that would start after the year 9999.
 pub fn Schedule.first_day_of(self, cycle: Cycle) -> time.Date? {
@@ -34,13 +48,21 @@ pub fn Schedule.first_day_of(self, cycle: Cycle) -> time.Date? {
   }
 }
 
-pub fn Schedule.cycle_at(self, at: Moment) -> Cycle { @search(at, 0, beyond_last_cycle) }
+pub fn Schedule.cycle_at(self, at: Moment) -> Cycle {
+  // The cycle's first day has begun, and the next one's hasn't.
+  claim result == 0 or (@first_day_of(result) is some(day) and @start_of_day(day) <= at)
+  claim if @first_day_of(result + 1) is some(next) { at < @start_of_day(next) }
+
+  @search(at, 0, beyond_last_cycle)
+}
 
 // Finds the last cycle in low..high that has started, given that `low` has.
 fn Schedule.search(self, at: Moment, low: Cycle, high: Cycle) -> Cycle {
   require low < high
   decreases high - low
   claim low <= result < high
+  claim result == low or @has_started(result, at)
+  claim result + 1 == high or not @has_started(result + 1, at)
 
   if high - low == 1 { return low }
   middle = low + (high - low) / 2

@@ -4,6 +4,7 @@ import ./charge { Amount, Charge, Refusal }
 import ./company { Rules }
 import ./history { Announcement, Collection, Decline, Entry, Problem }
 import ./ledger { Ledger }
+import ./meaning
 import ./notice { Notice }
 import ./permission { Amendment, Permission }
 import ./retries { Failure }
@@ -27,6 +28,9 @@ pub type Mandate {
   amendment_ids: Set<Text> = Set(),
   notice_cycles: Map<Text, Cycle> = Map(),
   pub readonly last_event: Moment? = none,
+  // What was signed, and every entry that has been recorded since. These exist only in proofs.
+  pub readonly signed_limit: ProofOnly<Amount>,
+  pub readonly history: ProofOnly<List<Entry>> = proof_only([]),
 }
   claim every cycle, book in @ledgers {
     every _, notice in book.notices { @schedule.cycle_at(notice.due) == cycle }
@@ -44,15 +48,35 @@ pub type Mandate {
       and @permission.expires == old @permission.expires
   }
 
+  // The mandate stays just what its history says, and nothing is ever dropped from that history.
+  claim every pub method {
+    if (old self).follows_history() { @follows_history() }
+  }
+
+  claim every pub method {
+    @signed_limit == old @signed_limit and (old @history).is_prefix_of(@history)
+  }
+
+pub spec fn Mandate.follows_history(self) -> Bool {
+  limit = meaning.limit(@signed_limit, @history)
+  @permission.is_revoked == meaning.is_revoked(@history)
+    and @permission.pause == meaning.pause(@history)
+    and @permission.version.limit == limit.in_force
+    and @permission.unconfirmed_raise == limit.unconfirmed_raise
+    and @last_event == @history.last()?.at
+}
+
 const empty_ledger = Ledger()
 
 pub fn Mandate.new(rules: Rules, terms: Terms) -> Mandate {
   claim result.is_under(rules, terms)
+  claim result.history.is_empty() and result.follows_history()
 
   schedule = terms.schedule
   starts = schedule.start_of_day(schedule.first_day)
   expires = terms.expires.map(day => schedule.start_of_day(day))
-  Mandate { rules, schedule, permission: Permission(terms.limit, starts, expires) }
+  permission = Permission(terms.limit, starts, expires)
+  Mandate { rules, schedule, permission, signed_limit: proof_only(terms.limit) }
 }
 
 // True if the mandate has these rules and this schedule, and its term starts and ends at local
@@ -60,6 +84,7 @@ pub fn Mandate.new(rules: Rules, terms: Terms) -> Mandate {
 pub spec fn Mandate.is_under(self, rules: Rules, terms: Terms) -> Bool {
   identical(@rules, rules)
     and identical(@schedule, terms.schedule)
+    and @signed_limit == terms.limit
     and @schedule.day_begins_at(@schedule.first_day, @permission.starts)
     and match terms.expires {
       some(day) => @permission.expires is some(end) and @schedule.day_begins_at(day, end)
@@ -72,7 +97,11 @@ pub data BadEntry { index: Size, problem: Problem }
 
 // Records a whole history in order of time. Entries with the same time keep their order.
 pub fn replay(rules: Rules, terms: Terms, entries: [Entry]) -> Mandate fails BadEntry {
-  claim if succeeds { result.is_under(rules, terms) }
+  claim if succeeds { result.is_under(rules, terms) and result.follows_history() }
+
+  // No entry is left out, repeated or moved.
+  claim if succeeds { result.history == entries.sorted_by(entry => entry.at) }
+
   claim if succeeds and entries.any(entry => entry.event is :revoke) {
     result.permission.is_revoked
   }
@@ -83,9 +112,10 @@ pub fn replay(rules: Rules, terms: Terms, entries: [Entry]) -> Mandate fails Bad
   }
 
   var mandate = Mandate(rules, terms)
-  var order = List.filled_by(entries.size, index => index)
-  order.sort_by(index => entries[index].at)
+  order = order_of(entries)
   for done, index in order {
+    invariant mandate.follows_history()
+    invariant mandate.history == order[..done].map(earlier => entries[earlier])
     invariant every earlier in order[..done] {
       if entries[earlier].event is :revoke { mandate.permission.is_revoked }
     }
@@ -94,6 +124,30 @@ pub fn replay(rules: Rules, terms: Terms, entries: [Entry]) -> Mandate fails Bad
   }
 
   mandate
+}
+
+// Returns the entries' positions, in the order in which they're recorded.
+fn order_of(entries: [Entry]) -> List<Int> {
+  claim every index in result { 0 <= index < entries.size }
+  claim result.map(index => entries[index]) == entries.sorted_by(entry => entry.at)
+
+  var order = List.filled_by(entries.size, index => index)
+  spec unsorted = order
+  order.sort_by(index => entries[index].at)
+
+  spec ordered = order.map(index => entries[index])
+  prove every j in 0..order.size {
+    every i in 0..j { order[i] < order[j] or ordered[i].at < ordered[j].at }
+  }
+
+  proof keeps_ties_by_indexes(ordered, entries, order, (a, b) => a.at < b.at)
+  proof stable_sorts_agree(
+    ordered,
+    entries.sorted_by(entry => entry.at),
+    entries,
+    (a, b) => a.at < b.at,
+  )
+  order
 }
 
 // Decides whether the charge may be made. It can't be dated before the last event, since the answer
@@ -204,6 +258,7 @@ fn Mandate.ledger(self, cycle: Cycle) -> read Ledger { @ledgers.get(cycle) else 
 // money.
 pub fn Mandate.record(edit self, entry: Entry) fails Problem {
   claim if fails { identical(self, old self) }
+  claim if succeeds { @history == old @history + [entry] }
   claim if succeeds and entry.event is :revoke { @permission.is_revoked }
 
   // The limit only rises when the customer confirms an amendment that asked for just that limit.
@@ -251,6 +306,7 @@ pub fn Mandate.record(edit self, entry: Entry) fails Problem {
   }
 
   @last_event = at
+  @history = proof_only(@history + [entry])
 }
 
 fn Mandate.check_order(self, at: Moment) fails Problem {

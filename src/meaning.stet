@@ -1,0 +1,44 @@
+// What a history says, for claims to compare a mandate with. Each history here is in the order in
+// which it's recorded. None of this is built, and it mustn't call the code that it judges.
+import ./charge { Amount }
+import ./history { Entry }
+import ./permission { Amendment, Pause }
+
+pub spec fn is_revoked(history: [Entry]) -> Bool { history.any(entry => entry.event is :revoke) }
+
+// The latest pause or resumption decides.
+pub spec fn pause(history: [Entry]) -> Pause {
+  last = history.last() else return :not_paused
+  match last.event {
+    :pause(request) => if request.until is some(end) { :until(end) } else { :until_resumed }
+    :resume => :not_paused
+    else => pause(history[..history.size - 1])
+  }
+}
+
+pub spec data Limit { in_force: Int, unconfirmed_raise: Amendment? }
+
+pub spec fn limit(signed: Amount, history: [Entry]) -> Limit {
+  last = history.last() else return Limit { in_force: signed, unconfirmed_raise: none }
+  before = limit(signed, history[..history.size - 1])
+  match last.event {
+    :amend(raise) if raise.limit > before.in_force => Limit { ..before, unconfirmed_raise: raise }
+    :amend(cut) => Limit { in_force: cut.limit, unconfirmed_raise: none }
+    :confirm_amendment(confirmed) => {
+      raise = before.unconfirmed_raise else return before
+      if raise.id != confirmed.id { return before }
+      Limit { in_force: raise.limit, unconfirmed_raise: none }
+    }
+    else => before
+  }
+}
+
+// If I set a limit and confirm nothing afterward, no later event gets above it.
+pub proof fn a_limit_holds(signed: Amount, earlier: [Entry], set: Entry, later: [Entry]) {
+  require not later.any(entry => entry.event is :confirm_amendment(_))
+  claim if set.event is :amend(amendment) {
+    limit(signed, earlier + [set] + later).in_force <= amendment.limit
+  }
+
+  if later.size > 0 { a_limit_holds(signed, earlier, set, later[..later.size - 1]) }
+}

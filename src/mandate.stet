@@ -3,7 +3,7 @@ import time
 import ./charge { Amount, Charge, Refusal }
 import ./company { Rules }
 import ./history { Announcement, Collection, Decline, Entry, Problem }
-import ./ledger { Ledger }
+import ./ledger { Attempt, Ledger, Outcome }
 import ./meaning
 import ./notice { Notice }
 import ./permission { Amendment, Permission }
@@ -36,6 +36,21 @@ pub type Mandate {
     every _, notice in book.notices { @schedule.cycle_at(notice.due) == cycle }
   }
 
+  claim every cycle, book in @ledgers {
+    every _, attempt in book.attempts { @schedule.cycle_at(attempt.charge.at) == cycle }
+  }
+
+  // An id leads to the one cycle that has its notice or its attempt.
+  claim every cycle, book in @ledgers {
+    every id, _ in book.notices { @notice_cycles.get(id) == cycle }
+  }
+
+  claim every cycle, book in @ledgers {
+    every id, _ in book.attempts {
+      @verdicts.get(id) is some(verdict) and verdict.cycle == cycle
+    }
+  }
+
   claim every pub method {
     if old @permission.is_revoked { @permission.is_revoked }
   }
@@ -64,6 +79,19 @@ pub spec fn Mandate.follows_history(self) -> Bool {
     and @permission.version.limit == limit.in_force
     and @permission.unconfirmed_raise == limit.unconfirmed_raise
     and @last_event == @history.last()?.at
+    and (every id: Text { @notice(id) == meaning.notice(@history, id) })
+    and (every id: Text {
+      @attempt(id) == meaning.attempt(@history, id, @verdicts.get(id)?.notice)
+    })
+}
+
+pub spec fn Mandate.notice(self, id: Text) -> Notice? {
+  @ledger(try @notice_cycles.get(id)).notices.get(id)
+}
+
+pub spec fn Mandate.attempt(self, id: Text) -> Attempt? {
+  verdict = try @verdicts.get(id)
+  @ledger(verdict.cycle).attempts.get(id)
 }
 
 const empty_ledger = Ledger()
@@ -298,8 +326,8 @@ pub fn Mandate.record(edit self, entry: Entry) fails Problem {
     :resume => @permission.set_pause(:not_paused)
     :revoke => @permission.revoke()
     :notice(announcement) => @announce(announcement, at)
-    :confirm_notice(notice) => @ledgers[@cycle_of_notice(notice.id)].confirm_notice(notice.id)
-    :withdraw_notice(notice) => @ledgers[@cycle_of_notice(notice.id)].withdraw_notice(notice.id)
+    :confirm_notice(notice) => @confirm_notice(notice.id)
+    :withdraw_notice(notice) => @withdraw_notice(notice.id)
     :attempt(attempt) => @add_attempt(attempt.id, Charge { amount: attempt.amount, at })
     :succeeded(attempt) => @succeed(attempt.id)
     :failed(decline) => @decline(decline, at)
@@ -334,6 +362,12 @@ fn Mandate.pause(edit self, until: Moment?, at: Moment) fails Problem {
 
 // A notice belongs to the cycle in which it's due, which may be later than the one it's sent in.
 fn Mandate.announce(edit self, announcement: Announcement, sent: Moment) fails Problem {
+  claim if succeeds {
+    @notice(announcement.id) == Notice { amount: announcement.amount, sent, due: announcement.due }
+  }
+
+  claim @keeps_all_but_notice(old self, announcement.id)
+
   Announcement { id, amount, due } = announcement
   if @notice_cycles.has(id) { fail :duplicate_id }
   cycle = @schedule.cycle_at(due)
@@ -341,11 +375,31 @@ fn Mandate.announce(edit self, announcement: Announcement, sent: Moment) fails P
   @ledgers.get_or_insert(cycle, Ledger()).add_notice(id, Notice { amount, sent, due })
 }
 
+fn Mandate.confirm_notice(edit self, id: Str) fails Problem {
+  claim @notice(id) == (old self).notice(id).map(sent => Notice { ..sent, is_confirmed: true })
+  claim @keeps_all_but_notice(old self, id)
+
+  @ledgers[@cycle_of_notice(id)].confirm_notice(id)
+}
+
+fn Mandate.withdraw_notice(edit self, id: Str) fails Problem {
+  claim @notice(id) is none
+  claim @keeps_all_but_notice(old self, id)
+
+  @ledgers[@cycle_of_notice(id)].withdraw_notice(id)
+}
+
 fn Mandate.cycle_of_notice(self, id: Str) -> Cycle fails Problem {
   @notice_cycles.get(id) else fail :unknown_id
 }
 
 fn Mandate.add_attempt(edit self, id: Str, charge: Charge) fails Problem {
+  claim if succeeds {
+    not (old @verdicts).has(id) and @attempt(id) == Attempt { charge, notice: @verdicts[id].notice }
+  }
+
+  claim @keeps_all_but_attempt(old self, id)
+
   if @verdicts.has(id) { fail :duplicate_id }
   verdict = @assess(charge)
   if charge.amount > Int.max_value() - @ledger(verdict.cycle).committed { fail :total_too_large }
@@ -360,6 +414,12 @@ fn Mandate.cycle_of_attempt(self, id: Str) -> Cycle fails Problem {
 }
 
 fn Mandate.succeed(edit self, id: Str) fails Problem {
+  claim if succeeds {
+    @attempt(id) == meaning.settled((old self).attempt(id), :succeeded)
+  }
+
+  claim @keeps_all_but_attempt(old self, id)
+
   edit ledger = @ledgers[@cycle_of_attempt(id)]
   match ledger.attempts[id].outcome {
     :unknown => ledger.succeed(id)
@@ -369,11 +429,33 @@ fn Mandate.succeed(edit self, id: Str) fails Problem {
 }
 
 fn Mandate.decline(edit self, decline: Decline, at: Moment) fails Problem {
+  spec outcome = Outcome.failed(Failure { at, code: decline.code })
+
+  claim if succeeds {
+    @attempt(decline.id) == meaning.settled((old self).attempt(decline.id), outcome)
+  }
+
+  claim @keeps_all_but_attempt(old self, decline.id)
+
   edit ledger = @ledgers[@cycle_of_attempt(decline.id)]
   match ledger.attempts[decline.id].outcome {
     :unknown => ledger.decline(decline.id, Failure { at, code: decline.code })
     :failed(known) if known.code == decline.code => {}
     :failed(_) | :succeeded => fail :conflicting_result
+  }
+}
+
+spec fn Mandate.keeps_all_but_notice(self, before: Mandate, id: Text) -> Bool {
+  every other: Text {
+    @attempt(other) == before.attempt(other)
+      and (other == id or @notice(other) == before.notice(other))
+  }
+}
+
+spec fn Mandate.keeps_all_but_attempt(self, before: Mandate, id: Text) -> Bool {
+  every other: Text {
+    @notice(other) == before.notice(other)
+      and (other == id or @attempt(other) == before.attempt(other))
   }
 }
 

@@ -1,8 +1,11 @@
 // What a history says, for claims to compare a mandate with. Each history here is in the order in
 // which it's recorded. None of this is built, and it mustn't call the code that it judges.
-import ./charge { Amount }
+import ./charge { Amount, Charge }
 import ./history { Entry }
+import ./ledger { Attempt, Outcome }
+import ./notice { Notice }
 import ./permission { Amendment, Pause }
+import ./retries { Failure }
 
 pub spec fn is_revoked(history: [Entry]) -> Bool { history.any(entry => entry.event is :revoke) }
 
@@ -41,4 +44,36 @@ pub proof fn a_limit_holds(signed: Amount, earlier: [Entry], set: Entry, later: 
   }
 
   if later.size > 0 { a_limit_holds(signed, earlier, set, later[..later.size - 1]) }
+}
+
+// Returns none if the notice was never sent, or has been withdrawn.
+pub spec fn notice(history: [Entry], id: Text) -> Notice? {
+  last = try history.last()
+  before = notice(history[..history.size - 1], id)
+  match last.event {
+    :notice(it) if it.id == id => Notice { amount: it.amount, sent: last.at, due: it.due }
+    :confirm_notice(it) if it.id == id => Notice { ..try before, is_confirmed: true }
+    :withdraw_notice(it) if it.id == id => none
+    else => before
+  }
+}
+
+// Returns none if the attempt was never made. A history doesn't say which notice it took.
+pub spec fn attempt(history: [Entry], id: Text, taken: Text?) -> Attempt? {
+  last = try history.last()
+  before = attempt(history[..history.size - 1], id, taken)
+  match last.event {
+    :attempt(it) if it.id == id => {
+      Attempt { charge: Charge { amount: it.amount, at: last.at }, notice: taken }
+    }
+    :succeeded(it) if it.id == id => settled(before, :succeeded)
+    :failed(it) if it.id == id => settled(before, :failed(Failure { at: last.at, code: it.code }))
+    else => before
+  }
+}
+
+// Only an attempt's first result counts.
+pub spec fn settled(made: Attempt?, outcome: Outcome) -> Attempt? {
+  before = try made
+  if before.outcome is :unknown { Attempt { ..before, outcome } } else { before }
 }

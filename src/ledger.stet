@@ -21,6 +21,11 @@ pub type Ledger {
     if attempt.held_notice() is some(notice) { @used_notices.has(notice) }
   }
 
+  // A notice is only held back for an attempt that may have taken money.
+  claim every notice in @used_notices {
+    any _, attempt in @attempts { attempt.held_notice() == notice }
+  }
+
   // No two attempts that may have taken money share a notice.
   claim every id, attempt in @attempts {
     every other_id, other in @attempts {
@@ -79,6 +84,10 @@ pub fn Ledger.failures(self) -> List<Failure> {
   claim result.size == @attempts.values().count(attempt => attempt.outcome is :failed(_))
   claim every _, attempt in @attempts {
     if attempt.outcome is :failed(failure) { result.has(failure) }
+  }
+
+  claim every failure in result {
+    any _, attempt in @attempts { attempt.outcome == :failed(failure) }
   }
 
   @attempts.filter_map((_, attempt) => if attempt.outcome is :failed(failure) {

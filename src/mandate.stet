@@ -51,6 +51,13 @@ pub type Mandate {
     }
   }
 
+  // An attempt only takes a notice of its own cycle, so two cycles can't share one either.
+  claim every cycle, book in @ledgers {
+    every _, attempt in book.attempts {
+      if attempt.notice is some(id) { @notice_cycles.get(id) == cycle }
+    }
+  }
+
   claim every pub method {
     if old @permission.is_revoked { @permission.is_revoked }
   }
@@ -200,6 +207,7 @@ pub fn Mandate.decide(self, charge: Charge) -> Verdict fails Problem {
 
 // Decides, and records the charge as an attempt if it's approved, so that the next one counts it.
 pub fn Mandate.authorize(edit self, id: Str, charge: Charge) -> Verdict fails Problem {
+  claim fails == ((old @verdicts).has(id) or (old @last_event is some(last) and charge.at < last))
   claim if succeeds { result.is_approved() == (old self).allows(charge) }
   claim if fails or not result.is_approved() { identical(self, old self) }
   claim if succeeds and result.is_approved() {
@@ -280,11 +288,20 @@ fn Mandate.earliest_in(self, cycle: Cycle, charge: Charge) -> Moment? {
   }
 }
 
-fn Mandate.ledger(self, cycle: Cycle) -> read Ledger { @ledgers.get(cycle) else empty_ledger }
+fn Mandate.ledger(self, cycle: Cycle) -> read Ledger {
+  claim if @ledgers.get(cycle) is some(book) {
+    identical(result, book)
+  } else {
+    result.notices.is_empty() and result.attempts.is_empty()
+  }
+
+  @ledgers.get(cycle) else empty_ledger
+}
 
 // Adds the next event. An attempt is recorded even if it broke the rules, since it may have taken
 // money.
 pub fn Mandate.record(edit self, entry: Entry) fails Problem {
+  claim succeeds == (old self).accepts(entry)
   claim if fails { identical(self, old self) }
   claim if succeeds { @history == old @history + [entry] }
   claim if succeeds and entry.event is :revoke { @permission.is_revoked }
@@ -296,6 +313,18 @@ pub fn Mandate.record(edit self, entry: Entry) fails Problem {
       and raise.id == confirmed.id
       and raise.limit == @permission.version.limit
   }
+
+  // An attempt is flagged just if it would have been refused, and nothing changes that later.
+  claim if succeeds and entry.event is :attempt(attempt) {
+    charge = Charge { amount: attempt.amount, at: entry.at }
+    @verdicts.get(attempt.id) is some(verdict)
+      and verdict == (old self).assess(charge)
+      and verdict.is_approved() == (old self).allows(charge)
+      and @ledger(verdict.cycle).attempts.get(attempt.id)
+        == Attempt { charge, notice: verdict.notice }
+  }
+
+  claim every id, verdict in old @verdicts { @verdicts.get(id) == verdict }
 
   // An attempt is counted in its cycle at once, and only a failure takes anything off a cycle.
   claim if succeeds and entry.event is :attempt(attempt) {
@@ -335,6 +364,27 @@ pub fn Mandate.record(edit self, entry: Entry) fails Problem {
 
   @last_event = at
   @history = proof_only(@history + [entry])
+}
+
+// True if this could be the next entry, whether or not it's lawful.
+pub spec fn Mandate.accepts(self, entry: Entry) -> Bool {
+  entry.at >= (@last_event else entry.at) and match entry.event {
+    :amend(it) => not @amendment_ids.has(it.id)
+    :confirm_amendment(it) => @amendment_ids.has(it.id)
+    :pause(it) => if it.until is some(end) { end > entry.at } else { true }
+    :resume | :revoke => true
+    :notice(it) => not @notice_cycles.has(it.id)
+    :confirm_notice(it) | :withdraw_notice(it) => @notice_cycles.has(it.id)
+    :attempt(it) => {
+      total = @ledger(@schedule.cycle_at(entry.at)).committed + it.amount
+      not @verdicts.has(it.id) and total <= Int.max_value()
+    }
+    :succeeded(it) => @attempt(it.id) is some(made) and made.outcome is not :failed(_)
+    :failed(it) => {
+      @attempt(it.id) is some(made)
+        and (made.outcome is :unknown or (made.outcome is :failed(known) and known.code == it.code))
+    }
+  }
 }
 
 fn Mandate.check_order(self, at: Moment) fails Problem {

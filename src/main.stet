@@ -44,6 +44,20 @@ fn read(file: cli.File) -> List<u8> fails BadInput {
 }
 
 fn answer(command: Command) -> Answer fails BadInput {
+  claim if succeeds and command is :decide(_, _, amount, options) {
+    any load returned loaded {
+      any report.decision(_, asked) returned _ {
+        asked.amount == amount
+          and asked.at == (options.at else asked.at)
+          and result.is_lawful == loaded.allows(asked)
+      }
+    }
+  }
+
+  claim if succeeds and command is :replay(_, _) {
+    any load returned loaded { result.is_lawful == report.is_all_lawful(loaded) }
+  }
+
   match command {
     :decide(rules_file, mandate_file, amount, options) => {
       loaded = load(rules_file, mandate_file)
@@ -62,6 +76,18 @@ fn answer(command: Command) -> Answer fails BadInput {
 }
 
 fn main() -> u8 {
+  // Once there's an answer, the exit code follows it, unless it couldn't be written.
+  claim every answer returned found {
+    result
+      == if io.write_stdout returned _ {
+        if found.is_lawful { 0 } else { 1 }
+      } else {
+        3
+      }
+  }
+
+  claim if answer failed _ { result == 2 }
+
   command = cli.read<Command>("mandate") catch e { return cli.report(e) }
   found = answer(command) catch e {
     return io.report(2, "mandate: {system.unquoted_line(e.message)}")

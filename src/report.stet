@@ -21,7 +21,23 @@ pub data Retry { at: Moment, cycle: Cycle, notice: Text? }
 pub Decision is Json
 
 pub fn decision(mandate: Mandate, charge: Charge) -> Decision {
+  claim fails == (mandate.last_event is some(last) and charge.at < last)
   claim if succeeds { result.approved == mandate.allows(charge) }
+  claim if succeeds {
+    Decision { cycle, version, notice, refusals, .. } = result
+    mandate.decide(charge) == Verdict { cycle, version, notice, refusals }
+  }
+
+  // A refusal gives the first time that would be approved, with that time's own cycle and notice.
+  claim if succeeds and result.earliest_retry is some(offer) {
+    not result.approved and offer.at > charge.at and offer.is_lawful(mandate, charge.amount)
+  }
+
+  claim every at: Moment {
+    if succeeds and not result.approved and at >= charge.at and mandate.allows(charge.made_at(at)) {
+      result.earliest_retry is some(offer) and offer.at <= at
+    }
+  }
 
   verdict = mandate.decide(charge)
   Decision {
@@ -32,6 +48,17 @@ pub fn decision(mandate: Mandate, charge: Charge) -> Decision {
     refusals: verdict.refusals,
     earliest_retry: if verdict.is_approved() { none } else { retry(mandate, charge) },
   }
+}
+
+spec fn Retry.is_lawful(self, mandate: Mandate, amount: Amount) -> Bool {
+  charge = Charge { amount, at: @at }
+  mandate.allows(charge)
+    and @cycle == mandate.schedule.cycle_at(@at)
+    and @notice is some(id)
+    and mandate.ledgers.get(@cycle) is some(ledger)
+    and ledger.notices.get(id) is some(notice)
+    and notice.supports(mandate.rules, charge)
+    and every _, attempt in ledger.attempts { attempt.held_notice() != id }
 }
 
 fn retry(mandate: Mandate, charge: Charge) -> Retry? {
@@ -64,6 +91,19 @@ pub data AttemptLine {
 pub Statement is Json
 
 pub fn statement(mandate: Mandate) -> Statement {
+  // Every attempt is listed, with all that it broke, however it ended.
+  claim result.attempts.map(line => line.id) == mandate.verdicts.keys()
+  claim every line in result.attempts {
+    mandate.verdicts.get(line.id) == Verdict {
+      cycle: line.cycle,
+      version: line.version,
+      notice: line.notice,
+      refusals: line.violations,
+    }
+  }
+
+  claim result.is_lawful() == is_all_lawful(mandate)
+
   permission = mandate.permission
   Statement {
     revoked: permission.is_revoked,
@@ -75,6 +115,10 @@ pub fn statement(mandate: Mandate) -> Statement {
 }
 
 pub fn Statement.is_lawful(self) -> Bool { @attempts.all(line => line.violations.is_empty()) }
+
+pub spec fn is_all_lawful(mandate: Mandate) -> Bool {
+  every _, verdict in mandate.verdicts { verdict.refusals.is_empty() }
+}
 
 fn cycle_total(mandate: Mandate, cycle: Cycle) -> CycleTotal {
   ledger = mandate.ledgers[cycle]

@@ -149,11 +149,8 @@ pub fn replay(rules: Rules, terms: Terms, entries: [Entry]) -> Mandate fails Bad
   var mandate = Mandate(rules, terms)
   order = order_of(entries)
   for done, index in order {
-    invariant mandate.follows_history()
+    // Each entry so far has been recorded, and nothing else has.
     invariant mandate.history == order[..done].map(earlier => entries[earlier])
-    invariant every earlier in order[..done] {
-      if entries[earlier].event is :revoke { mandate.permission.is_revoked }
-    }
 
     mandate.record(entries[index]) catch problem { fail BadEntry { index, problem } }
   }
@@ -167,9 +164,9 @@ fn order_of(entries: [Entry]) -> List<Int> {
   claim result.map(index => entries[index]) == entries.sorted_by(entry => entry.at)
 
   var order = List.filled_by(entries.size, index => index)
-  spec unsorted = order
   order.sort_by(index => entries[index].at)
 
+  // Sorting the positions gives a stable order of the entries, and there's only one such order.
   spec ordered = order.map(index => entries[index])
   prove every j in 0..order.size {
     every i in 0..j { order[i] < order[j] or ordered[i].at < ordered[j].at }

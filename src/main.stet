@@ -76,7 +76,8 @@ fn answer(command: Command) -> Answer fails BadInput {
 }
 
 fn main() -> u8 {
-  // Once there's an answer, the exit code follows it, unless it couldn't be written.
+  // A valid command line is answered. The exit code follows the answer, if that could be written.
+  claim cli.read called and (cli.read failed _ or answer called)
   claim every answer returned found {
     result
       == if io.write_stdout returned _ {

@@ -19,13 +19,13 @@
 ## Other rules
 - Cycles start at midnight in the mandate's time zone. One that's due to start on a day that the month lacks starts on its last day. Cycle 0 is all the time before the mandate starts.
 - A day in a length of time is 24 hours, whatever the clocks do.
-- Events are replayed by time, and those with the same time in the order given.
+- Events are replayed by time, and those with the same time in the order given. Times are read to the microsecond, and any further digits are dropped.
 - A charge can't be dated before the history's last event. That's an error, and not a refusal.
-- Amendments, notices and attempts each have their own ids. A repeated id, or one that no earlier event has, is an error. A repeated result or confirmation changes nothing.
+- Amendments, notices and attempts each have their own ids, and a withdrawn notice keeps its id. A repeated id, or one that no earlier event has, is an error. A repeated result or confirmation changes nothing.
 - An amendment changes only the limit. It replaces any raise that's still waiting, and confirming the replaced one does nothing. A confirmed raise applies to the current cycle too.
 - Confirming a raise doesn't confirm a large charge, nor the other way around. `confirm_above` applies to each charge, and not to the cycle's total.
 - A new pause replaces the one in force. A pause that ends no later than it starts is an error. Pauses don't move cycles or cancel notices.
 - A new notice adds a bill. To correct a notice, withdraw it and send another.
 - A charge takes the unused notice of its cycle that has the fewest faults, then the nearest amount, then the earliest due time, then the first id. An attempt that broke the rules uses up that notice too, so the same bill isn't collected again.
 - A retry's wait runs from the cycle's latest `failed` event, and not from its attempt.
-- An unknown field in either file is an error.
+- An unknown or repeated field in either file is an error.

@@ -86,6 +86,11 @@ pub spec fn Mandate.follows_history(self) -> Bool {
     and @permission.version.limit == limit.in_force
     and @permission.unconfirmed_raise == limit.unconfirmed_raise
     and @last_event == @history.last()?.at
+    and (every id: Text {
+      @amendment_ids.has(id) == meaning.has_amendment(@history, id)
+    })
+    and (every id: Text { @notice_cycles.has(id) == meaning.has_notice(@history, id) })
+    and (every id: Text { @verdicts.has(id) == meaning.has_attempt(@history, id) })
     and (every id: Text { @notice(id) == meaning.notice(@history, id) })
     and (every id: Text {
       @attempt(id) == meaning.attempt(@history, id, @verdicts.get(id)?.notice)

@@ -9,6 +9,19 @@ import ./retries { Failure }
 
 pub spec fn is_revoked(history: [Entry]) -> Bool { history.any(entry => entry.event is :revoke) }
 
+pub spec fn has_amendment(history: [Entry], id: Text) -> Bool {
+  history.any(entry => entry.event is :amend(it) and it.id == id)
+}
+
+// A notice keeps its id after it's withdrawn.
+pub spec fn has_notice(history: [Entry], id: Text) -> Bool {
+  history.any(entry => entry.event is :notice(it) and it.id == id)
+}
+
+pub spec fn has_attempt(history: [Entry], id: Text) -> Bool {
+  history.any(entry => entry.event is :attempt(it) and it.id == id)
+}
+
 // The latest pause or resumption decides.
 pub spec fn pause(history: [Entry]) -> Pause {
   last = history.last() else return :not_paused

@@ -195,6 +195,20 @@ test "the earliest retry is after the notice, the wait and the pause" {
   expect mandate.retry("01-12 12:00", 100) == on("01-20 00:00")
 }
 
+test "a second failure doesn't cut the first one's wait short" {
+  var mandate = Mandate(Rules { ..rules, retry_waits: [72h, 24h] }, terms())
+  mandate.add("01-05 09:00", notice("gym", 40, on("01-10 09:00")))
+  mandate.add("01-05 09:00", notice("locker", 10, on("01-10 09:00")))
+  mandate.add("01-10 09:00", attempt("a", 40))
+  mandate.add("01-10 09:00", attempt("b", 10))
+  mandate.add("01-11 09:00", failed("a"))
+  expect mandate.retry("01-11 09:00", 40) == on("01-14 09:00")
+
+  mandate.add("01-11 09:05", failed("b"))
+  expect mandate.ask("01-13 09:00", 40) == [:retry_too_soon]
+  expect mandate.retry("01-13 09:00", 40) == on("01-14 09:00")
+}
+
 test "a retry that would fall in the next cycle needs that cycle's notice" {
   var mandate = announced(100)
   mandate.add("01-30 09:00", attempt("a", 100))

@@ -126,6 +126,41 @@ test "the library agrees with the model, on approvals and on every kind of refus
   for reason in Refusal.all { expect answers.has([reason]) }
 }
 
+// Returns how many times it found that the retry rules held back. It doesn't use the model, which
+// could share a mistake with the library.
+fn check_that_waits_hold(seed: Int) -> Int {
+  var rng = random.new(seed)
+  calendar = calendars.utc
+  tick = calendar.tick
+  var real = Mandate(random_rules(edit rng, tick), terms_of(calendar))
+  var now = calendar.starts(), past = List<Entry>(), held_back = Set<Moment>()
+  while now < calendar.expires() {
+    if random_event(edit rng, past, now, tick) is some(event) {
+      real.record(Entry { at: now, event })
+      past.push(Entry { at: now, event })
+    }
+
+    for ticks in 0..4 {
+      at = now + tick * ticks
+      refusals = real.decide(Charge { amount: 1, at }).refusals
+      if refusals.any(reason => reason is :retry_too_soon | :retries_exhausted | :final_decline) {
+        held_back.add(at)
+      } else {
+        expect not held_back.has(at)
+      }
+    }
+
+    if rng.below(3) == 0 { now += tick }
+  }
+
+  held_back.size
+}
+
+test "once the retry rules refuse a time, no later event frees it" {
+  set_time_limit(120s)
+  expect List.filled_by(300, seed => seed).sum(seed => check_that_waits_hold(seed)) > 1000
+}
+
 // All kinds of event share a few ids, so that many are repeated, unknown or contradictory.
 fn careless_event(edit rng: Rng, now: Moment, tick: Duration) -> Event {
   id = "{rng.below(6)}"

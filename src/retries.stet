@@ -30,3 +30,18 @@ pub spec fn may_try(rules: Rules, failures: [Failure], at: Moment) -> Bool {
       and every code in rules.final_declines { failure.code != code }
   }
 }
+
+// Bad news never brings a retry forward: a time that was refused stays refused after another
+// attempt fails, wherever that attempt comes in the cycle.
+pub proof fn a_failure_never_ends_a_wait(
+  rules: Rules,
+  before: [Failure],
+  latest: Failure,
+  after: [Failure],
+  at: Moment,
+) {
+  require every failure in before + after { failure.at <= latest.at }
+  claim if not may_try(rules, before + after, at) {
+    not may_try(rules, before + [latest] + after, at)
+  }
+}

@@ -27,5 +27,5 @@
 - A new pause replaces the one in force. A pause that ends no later than it starts is an error. Pauses don't move cycles or cancel notices.
 - A new notice adds a bill. To correct a notice, withdraw it and send another.
 - A charge takes the unused notice of its cycle that has the fewest faults, then the nearest amount, then the earliest due time, then the first id. An attempt that broke the rules uses up that notice too, so the same bill isn't collected again.
-- A retry's wait runs from the cycle's latest `failed` event, and not from its attempt.
+- A wait runs from its `failed` event, and not from the attempt. If two waits overlap, both have to end.
 - An unknown or repeated field in either file is an error.

@@ -90,6 +90,12 @@ pub fn Ledger.failures(self) -> List<Failure> {
     any _, attempt in @attempts { attempt.outcome == :failed(failure) }
   }
 
+  // Two failures may be alike, and each of them takes a wait.
+  claim every failure: Failure {
+    result.count(listed => listed == failure)
+      == @attempts.values().count(attempt => attempt.outcome == :failed(failure))
+  }
+
   @attempts.filter_map((_, attempt) => if attempt.outcome is :failed(failure) {
     failure
   } else {

@@ -223,7 +223,12 @@ fn Model.retry_fault(self, failures: [Entry], at: Moment) -> Refusal? {
     }
   }
 
-  if failures.is_empty() { return none }
-  wait = @rules.retry_waits.get(failures.size - 1) else return :retries_exhausted
-  if failures.any(failure => at - failure.at < wait) { :retry_too_soon } else { none }
+  if failures.size > @rules.retry_waits.size { return :retries_exhausted }
+
+  // The nth wait is over once n failures are at least that old.
+  for index, wait in @rules.retry_waits[..failures.size] {
+    if failures.count(failure => at - failure.at >= wait) <= index { return :retry_too_soon }
+  }
+
+  none
 }

@@ -18,16 +18,66 @@ pub fn refusal(rules: Rules, failures: [Failure], at: Moment) -> Refusal? {
   none
 }
 
+// The first failure starts the first wait, the second starts the second, and each runs in full.
 // Returns none if nothing has failed, or if no retry is left to wait for.
 pub fn wait_ends(rules: Rules, failures: [Failure]) -> Moment? {
-  latest = try failures.max_by(failure => failure.at)
-  latest.at + try rules.retry_waits.get(failures.size - 1)
+  claim (result is none) == (failures.is_empty() or failures.size > rules.retry_waits.size)
+  claim every at: Moment {
+    if result is some(end) { (end <= at) == has_waited(rules, failures, at) }
+  }
+
+  if failures.size > rules.retry_waits.size { return none }
+  in_order = failures.sorted_by(failure => failure.at)
+  prove every at: Moment {
+    every index in 0..failures.size {
+      wait = rules.retry_waits[index]
+      (in_order[index].at + wait <= at)
+        == (failures.count(failure => failure.at + wait <= at) > index)
+    }
+  } by {
+    the_oldest_come_first(failures, in_order, index, rules.retry_waits[index], at)
+  }
+
+  List.filled_by(in_order.size, index => in_order[index].at + rules.retry_waits[index]).max()
+}
+
+proof fn the_oldest_come_first(
+  failures: [Failure],
+  in_order: [Failure],
+  index: Int,
+  wait: Duration,
+  at: Moment,
+) {
+  require is_permutation(in_order, failures), 0 <= index < in_order.size
+  require every j in 0..in_order.size {
+    every i in 0..j { in_order[i].at <= in_order[j].at }
+  }
+
+  claim (in_order[index].at + wait <= at)
+    == (failures.count(failure => failure.at + wait <= at) > index)
+
+  prove failures.count(failure => failure.at + wait <= at)
+    == in_order.count(failure => failure.at + wait <= at)
+
+  if in_order[index].at + wait <= at {
+    count_join(in_order[..index + 1], in_order[index + 1..], failure => failure.at + wait <= at)
+    prove in_order[..index + 1].count(failure => failure.at + wait <= at) == index + 1
+  } else {
+    count_join(in_order[..index], in_order[index..], failure => failure.at + wait <= at)
+    prove in_order[index..].count(failure => failure.at + wait <= at) == 0
+  }
+}
+
+// The nth wait is over once n failures are at least that old.
+spec fn has_waited(rules: Rules, failures: [Failure], at: Moment) -> Bool {
+  failures.size <= rules.retry_waits.size and every index in 0..failures.size {
+    failures.count(failure => failure.at + rules.retry_waits[index] <= at) > index
+  }
 }
 
 pub spec fn may_try(rules: Rules, failures: [Failure], at: Moment) -> Bool {
-  failures.size <= rules.retry_waits.size and every failure in failures {
-    failure.at + rules.retry_waits[failures.size - 1] <= at
-      and every code in rules.final_declines { failure.code != code }
+  has_waited(rules, failures, at) and every failure in failures {
+    every code in rules.final_declines { failure.code != code }
   }
 }
 

@@ -4,7 +4,7 @@ const rules = Rules { notice_period: 24h, retry_waits: [24h, 72h], final_decline
 
 fn failure(time: Str, code: Text? = none) -> Failure { Failure { at: on(time), code } }
 
-test "each failure has its own wait, counted from the latest" {
+test "each failure has its own wait, in the order that they became known" {
   once = [failure("01-10 09:00", "no_funds")]
   expect refusal(rules, once, on("01-11 08:59")) == :retry_too_soon
   expect refusal(rules, once, on("01-11 09:00")) is none

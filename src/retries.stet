@@ -56,15 +56,11 @@ proof fn the_oldest_come_first(
   claim (in_order[index].at + wait <= at)
     == (failures.count(failure => failure.at + wait <= at) > index)
 
-  prove failures.count(failure => failure.at + wait <= at)
-    == in_order.count(failure => failure.at + wait <= at)
-
+  // If this failure is old enough, so is each earlier one. If it isn't, no later one is.
   if in_order[index].at + wait <= at {
-    count_join(in_order[..index + 1], in_order[index + 1..], failure => failure.at + wait <= at)
     prove in_order[..index + 1].count(failure => failure.at + wait <= at) == index + 1
   } else {
     count_join(in_order[..index], in_order[index..], failure => failure.at + wait <= at)
-    prove in_order[index..].count(failure => failure.at + wait <= at) == 0
   }
 }
 

@@ -104,6 +104,17 @@ test "bad input gets no answer, and says where the mistake is" with scenarios {
   })
 }
 
+test "a bad time zone or expiry is named in the complaint" with scenarios {
+  with_tool(() => {
+    write_file("zone", gym_json.replace("Europe/London", "London"))
+    write_file("term", gym_json.replace(`"period"`, `"expires": "2026-10-01", "period"`))
+    expect run_command("replay rules zone")
+      == complains(`zone: "time_zone": must be a zone's name, such as Europe/London`)
+    expect run_command("replay rules term")
+      == complains(`term: "expires": must be after the day that the mandate starts`)
+  })
+}
+
 test "an approval that can't be printed doesn't exit with 0" with scenarios {
   with_tool(() => {
     process = start_command("decide rules gym 4500 --at 2026-11-09T00:00:00Z")

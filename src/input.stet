@@ -2,6 +2,7 @@
 // rule or expiry would otherwise be dropped.
 import format
 import json { Json }
+import system
 import time
 import ./charge { Amount }
 import ./company { Rules, Span, Threshold }
@@ -29,7 +30,7 @@ data RulesFile is Json {
 }
 
 pub fn read_rules(source: [u8]) -> Rules {
-  file = json.decode_strict<RulesFile>(source)
+  file = decode<RulesFile>(source)
   Rules {
     notice_period: file.notice_period.span,
     notice_valid_for: file.notice_valid_for?.span,
@@ -51,16 +52,25 @@ data MandateFile is Json {
 }
 
 pub fn read_mandate(source: [u8]) -> (Terms, List<Entry>) {
-  file = json.decode_strict<MandateFile>(source)
-  schedule = Schedule.of(file.starts, file.period, file.time_zone) else fail json.Error {
-    path: "time_zone",
-    reason: "must be a zone's name, such as Europe/London",
-  }
+  file = decode<MandateFile>(source)
+  schedule = Schedule.of(file.starts, file.period, file.time_zone)
+    else fail bad_field("time_zone", "must be a zone's name, such as Europe/London")
 
   if file.expires is some(day) and day <= file.starts {
-    fail json.Error { path: "expires", reason: "must be after the day that the mandate starts" }
+    fail bad_field("expires", "must be after the day that the mandate starts")
   }
 
   terms = Terms { schedule, limit: file.limit, expires: file.expires }
   (terms, file.history.map(entry => Entry { at: entry.at, event: entry.event.value }))
+}
+
+fn bad_field(path: Str, reason: LogLine) -> json.Error { showing_path(json.Error { path, reason }) }
+
+fn decode<T: Json + Owned>(source: [u8]) -> T {
+  json.decode_strict<T>(source) catch e { fail showing_path(e) }
+}
+
+// Left to itself, an error may print its path as *, which doesn't say what to correct.
+fn showing_path(error: json.Error) -> json.Error {
+  error.with_logged_path(system.unquoted_line(error.path))
 }

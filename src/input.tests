@@ -31,7 +31,7 @@ test "rules that are missing, negative or misspelled are refused" {
     (`{"notice_period": "1h", "retry_waits": ["soon"]}`, "retry_waits[0]"),
     (`{"notice_period": "1h", "confirm_abve": 5}`, "confirm_abve"),
   )
-  expect read_rules(source) fails json.Error(e) and e.path == path
+  expect read_rules(source) fails json.Error(e) and e.path == path and e.logged_path() == path
 }
 
 fn with_event(fields: Str) -> Text {
@@ -102,7 +102,8 @@ test "a bad mandate is refused, with the place of the mistake" {
     (`"amount": 5`, `"amount": 5, "cycle": 1`, "history[0].cycle"),
     ("attempt", "revoked", "history[0].type"),
     ("+01:00", "", "history[0].at"),
+    (`"x"`, `"\ud800"`, "history[0].id"),
   )
   source = with_event(`"type": "attempt", "id": "x", "amount": 5`).replace(good, bad)
-  expect read_mandate(source) fails json.Error(e) and e.path == path
+  expect read_mandate(source) fails json.Error(e) and e.path == path and e.logged_path() == path
 }

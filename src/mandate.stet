@@ -2,7 +2,7 @@
 import time
 import ./charge { Amount, Charge, Refusal }
 import ./company { Rules }
-import ./history { Announcement, Collection, Decline, Entry, Problem }
+import ./history { Announcement, Collection, Decline, Entry, Event, Problem }
 import ./ledger { Attempt, Ledger, Outcome }
 import ./meaning
 import ./notice { Notice }
@@ -192,6 +192,7 @@ fn order_of(entries: [Entry]) -> List<Int> {
 pub fn Mandate.decide(self, charge: Charge) -> Verdict fails Problem {
   claim fails == (@last_event is some(last) and charge.at < last)
   claim if succeeds { result.is_approved() == @allows(charge) }
+  claim if succeeds { result.cycle == @schedule.cycle_at(charge.at) }
   claim if succeeds and @permission.is_revoked { not result.is_approved() }
 
   // An approval names a notice that supports the charge, and that no other charge may have used.
@@ -218,6 +219,12 @@ pub fn Mandate.authorize(edit self, id: Str, charge: Charge) -> Verdict fails Pr
       and attempt.exposure() == charge.amount
       and attempt.held_notice() is not none
       and attempts.values().sum(each => each.exposure()) <= old @permission.version.limit
+  }
+
+  // An approval adds just that charge to the history.
+  claim if succeeds and result.is_approved() {
+    made = Event.attempt(Collection { id, amount: charge.amount })
+    @history == old @history + [Entry { at: charge.at, event: made }]
   }
 
   // A caller who repeats a request mustn't take a refusal to mean that the first one wasn't made.

@@ -1,11 +1,18 @@
 # Notes
 
 ## Open questions about the spec
-- **Which cycle does a late retry belong to?** We count every attempt in the cycle in which it's made. So a January bill that's retried in February needs a February notice and uses February's limit. Carrying it back would let two cycles' limits be taken within one cycle.
+- **Should a revocation that arrives late still count at once?** `record` fails on any event that's dated before the last one, even a revocation, and the mandate goes on approving until the caller replays the whole history. The command always does that. `record` could instead take a revocation whatever its time.
+- **Should an attempt name its bill?** It doesn't, so we pick its notice, and that can go wrong in three ways, all within each cycle's limit. A notice id on each attempt, and on each correction, would settle them.
+  - A bill that's due on February 1 and taken unlawfully on January 31 leaves its notice unused, so it's approved again in February.
+  - If a notice is corrected after it's been charged, the new one is approved as a second bill.
+  - A charge for less than its notice may take another bill's notice that's nearer in amount, and that bill may then be refused.
+- **Which cycle does a late retry belong to?** We count every attempt in the cycle in which it's made. So a January bill that's retried in February needs a February notice and uses February's limit. Carrying it back would let two cycles' limits be taken within one cycle. As it is, a bill whose wait runs past the end of its cycle gets no retry.
 - **What if the history shows an attempt that broke the rules?** The money may have moved, so we count it like any other, and report what it broke. The limit is a promise about what we approve.
 - **What if the limit is lowered below what the cycle has already collected?** The lower limit applies at once, and the cycle gets nothing more. No refund is worked out.
-- **Are retries counted for each bill or for each cycle?** For each cycle, so that a new notice can't reset them. Each cycle starts afresh, even after a final decline.
-- **Can a result be reversed?** Refunds and chargebacks aren't modeled. A history that gives one attempt two different results, or two different decline codes, is rejected, and so gets no approvals.
+- **Are retries counted for each bill or for each cycle?** For each cycle, so that a new notice can't reset them. So if two bills fail together and the rules allow one retry, neither gets it. Each cycle starts afresh, even after a final decline: if January's attempt comes back `account_closed` in February, February's charge is still approved.
+- **Can a result be reversed?** Refunds and chargebacks aren't modeled. A history that gives one attempt two different results, or two different decline codes, is rejected, and so gets no approvals. But `record` rejects only the second result. If a success follows a failure, that money isn't counted, and it's up to the caller to stop.
+- **Does the library have to be a package?** It's modules in the command's src/, which another project has to copy, since `stet add` refuses this folder. Making it a package would move them to the top, and change how the command is built and how its scripts are run.
+- **Can one cycle have tens of thousands of bills?** We assume not. README.md gives the times, and going further would take an index of the unused notices.
 
 ## Rules that must always hold
 1. I'm never charged more in a cycle than I permitted, counting attempts whose results aren't known yet.
@@ -22,10 +29,10 @@
 - Events are replayed by time, and those with the same time in the order given. Times are read to the microsecond, and any further digits are dropped.
 - A charge can't be dated before the history's last event. That's an error, and not a refusal.
 - Amendments, notices and attempts each have their own ids, and a withdrawn notice keeps its id. A repeated id, or one that no earlier event has, is an error. A repeated result or confirmation changes nothing.
-- An amendment changes only the limit. It replaces any raise that's still waiting, and confirming the replaced one does nothing. A confirmed raise applies to the current cycle too.
+- An amendment changes only the limit. It replaces any raise that's still waiting, and confirming the replaced one does nothing. A confirmed raise applies to the current cycle too. Version 1 is always dated from the mandate's start, so a version that took effect before then has an earlier date.
 - Confirming a raise doesn't confirm a large charge, nor the other way around. `confirm_above` applies to each charge, and not to the cycle's total.
-- A new pause replaces the one in force. A pause that ends no later than it starts is an error. Pauses don't move cycles or cancel notices.
+- A new pause replaces the one in force, even if it ends sooner. A pause that ends no later than it starts is an error. Pauses don't move cycles or cancel notices.
 - A new notice adds a bill. To correct a notice, withdraw it and send another.
-- A charge takes the unused notice of its cycle that has the fewest faults, then the nearest amount, then the earliest due time, then the first id. An attempt that broke the rules uses up that notice too, so the same bill isn't collected again.
+- A charge takes the unused notice of its cycle that has the fewest faults, then the nearest amount, then the earliest due time, then the first id. An attempt that broke the rules uses up that notice too.
 - A wait runs from its `failed` event, and not from the attempt. If two waits overlap, both have to end.
 - An unknown or repeated field in either file is an error.

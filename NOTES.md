@@ -6,13 +6,6 @@
   - A bill that's due on February 1 and taken unlawfully on January 31 leaves its notice unused, so it's approved again in February.
   - If a notice is corrected after it's been charged, the new one is approved as a second bill.
   - A charge for less than its notice may take another bill's notice that's nearer in amount, and that bill may then be refused.
-- **Which cycle does a late retry belong to?** We count every attempt in the cycle in which it's made. So a January bill that's retried in February needs a February notice and uses February's limit. Carrying it back would let two cycles' limits be taken within one cycle. As it is, a bill whose wait runs past the end of its cycle gets no retry.
-- **What if the history shows an attempt that broke the rules?** The money may have moved, so we count it like any other, and report what it broke. The limit is a promise about what we approve.
-- **What if the limit is lowered below what the cycle has already collected?** The lower limit applies at once, and the cycle gets nothing more. No refund is worked out.
-- **Are retries counted for each bill or for each cycle?** For each cycle, so that a new notice can't reset them. So if two bills fail together and the rules allow one retry, neither gets it. Each cycle starts afresh, even after a final decline: if January's attempt comes back `account_closed` in February, February's charge is still approved.
-- **Can a result be reversed?** Refunds and chargebacks aren't modeled. A history that gives one attempt two different results, or two different decline codes, is rejected, and so gets no approvals. But `record` rejects only the second result. If a success follows a failure, that money isn't counted, and it's up to the caller to stop.
-- **Does the library have to be a package?** It's modules in the command's src/, which another project has to copy, since `stet add` refuses this folder. Making it a package would move them to the top, and change how the command is built and how its scripts are run.
-- **Can one cycle have tens of thousands of bills?** We assume not. README.md gives the times, and going further would take an index of the unused notices.
 
 ## Rules that must always hold
 1. I'm never charged more in a cycle than I permitted, counting attempts whose results aren't known yet.
@@ -34,5 +27,12 @@
 - A new pause replaces the one in force, even if it ends sooner. A pause that ends no later than it starts is an error. Pauses don't move cycles or cancel notices.
 - A new notice adds a bill. To correct a notice, withdraw it and send another.
 - A charge takes the unused notice of its cycle that has the fewest faults, then the nearest amount, then the earliest due time, then the first id. An attempt that broke the rules uses up that notice too.
+- An attempt that broke the rules is flagged, and counted like any other, since the money may have moved. The limit is a promise about what we approve.
+- A lower limit applies at once. If the cycle has already collected more, it gets nothing further, and no refund is worked out.
+- An attempt counts in the cycle in which it's made. So a January bill that's retried in February needs a February notice and uses February's limit, and a bill whose wait runs past the end of its cycle gets no retry under its notice.
+- Retries and final declines go by cycle, and not by bill, so a new notice can't reset them. If two bills fail together and the rules allow one retry, neither gets it. Each cycle starts afresh: if January's attempt comes back `account_closed`, February's charge is still approved.
+- A result can't be reversed, and refunds and chargebacks aren't modeled. A history that gives one attempt two different results, or two different decline codes, is rejected.
 - A wait runs from its `failed` event, and not from the attempt. If two waits overlap, both have to end.
 - An unknown or repeated field in either file is an error.
+- The library is modules to copy, and not a package.
+- A cycle with tens of thousands of bills may be slow. README.md gives the times.

@@ -97,6 +97,25 @@ test "no charge is approved after revocation, though its notice was sent" {
   expect mandate.ask("01-10 08:59", 100) fails :out_of_order
 }
 
+test "nothing is approved once a late revocation, pause or success has been rejected" {
+  (time, event, problem) = each(
+    ("01-06 08:59", Event.revoke, Problem.out_of_order),
+    ("01-06 08:59", pause(none), Problem.out_of_order),
+    ("01-07 09:00", succeeded("a"), Problem.conflicting_result),
+  )
+  var mandate = Mandate(Rules { ..rules, confirm_above: none }, Terms { ..terms(), limit: 10_000 })
+  mandate.add("01-02 09:00", notice("jan", 3000, on("01-05 09:00")))
+  mandate.add("01-05 09:00", attempt("a", 3000))
+  mandate.add("01-06 09:00", failed("a"))
+  charge = Charge { amount: 3000, at: on("01-10 09:00") }
+  expect mandate.decide(charge).is_approved()
+
+  expect mandate.add(time, event) fails Problem(found) and found == problem
+  expect mandate.decide(charge) fails Problem(error) and "{error.message}".contains("replay")
+  expect mandate.earliest_retry(charge) fails Problem(_)
+  expect mandate.authorize("b", charge) fails Problem(_)
+}
+
 test "a higher limit applies only after the customer confirms it" {
   var mandate = announced(120)
   mandate.add("01-06 09:00", amend("up", 120))

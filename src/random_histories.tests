@@ -234,3 +234,48 @@ test "record, replay and authorize reject just the entries that the model does" 
   // mandate.tests has a total that's too large.
   for problem in Problem.all { expect problem == :total_too_large or problems.has(problem) }
 }
+
+// Returns how many questions it asked after an entry had been rejected. It doesn't use the model.
+fn check_that_rejections_stop_answers(seed: Int) -> Int {
+  var rng = random.new(seed)
+  calendar = calendars.utc
+  tick = calendar.tick
+  var real = Mandate(random_rules(edit rng, tick), terms_of(calendar))
+  var now = calendar.starts(), past = List<Entry>(), has_missed = false, asked = 0
+  while now < calendar.expires() {
+    is_careless = rng.below(8) == 0
+    at = if is_careless { now - tick * rng.below(2) } else { now }
+    event = if is_careless {
+      careless_event(edit rng, at, tick)
+    } else {
+      random_event(edit rng, past, at, tick) else continue
+    }
+
+    {
+      real.record(Entry { at, event })
+      past.push(Entry { at, event })
+    } catch _ {
+      has_missed = true
+    }
+
+    charge = Charge { amount: 1 + rng.below(5), at: now }
+    if has_missed {
+      expect real.decide(charge) fails Problem(_)
+      expect real.earliest_retry(charge) fails Problem(_)
+      expect real.authorize("{rng.below(99)}", charge) fails Problem(_)
+      asked += 1
+    } else {
+      _ = real.decide(charge)
+    }
+
+    if rng.below(2) == 0 { now += tick }
+  }
+
+  asked
+}
+
+test "after any rejected entry, no charge gets an answer, whatever is recorded later" {
+  set_time_limit(120s)
+  asked = List.filled_by(300, seed => seed).sum(seed => check_that_rejections_stop_answers(seed))
+  expect asked > 1000
+}

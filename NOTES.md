@@ -1,7 +1,6 @@
 # Notes
 
 ## Open questions about the spec
-- **Should a revocation that arrives late still count at once?** `record` fails on any event that's dated before the last one, even a revocation, and the mandate goes on approving until the caller replays the whole history. The command always does that. `record` could instead take a revocation whatever its time.
 - **Should an attempt name its bill?** It doesn't, so we pick its notice, and that can go wrong in three ways, all within each cycle's limit. A notice id on each attempt, and on each correction, would settle them.
   - A bill that's due on February 1 and taken unlawfully on January 31 leaves its notice unused, so it's approved again in February.
   - If a notice is corrected after it's been charged, the new one is approved as a second bill.
@@ -15,12 +14,14 @@
 5. I'm not charged twice on one notice.
 6. A failed charge isn't retried sooner or more often than the company's rules allow.
 7. The retry time that a merchant is given is lawful, and no earlier time is.
+8. A mandate that has missed an event approves nothing until its history is replayed.
 
 ## Other rules
 - Cycles start at midnight in the mandate's time zone. One that's due to start on a day that the month lacks starts on its last day. Cycle 0 is all the time before the mandate starts.
 - A day in a length of time is 24 hours, whatever the clocks do.
 - Events are replayed by time, and those with the same time in the order given. Times are read to the microsecond, and any further digits are dropped.
 - A charge can't be dated before the history's last event. That's an error, and not a refusal.
+- A mandate that has missed an event still records later ones. It judges an attempt among them by the events that it has, so only the replayed mandate's verdicts are to be trusted.
 - Amendments, notices and attempts each have their own ids, and a withdrawn notice keeps its id. A repeated id, or one that no earlier event has, is an error. A repeated result or confirmation changes nothing.
 - An amendment changes only the limit. It replaces any raise that's still waiting, and confirming the replaced one does nothing. A confirmed raise applies to the current cycle too. Version 1 is always dated from the mandate's start, so a version that took effect before then has an earlier date.
 - Confirming a raise doesn't confirm a large charge, nor the other way around. `confirm_above` applies to each charge, and not to the cycle's total.

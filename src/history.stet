@@ -35,4 +35,5 @@ pub table Problem    | message: LogLine {
   conflicting_result | "the attempt already has a different result"
   empty_pause        | "a pause has to end after it starts"
   total_too_large    | "the cycle's attempts add up to more than 64 bits can hold"
+  needs_replay       | "the mandate has missed an event, so replay its history"
 }

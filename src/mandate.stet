@@ -28,6 +28,8 @@ pub type Mandate {
   amendment_ids: Set<Text> = Set(),
   notice_cycles: Map<Text, Cycle> = Map(),
   pub readonly last_event: Moment? = none,
+  // True once `record` has rejected an entry, which may have been a revocation or a payment.
+  pub readonly has_missed_event: Bool = false,
   // What was signed, and every entry that has been recorded since. These exist only in proofs.
   pub readonly signed_limit: ProofOnly<Amount>,
   pub readonly history: ProofOnly<List<Entry>> = proof_only([]),
@@ -60,6 +62,10 @@ pub type Mandate {
 
   claim every pub method {
     if old @permission.is_revoked { @permission.is_revoked }
+  }
+
+  claim every pub method {
+    if old @has_missed_event { @has_missed_event }
   }
 
   // No event changes the company's rules, the schedule or the term.
@@ -110,7 +116,7 @@ const empty_ledger = Ledger()
 
 pub fn Mandate.new(rules: Rules, terms: Terms) -> Mandate {
   claim result.is_under(rules, terms)
-  claim result.history.is_empty() and result.follows_history()
+  claim result.history.is_empty() and result.follows_history() and not result.has_missed_event
 
   schedule = terms.schedule
   starts = schedule.start_of_day(schedule.first_day)
@@ -141,6 +147,7 @@ pub fn replay(rules: Rules, terms: Terms, entries: [Entry]) -> Mandate fails Bad
 
   // No entry is left out, repeated or moved.
   claim if succeeds { result.history == entries.sorted_by(entry => entry.at) }
+  claim if succeeds { not result.has_missed_event }
 
   claim if succeeds and entries.any(entry => entry.event is :revoke) {
     result.permission.is_revoked
@@ -190,7 +197,8 @@ fn order_of(entries: [Entry]) -> List<Int> {
 // Decides whether the charge may be made. It can't be dated before the last event, since the answer
 // would then overlook a revocation or an attempt that's already known.
 pub fn Mandate.decide(self, charge: Charge) -> Verdict fails Problem {
-  claim fails == (@last_event is some(last) and charge.at < last)
+  claim succeeds == @can_decide(charge)
+  claim if @has_missed_event { fails :needs_replay }
   claim if succeeds { result.is_approved() == @allows(charge) }
   claim if succeeds { result.cycle == @schedule.cycle_at(charge.at) }
   claim if succeeds and @permission.is_revoked { not result.is_approved() }
@@ -204,13 +212,24 @@ pub fn Mandate.decide(self, charge: Charge) -> Verdict fails Problem {
       and every _, attempt in book.attempts { attempt.held_notice() != id }
   }
 
-  @check_order(charge.at)
+  @check_charge(charge)
   @assess(charge)
+}
+
+// True if the charge gets an answer, whether that's an approval or a refusal.
+pub spec fn Mandate.can_decide(self, charge: Charge) -> Bool {
+  not @has_missed_event and charge.at >= (@last_event else charge.at)
+}
+
+fn Mandate.check_charge(self, charge: Charge) fails Problem {
+  if @has_missed_event { fail :needs_replay }
+  @check_order(charge.at)
 }
 
 // Decides, and records the charge as an attempt if it's approved, so that the next one counts it.
 pub fn Mandate.authorize(edit self, id: Str, charge: Charge) -> Verdict fails Problem {
-  claim fails == ((old @verdicts).has(id) or (old @last_event is some(last) and charge.at < last))
+  claim succeeds == ((old self).can_decide(charge) and not (old @verdicts).has(id))
+  claim if old @has_missed_event { fails :needs_replay } else { not @has_missed_event }
   claim if succeeds { result.is_approved() == (old self).allows(charge) }
   claim if fails or not result.is_approved() { identical(self, old self) }
   claim if succeeds and result.is_approved() {
@@ -227,6 +246,8 @@ pub fn Mandate.authorize(edit self, id: Str, charge: Charge) -> Verdict fails Pr
     @history == old @history + [Entry { at: charge.at, event: made }]
   }
 
+  if @has_missed_event { fail :needs_replay }
+
   // A caller who repeats a request mustn't take a refusal to mean that the first one wasn't made.
   if @verdicts.has(id) { fail :duplicate_id }
   verdict = @decide(charge)
@@ -241,7 +262,8 @@ pub fn Mandate.authorize(edit self, id: Str, charge: Charge) -> Verdict fails Pr
 // nothing else happened. That may be in a later cycle that has a notice. Returns none if waiting
 // won't help.
 pub fn Mandate.earliest_retry(self, charge: Charge) -> Moment? fails Problem {
-  claim fails == (@last_event is some(last) and charge.at < last)
+  claim succeeds == @can_decide(charge)
+  claim if @has_missed_event { fails :needs_replay }
   claim if succeeds and result is some(at) { at >= charge.at and @allows(charge.made_at(at)) }
   claim every at: Moment {
     if succeeds and at >= charge.at and @allows(charge.made_at(at)) {
@@ -249,7 +271,7 @@ pub fn Mandate.earliest_retry(self, charge: Charge) -> Moment? fails Problem {
     }
   }
 
-  @check_order(charge.at)
+  @check_charge(charge)
 
   from = charge.made_at(max(charge.at, @permission.ready_at()))
   var first: Moment? = none
@@ -308,10 +330,14 @@ fn Mandate.ledger(self, cycle: Cycle) -> read Ledger {
 }
 
 // Adds the next event. An attempt is recorded even if it broke the rules, since it may have taken
-// money.
+// money. If the entry is rejected, the mandate decides no more charges, and has to be replayed.
 pub fn Mandate.record(edit self, entry: Entry) fails Problem {
   claim succeeds == (old self).accepts(entry)
-  claim if fails { identical(self, old self) }
+  claim @has_missed_event == (fails or old @has_missed_event)
+  claim if fails {
+    identical(self, Mandate { ..old self, has_missed_event: true })
+  }
+
   claim if succeeds { @history == old @history + [entry] }
   claim if succeeds and entry.event is :revoke { @permission.is_revoked }
 
@@ -355,6 +381,16 @@ pub fn Mandate.record(edit self, entry: Entry) fails Problem {
     }
   }
 
+  @apply(entry) catch problem {
+    @has_missed_event = true
+    fail problem
+  }
+
+  @last_event = entry.at
+  @history = proof_only(@history + [entry])
+}
+
+fn Mandate.apply(edit self, entry: Entry) fails Problem {
   at = entry.at
   @check_order(at)
   match entry.event {
@@ -370,9 +406,6 @@ pub fn Mandate.record(edit self, entry: Entry) fails Problem {
     :succeeded(attempt) => @succeed(attempt.id)
     :failed(decline) => @decline(decline, at)
   }
-
-  @last_event = at
-  @history = proof_only(@history + [entry])
 }
 
 // True if this could be the next entry, whether or not it's lawful.

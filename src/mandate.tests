@@ -112,8 +112,18 @@ test "nothing is approved once a late revocation, pause or success has been reje
 
   expect mandate.add(time, event) fails Problem(found) and found == problem
   expect mandate.decide(charge) fails Problem(error) and "{error.message}".contains("replay")
-  expect mandate.earliest_retry(charge) fails Problem(_)
-  expect mandate.authorize("b", charge) fails Problem(_)
+  expect mandate.earliest_retry(charge) fails :needs_replay
+  expect mandate.authorize(each("a", "b"), charge) fails :needs_replay
+}
+
+test "an authorize that fails for its own id or time leaves the mandate usable" {
+  var mandate = announced(100)
+  mandate.add("01-06 09:00", attempt("a", 100))
+  mandate.add("01-06 09:00", failed("a"))
+  charge = Charge { amount: 100, at: on("01-10 09:00") }
+  expect mandate.authorize("a", charge) fails :duplicate_id
+  expect mandate.authorize("b", charge.made_at(on("01-06 08:59"))) fails :out_of_order
+  expect mandate.authorize("b", charge).is_approved()
 }
 
 test "a higher limit applies only after the customer confirms it" {

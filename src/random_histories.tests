@@ -192,7 +192,10 @@ fn compare_careless_caller(seed: Int) -> List<Problem?> {
     problem = model.problem(entry)
     problems.push(problem)
     if problem is some(expected) {
-      expect real.record(entry) fails Problem(found) and found == expected
+      // A copy rejects it, so that the mandate itself can go on authorizing.
+      var rejecting = copy real
+      expect rejecting.record(entry) fails Problem(found) and found == expected
+      expect report.statement(rejecting) == model.statement()
       if expected != :out_of_order {
         expect mandate.replay(rules, terms, model.entries + [entry]) fails BadEntry(bad)
           and bad == BadEntry { index: model.entries.size, problem: expected }
@@ -231,8 +234,10 @@ test "record, replay and authorize reject just the entries that the model does" 
   set_time_limit(120s)
   problems = List.filled_by(300, seed => seed).flat_map(seed => compare_careless_caller(seed))
 
-  // mandate.tests has a total that's too large.
-  for problem in Problem.all { expect problem == :total_too_large or problems.has(problem) }
+  // mandate.tests has a total that's too large, and only a charge can need a replay.
+  for problem in Problem.all {
+    expect problem is :total_too_large | :needs_replay or problems.has(problem)
+  }
 }
 
 // Returns how many questions it asked after an entry had been rejected. It doesn't use the model.
@@ -260,9 +265,9 @@ fn check_that_rejections_stop_answers(seed: Int) -> Int {
 
     charge = Charge { amount: 1 + rng.below(5), at: now }
     if has_missed {
-      expect real.decide(charge) fails Problem(_)
-      expect real.earliest_retry(charge) fails Problem(_)
-      expect real.authorize("{rng.below(99)}", charge) fails Problem(_)
+      expect real.decide(charge) fails :needs_replay
+      expect real.earliest_retry(charge) fails :needs_replay
+      expect real.authorize("{rng.below(99)}", charge) fails :needs_replay
       asked += 1
     } else {
       _ = real.decide(charge)

@@ -21,7 +21,7 @@ pub data Retry { at: Moment, cycle: Cycle, notice: Text? }
 pub Decision is Json
 
 pub fn decision(mandate: Mandate, charge: Charge) -> Decision {
-  claim fails == (mandate.last_event is some(last) and charge.at < last)
+  claim succeeds == mandate.can_decide(charge)
   claim if succeeds { result.approved == mandate.allows(charge) }
   claim if succeeds {
     Decision { cycle, version, notice, refusals, .. } = result

@@ -167,9 +167,9 @@ test "an unlawful attempt among lawful ones exits with 1, however it ended" with
   )
   (at, violation) =
     each(("2026-10-07T09:00:00Z", "notice_used"), ("2026-11-07T09:00:00Z", "retry_too_soon"))
-  attempt = `{"at": "TIME", "type": "attempt", "id": "extra", "amount": 1}`.replace("TIME", at)
+  extra = `{"at": "TIME", "type": "attempt", "id": "extra", "amount": 1}`.replace("TIME", at)
   with_tool(() => {
-    add_to_gym(attempt + result)
+    add_to_gym(extra + result)
     replayed = run_command("replay rules gym")
     expect replayed.exit_code == 1 and replayed.stdout.contains(violation)
   })
@@ -188,5 +188,70 @@ test "a stop that comes after every attempt refuses the next, but isn't a violat
     decided = run_command("decide rules gym 4500 --at 2026-11-09T00:00:00Z")
     expect decided.exit_code == 1 and decided.stdout.contains(refusal)
     expect run_command("replay rules gym").exit_code == 0
+  })
+}
+
+// Writes the files "rules" and "bills", for a mandate of up to 10,000 a month from January 2027.
+fn write_bills(history: [Text]) {
+  write_file("rules", `{"notice_period": "24h", "retry_waits": ["2d"]}`)
+  write_file(
+    "bills",
+    `{"starts": "2027-01-01", "period": {"months": 1}, "time_zone": "UTC", "limit": 10000, `
+      + "\"history\": [{history.join(", ")}]}",
+  )
+}
+
+// Returns 09:00 on a day of 2027, such as "02-01".
+fn morning(day: Str) -> Text { "2027-{day}T09:00:00Z" }
+
+fn event(day: Str, kind: Str, id: Str, fields: Str = "") -> Text {
+  "\{\"at\": \"{morning(day)}\", \"type\": \"{kind}\", \"id\": \"{id}\"{fields}}"
+}
+
+fn optional_field(name: Str, value: Str?) -> Text {
+  if value is some(text) { ", \"{name}\": \"{text}\"" } else { "" }
+}
+
+fn notice(day: Str, id: Str, amount: Int, due: Str) -> Text {
+  event(day, "notice", id, ", \"amount\": {amount}, \"due\": \"{morning(due)}\"")
+}
+
+fn attempt(day: Str, id: Str, amount: Int, named: Str? = none) -> Text {
+  event(day, "attempt", id, ", \"amount\": {amount}" + optional_field("notice", named))
+}
+
+fn decide(day: Str, arguments: Str) -> CommandResult {
+  run_command("decide rules bills {arguments} --at {morning(day)}")
+}
+
+test "a bill that was taken before its cycle began isn't approved again" with scenarios {
+  with_tool(() => {
+    write_bills([
+      notice("01-20", "feb", 3000, due: "02-01"),
+      attempt("01-31", "a", 3000, named: "feb"),
+      event("02-01", "succeeded", "a"),
+    ])
+    expect decide("02-02", "3000")
+      == prints(1, `{"approved":false,"cycle":2,"version":1,"refusals":["notice_used"]}`)
+  })
+}
+
+test "a bill that's taken early doesn't use up another bill's notice" with scenarios {
+  with_tool(() => {
+    write_bills([
+      notice("01-02", "big", 3000, due: "01-05"),
+      notice("01-02", "small", 500, due: "01-10"),
+      attempt("01-06", "a", 500, named: "small"),
+      attempt("01-07", "b", 3000),
+    ])
+    expect run_command("replay rules bills") == prints(
+      1,
+      `{"revoked":false,"versions":[{"number":1,"limit":10000,"since":"2027-01-01T00:00:00.000Z"}],`
+        + `"cycles":[{"cycle":1,"first_day":"2027-01-01","collected":0,"unknown":3500}],`
+        + `"attempts":[{"id":"a","at":"2027-01-06T09:00:00.000Z","amount":500,"outcome":"unknown",`
+        + `"cycle":1,"version":1,"notice":"small","violations":["notice_not_due"]},`
+        + `{"id":"b","at":"2027-01-07T09:00:00.000Z","amount":3000,"outcome":"unknown",`
+        + `"cycle":1,"version":1,"notice":"big","violations":[]}]}`,
+    )
   })
 }

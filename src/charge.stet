@@ -3,7 +3,8 @@
 // Money is counted in the currency's smallest unit, such as cents.
 pub type Amount = Int where it >= 1
 
-pub data Charge { amount: Amount, at: Moment }
+// `notice` is the id of the notice that the charge is for. Without it, one is chosen.
+pub data Charge { amount: Amount, at: Moment, notice: Text? = none }
 
 pub fn Charge.made_at(self, at: Moment) -> Charge { Charge { ..self, at } }
 

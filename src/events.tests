@@ -17,6 +17,10 @@ pub fn notice(id: Str, amount: Amount, due: Moment) -> Event {
 
 pub fn confirm_notice(id: Str) -> Event { :confirm_notice(Reference { id }) }
 pub fn withdraw_notice(id: Str) -> Event { :withdraw_notice(Reference { id }) }
-pub fn attempt(id: Str, amount: Amount) -> Event { :attempt(Collection { id, amount }) }
+
+pub fn attempt(id: Str, amount: Amount, named: Text? = none) -> Event {
+  :attempt(Collection { id, amount, notice: named })
+}
+
 pub fn succeeded(id: Str) -> Event { :succeeded(Reference { id }) }
 pub fn failed(id: Str, code: Text? = none) -> Event { :failed(Decline { id, code }) }

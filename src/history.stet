@@ -25,7 +25,7 @@ pub data Reference { id: Text }
 
 pub data PauseRequest { until: Moment? = none }
 pub data Announcement { id: Text, amount: Amount, due: Moment }
-pub data Collection { id: Text, amount: Amount }
+pub data Collection { id: Text, amount: Amount, notice: Text? = none }
 pub data Decline { id: Text, code: Text? = none }
 
 pub table Problem    | message: LogLine {

@@ -23,16 +23,27 @@ fn random_rules(edit rng: Rng, tick: Duration) -> Rules {
   }
 }
 
+fn notice_ids(past: [Entry]) -> List<Text> {
+  past.filter_map(it => if it.event is :notice(sent) { sent.id } else { none })
+}
+
+// Half of the time, returns the id of a recent notice, whatever has become of it.
+fn random_name(edit rng: Rng, past: [Entry]) -> Text? {
+  if rng.below(2) == 0 { return none }
+  notices = notice_ids(past)
+  try rng.choice(notices.last_items(4))
+}
+
 // Returns none if there's nothing for the chosen kind of event to refer to.
 fn random_event(edit rng: Rng, past: [Entry], now: Moment, tick: Duration) -> Event? {
   id = "{past.size}"
   amendments = past.filter_map(it => if it.event is :amend(made) { made.id } else { none })
-  notices = past.filter_map(it => if it.event is :notice(sent) { sent.id } else { none })
+  notices = notice_ids(past)
   attempts = past.filter_map(it => if it.event is :attempt(made) { made.id } else { none })
   unsettled = attempts.filter(attempt_id => not past.any(it => is_result_of(it.event, attempt_id)))
   match rng.below(100) {
     0..=24 => notice(id, 1 + rng.below(5), now + tick * (rng.below(8) - 1))
-    25..=44 => attempt(id, 1 + rng.below(4))
+    25..=44 => attempt(id, 1 + rng.below(4), random_name(edit rng, past))
     45..=59 => failed(try rng.choice(unsettled), if rng.below(6) == 0 { "closed" } else { none })
     60..=65 => succeeded(try rng.choice(unsettled))
     66..=73 => amend(id, 1 + rng.below(12))
@@ -283,4 +294,55 @@ test "after any rejected entry, no charge gets an answer, whatever is recorded l
   set_time_limit(120s)
   asked = List.filled_by(300, seed => seed).sum(seed => check_that_rejections_stop_answers(seed))
   expect asked > 1000
+}
+
+// Keeps a merchant's own books beside the mandate, and returns how many approvals it checked
+// against them. It doesn't use the model.
+fn check_that_bills_are_charged_once(seed: Int) -> Int {
+  var rng = random.new(seed)
+  calendar = calendars.utc
+  tick = calendar.tick
+  var real = Mandate(random_rules(edit rng, tick), terms_of(calendar))
+  var now = calendar.starts() - tick * 2, past = List<Entry>(), approvals = 0
+
+  // The bill of each notice, and of each attempt that may have taken money.
+  var bills = Map<Text, Text>(), charged = Map<Text, Text>()
+  while now < calendar.expires() {
+    event = random_event(edit rng, past, now, tick) else continue
+    real.record(Entry { at: now, event })
+    past.push(Entry { at: now, event })
+    match event {
+      :notice(sent) => bills[sent.id] = sent.id
+      :attempt(made) => {
+        taken = made.notice else real.verdicts[made.id].notice
+        if taken is some(id) { charged[made.id] = bills[id] }
+      }
+      :failed(decline) => _ = charged.swap_remove(decline.id)
+      else => {}
+    }
+
+    for ticks in 0..4 {
+      named = random_name(edit rng, past)
+      verdict = real.decide(Charge { amount: 1, at: now + tick * ticks, notice: named })
+      id = (named else verdict.notice) else continue
+      is_charged = charged.values().has(bills[id])
+      if verdict.is_approved() {
+        expect not is_charged
+        approvals += 1
+      }
+
+      // Nor is a bill refused for the sake of another one's attempt.
+      if verdict.refusals.has(:notice_used) { expect is_charged }
+    }
+
+    if rng.below(2) == 0 { now += tick }
+  }
+
+  approvals
+}
+
+test "no bill is approved while an attempt on it may have taken money" {
+  set_time_limit(120s)
+  approvals = List.filled_by(300, seed => seed).sum(seed => check_that_bills_are_charged_once(seed))
+  expect approvals > 1000
 }

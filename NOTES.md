@@ -1,17 +1,14 @@
 # Notes
 
 ## Open questions about the spec
-- **Should an attempt name its bill?** It doesn't, so we pick its notice, and that can go wrong in three ways, all within each cycle's limit. A notice id on each attempt, and on each correction, would settle them.
-  - A bill that's due on February 1 and taken unlawfully on January 31 leaves its notice unused, so it's approved again in February.
-  - If a notice is corrected after it's been charged, the new one is approved as a second bill.
-  - A charge for less than its notice may take another bill's notice that's nearer in amount, and that bill may then be refused.
+None.
 
 ## Rules that must always hold
 1. I'm never charged more in a cycle than I permitted, counting attempts whose results aren't known yet.
 2. A higher limit applies only after I confirm it.
 3. Once I revoke, no charge is approved, even if its notice was already sent.
 4. I'm not charged without notice in good time, during a pause, or for a large amount that I haven't confirmed.
-5. I'm not charged twice on one notice.
+5. No charge is approved on a notice while another attempt on it has succeeded or has no result.
 6. A failed charge isn't retried sooner or more often than the company's rules allow.
 7. The retry time that a merchant is given is lawful, and no earlier time is.
 8. A mandate that has missed an event approves nothing until its history is replayed.
@@ -27,10 +24,12 @@
 - Confirming a raise doesn't confirm a large charge, nor the other way around. `confirm_above` applies to each charge, and not to the cycle's total.
 - A new pause replaces the one in force, even if it ends sooner. A pause that ends no later than it starts is an error. Pauses don't move cycles or cancel notices.
 - A new notice adds a bill. To correct a notice, withdraw it and send another.
-- A charge takes the unused notice of its cycle that has the fewest faults, then the nearest amount, then the earliest due time, then the first id. An attempt that broke the rules uses up that notice too.
+- A charge that names no notice takes the unused notice of its cycle that has the fewest faults, then the nearest amount, then the earliest due time, then the first id. An attempt that broke the rules uses up that notice too.
+- If a charge names a withdrawn notice, its only reason about notices is `no_notice`. Otherwise, if the notice is used, it's `notice_used`. Otherwise the usual ones apply, with `notice_not_due` before the notice's cycle and `notice_lapsed` after it.
+- Lawful or not, an attempt holds the notice that it names, in whichever cycle that's due, and even if it's withdrawn. So unlawful attempts may share a notice, which stays used until all of them have failed.
 - An attempt that broke the rules is flagged, and counted like any other, since the money may have moved. The limit is a promise about what we approve.
 - A lower limit applies at once. If the cycle has already collected more, it gets nothing further, and no refund is worked out.
-- An attempt counts in the cycle in which it's made. So a January bill that's retried in February needs a February notice and uses February's limit, and a bill whose wait runs past the end of its cycle gets no retry under its notice.
+- For the limit and for retries, an attempt counts in the cycle in which it's made, whichever notice it names. So a January bill that's retried in February needs a February notice and uses February's limit, and a bill whose wait runs past the end of its cycle gets no retry under its notice.
 - Retries and final declines go by cycle, and not by bill, so a new notice can't reset them. If two bills fail together and the rules allow one retry, neither gets it. Each cycle starts afresh: if January's attempt comes back `account_closed`, February's charge is still approved.
 - A result can't be reversed, and refunds and chargebacks aren't modeled. A history that gives one attempt two different results, or two different decline codes, is rejected.
 - A wait runs from its `failed` event, and not from the attempt. If two waits overlap, both have to end.

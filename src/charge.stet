@@ -8,6 +8,9 @@ pub data Charge { amount: Amount, at: Moment, notice: Text? = none }
 
 pub fn Charge.made_at(self, at: Moment) -> Charge { Charge { ..self, at } }
 
+// A charge that names a notice can rest on no other.
+pub fn Charge.may_take(self, notice: Str) -> Bool { @notice is none or @notice == notice }
+
 pub type Refusal =
   | revoked
   | not_started
@@ -15,7 +18,7 @@ pub type Refusal =
   | paused
   | over_limit  // the cycle would collect more than its limit
   | no_notice
-  | notice_used        // each notice has a charge that succeeded, or may yet
+  | notice_used        // each notice that it could take has a charge that succeeded, or may yet
   | notice_not_due     // it's before the time that the notice announced
   | notice_too_recent  // the notice period hasn't passed
   | notice_lapsed

@@ -56,6 +56,7 @@ test "the terms and each kind of event are read" {
     (`"type": "confirm_notice", "id": "x"`, confirm_notice("x")),
     (`"type": "withdraw_notice", "id": "x"`, withdraw_notice("x")),
     (`"type": "attempt", "id": "x", "amount": 5`, attempt("x", 5)),
+    (`"type": "attempt", "id": "x", "amount": 5, "notice": "y"`, attempt("x", 5, named: "y")),
     (`"type": "succeeded", "id": "x"`, succeeded("x")),
     (`"type": "failed", "id": "x", "code": "closed"`, failed("x", "closed")),
   )

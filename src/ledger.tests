@@ -12,8 +12,18 @@ fn with_notices(notices: [(Str, Amount)]) -> Ledger {
   ledger
 }
 
+data Assessment { notice: Text?, refusals: List<Refusal> }
+
+// Answers as a mandate would if this were its only cycle.
 fn Ledger.ask(self, amount: Amount, at: Moment = now) -> Assessment {
-  @assess(rules, 100, Charge { amount, at })
+  var bills = Bills()
+  for id, made in @attempts {
+    if made.outcome is not :failed(_) and made.notice is some(taken) { bills.hold(taken, id) }
+  }
+
+  charge = Charge { amount, at }
+  support = @support(rules, bills, charge, is_cycle_over: false)
+  Assessment { notice: support.notice, refusals: @refusals(rules, 100, charge, support.refusals) }
 }
 
 fn Ledger.attempt(edit self, id: Str, amount: Amount, at: Moment = now) {

@@ -1,5 +1,6 @@
 // Replays a mandate's history, and decides whether a charge may be made.
 import time
+import ./bills { Bills }
 import ./charge { Amount, Charge, Refusal }
 import ./company { Rules }
 import ./history { Announcement, Collection, Decline, Entry, Event, Problem }
@@ -13,7 +14,8 @@ import ./schedule { Cycle, Schedule }
 // The mandate as it was signed. `expires` is the first day on which nothing may be charged.
 pub data Terms { schedule: Schedule, limit: Amount, expires: time.Date? = none }
 
-// What a charge rests on. If it's refused, `notice` is the one that came closest to supporting it.
+// What a charge rests on. `notice` is the one that it named, or else the one that supports it or
+// came closest.
 pub data Verdict { cycle: Cycle, version: Int, notice: Text?, refusals: List<Refusal> }
 
 pub fn Verdict.is_approved(self) -> Bool { @refusals.is_empty() }
@@ -23,6 +25,7 @@ pub type Mandate {
   pub readonly schedule: Schedule,
   pub readonly permission: Permission,
   pub readonly ledgers: Map<Cycle, Ledger> = Map(),
+  pub readonly bills: Bills = Bills(),
   // How each attempt stood when it was made, in the order that they were made.
   pub readonly verdicts: Map<Text, Verdict> = Map(),
   amendment_ids: Set<Text> = Set(),
@@ -53,10 +56,31 @@ pub type Mandate {
     }
   }
 
-  // An attempt only takes a notice of its own cycle, so two cycles can't share one either.
+  // An attempt only takes a notice of another cycle if it names it.
   claim every cycle, book in @ledgers {
     every _, attempt in book.attempts {
-      if attempt.notice is some(id) { @notice_cycles.get(id) == cycle }
+      if attempt.notice is some(id) {
+        @notice_cycles.get(id) is some(home) and (home == cycle or attempt.charge.notice == id)
+      }
+    }
+  }
+
+  // A notice is held by just those attempts on it that may have taken money.
+  claim every id: Text {
+    every notice: Text {
+      (@bills.holders.get(notice) is some(attempts) and attempts.has(id))
+        == (@attempt(id)?.held_notice() == notice)
+    }
+  }
+
+  // Two attempts that may have taken money only share a notice if one named it and was flagged.
+  claim every id: Text {
+    every other: Text {
+      if id != other
+          and @attempt(id)?.held_notice() is some(notice)
+          and @attempt(other)?.held_notice() == notice {
+        @is_named_and_flagged(id) or @is_named_and_flagged(other)
+      }
     }
   }
 
@@ -110,6 +134,13 @@ pub spec fn Mandate.notice(self, id: Text) -> Notice? {
 pub spec fn Mandate.attempt(self, id: Text) -> Attempt? {
   verdict = try @verdicts.get(id)
   @ledger(verdict.cycle).attempts.get(id)
+}
+
+spec fn Mandate.is_named_and_flagged(self, id: Text) -> Bool {
+  @attempt(id) is some(made)
+    and made.charge.notice is not none
+    and @verdicts.get(id) is some(verdict)
+    and not verdict.is_approved()
 }
 
 const empty_ledger = Ledger()
@@ -209,8 +240,10 @@ pub fn Mandate.decide(self, charge: Charge) -> Verdict fails Problem {
     result.notice is some(id)
       and book.notices.get(id) is some(notice)
       and notice.supports(@rules, charge)
-      and every _, attempt in book.attempts { attempt.held_notice() != id }
+      and not @is_charged(id)
   }
+
+  claim if succeeds and charge.notice is not none { result.notice == charge.notice }
 
   @check_charge(charge)
   @assess(charge)
@@ -218,12 +251,27 @@ pub fn Mandate.decide(self, charge: Charge) -> Verdict fails Problem {
 
 // True if the charge gets an answer, whether that's an approval or a refusal.
 pub spec fn Mandate.can_decide(self, charge: Charge) -> Bool {
-  not @has_missed_event and charge.at >= (@last_event else charge.at)
+  not @has_missed_event and charge.at >= (@last_event else charge.at) and @has_sent(charge.notice)
+}
+
+// True if no notice is named, or one that has been sent.
+pub spec fn Mandate.has_sent(self, named: Text?) -> Bool {
+  if named is some(id) { @notice_cycles.has(id) }
+}
+
+// True if an attempt on this notice, in any cycle, has succeeded or has no result.
+pub spec fn Mandate.is_charged(self, notice: Text) -> Bool {
+  any id: Text { @attempt(id)?.held_notice() == notice }
 }
 
 fn Mandate.check_charge(self, charge: Charge) fails Problem {
   if @has_missed_event { fail :needs_replay }
   @check_order(charge.at)
+  @check_named(charge.notice)
+}
+
+fn Mandate.check_named(self, notice: Text?) fails Problem {
+  if notice is some(id) and not @notice_cycles.has(id) { fail :unknown_id }
 }
 
 // Decides, and records the charge as an attempt if it's approved, so that the next one counts it.
@@ -242,7 +290,7 @@ pub fn Mandate.authorize(edit self, id: Str, charge: Charge) -> Verdict fails Pr
 
   // An approval adds just that charge to the history.
   claim if succeeds and result.is_approved() {
-    made = Event.attempt(Collection { id, amount: charge.amount })
+    made = Event.attempt(Collection { id, amount: charge.amount, notice: charge.notice })
     @history == old @history + [Entry { at: charge.at, event: made }]
   }
 
@@ -252,14 +300,15 @@ pub fn Mandate.authorize(edit self, id: Str, charge: Charge) -> Verdict fails Pr
   if @verdicts.has(id) { fail :duplicate_id }
   verdict = @decide(charge)
   if verdict.is_approved() {
-    @record(Entry { at: charge.at, event: :attempt(Collection { id, amount: charge.amount }) })
+    collection = Collection { id, amount: charge.amount, notice: charge.notice }
+    @record(Entry { at: charge.at, event: :attempt(collection) })
   }
 
   verdict
 }
 
-// Returns the first time, from the charge's own on, at which its amount would be approved if
-// nothing else happened. That may be in a later cycle that has a notice. Returns none if waiting
+// Returns the first time, from the charge's own on, at which it would be approved if nothing else
+// happened. Unless it names its notice, that may be under any cycle's. Returns none if waiting
 // won't help.
 pub fn Mandate.earliest_retry(self, charge: Charge) -> Moment? fails Problem {
   claim succeeds == @can_decide(charge)
@@ -297,7 +346,7 @@ fn Mandate.earliest_in(self, cycle: Cycle, charge: Charge) -> Moment? {
     }
   }
 
-  first = try @ledger(cycle).earliest(@rules, @permission.version.limit, charge)
+  first = try @ledger(cycle).earliest(@rules, @bills, @permission.version.limit, charge)
 
   // By then the cycle may be over. If so, it's over at every later time too.
   prove every at: Moment {
@@ -351,10 +400,11 @@ pub fn Mandate.record(edit self, entry: Entry) fails Problem {
 
   // An attempt is flagged just if it would have been refused, and nothing changes that later.
   claim if succeeds and entry.event is :attempt(attempt) {
-    charge = Charge { amount: attempt.amount, at: entry.at }
+    charge = Charge { amount: attempt.amount, at: entry.at, notice: attempt.notice }
     @verdicts.get(attempt.id) is some(verdict)
       and verdict == (old self).assess(charge)
       and verdict.is_approved() == (old self).allows(charge)
+      and (charge.notice is none or verdict.notice == charge.notice)
       and @ledger(verdict.cycle).attempts.get(attempt.id)
         == Attempt { charge, notice: verdict.notice }
   }
@@ -402,7 +452,9 @@ fn Mandate.apply(edit self, entry: Entry) fails Problem {
     :notice(announcement) => @announce(announcement, at)
     :confirm_notice(notice) => @confirm_notice(notice.id)
     :withdraw_notice(notice) => @withdraw_notice(notice.id)
-    :attempt(attempt) => @add_attempt(attempt.id, Charge { amount: attempt.amount, at })
+    :attempt(attempt) => {
+      @add_attempt(attempt.id, Charge { amount: attempt.amount, at, notice: attempt.notice })
+    }
     :succeeded(attempt) => @succeed(attempt.id)
     :failed(decline) => @decline(decline, at)
   }
@@ -419,7 +471,7 @@ pub spec fn Mandate.accepts(self, entry: Entry) -> Bool {
     :confirm_notice(it) | :withdraw_notice(it) => @notice_cycles.has(it.id)
     :attempt(it) => {
       total = @ledger(@schedule.cycle_at(entry.at)).committed + it.amount
-      not @verdicts.has(it.id) and total <= Int.max_value()
+      not @verdicts.has(it.id) and @has_sent(it.notice) and total <= Int.max_value()
     }
     :succeeded(it) => @attempt(it.id) is some(made) and made.outcome is not :failed(_)
     :failed(it) => {
@@ -493,9 +545,11 @@ fn Mandate.add_attempt(edit self, id: Str, charge: Charge) fails Problem {
   claim @keeps_all_but_attempt(old self, id)
 
   if @verdicts.has(id) { fail :duplicate_id }
+  @check_named(charge.notice)
   verdict = @assess(charge)
   if charge.amount > Int.max_value() - @ledger(verdict.cycle).committed { fail :total_too_large }
   @ledgers.get_or_insert(verdict.cycle, Ledger()).add_attempt(id, charge, verdict.notice)
+  if verdict.notice is some(notice) { @bills.hold(notice, id) }
   @verdicts[id] = verdict
 }
 
@@ -531,7 +585,10 @@ fn Mandate.decline(edit self, decline: Decline, at: Moment) fails Problem {
 
   edit ledger = @ledgers[@cycle_of_attempt(decline.id)]
   match ledger.attempts[decline.id].outcome {
-    :unknown => ledger.decline(decline.id, Failure { at, code: decline.code })
+    :unknown => {
+      ledger.decline(decline.id, Failure { at, code: decline.code })
+      if ledger.attempts[decline.id].notice is some(notice) { @bills.release(notice, decline.id) }
+    }
     :failed(known) if known.code == decline.code => {}
     :failed(_) | :succeeded => fail :conflicting_result
   }
@@ -552,17 +609,24 @@ spec fn Mandate.keeps_all_but_attempt(self, before: Mandate, id: Text) -> Bool {
 }
 
 fn Mandate.assess(self, charge: Charge) -> Verdict {
+  require if charge.notice is some(id) { @notice_cycles.has(id) }
   claim result.is_approved() == @allows(charge)
   claim result.cycle == @schedule.cycle_at(charge.at)
 
   cycle = @schedule.cycle_at(charge.at)
   version = @permission.version
-  assessment = @ledger(cycle).assess(@rules, version.limit, charge)
-  refusals = @permission.refusals(charge.at) + assessment.refusals
-  Verdict { cycle, version: version.number, notice: assessment.notice, refusals }
+
+  // The limit and the retries go by the charge's own cycle, wherever its notice is due.
+  notice_cycle = if charge.notice is some(id) { @notice_cycles[id] } else { cycle }
+  support =
+    @ledger(notice_cycle).support(@rules, @bills, charge, is_cycle_over: notice_cycle < cycle)
+  refusals = @permission.refusals(charge.at)
+    + @ledger(cycle).refusals(@rules, version.limit, charge, support.refusals)
+  Verdict { cycle, version: version.number, notice: support.notice, refusals }
 }
 
 pub spec fn Mandate.allows(self, charge: Charge) -> Bool {
+  book = @ledger(@schedule.cycle_at(charge.at))
   @permission.is_active(charge.at)
-    and @ledger(@schedule.cycle_at(charge.at)).allows(@rules, @permission.version.limit, charge)
+    and book.allows(@rules, @bills, @permission.version.limit, charge)
 }

@@ -116,14 +116,25 @@ test "nothing is approved once a late revocation, pause or success has been reje
   expect mandate.authorize(each("a", "b"), charge) fails :needs_replay
 }
 
-test "an authorize that fails for its own id or time leaves the mandate usable" {
+test "an authorize that fails for its own id, time or notice leaves the mandate usable" {
   var mandate = announced(100)
   mandate.add("01-06 09:00", attempt("a", 100))
   mandate.add("01-06 09:00", failed("a"))
   charge = Charge { amount: 100, at: on("01-10 09:00") }
   expect mandate.authorize("a", charge) fails :duplicate_id
   expect mandate.authorize("b", charge.made_at(on("01-06 08:59"))) fails :out_of_order
+  expect mandate.authorize("b", Charge { ..charge, notice: "feb" }) fails :unknown_id
   expect mandate.authorize("b", charge).is_approved()
+}
+
+test "authorize keeps the name of the notice, and takes no other" {
+  var mandate = announced(60)
+  mandate.add("01-05 09:00", notice("extra", 10, on("01-10 09:00")))
+  charge = Charge { amount: 10, at: on("01-10 09:00"), notice: "jan" }
+  expect mandate.authorize("a", charge).is_approved()
+  expect mandate.ledger(1).attempts["a"] == Attempt { charge, notice: "jan" }
+  expect mandate.authorize("b", charge)
+    == Verdict { cycle: 1, version: 1, notice: "jan", refusals: [:notice_used] }
 }
 
 test "a higher limit applies only after the customer confirms it" {

@@ -71,13 +71,15 @@ pub spec fn notice(history: [Entry], id: Text) -> Notice? {
   }
 }
 
-// Returns none if the attempt was never made. A history doesn't say which notice it took.
+// Returns none if the attempt was never made. `taken` is the notice that it took if it named none,
+// which a history doesn't say.
 pub spec fn attempt(history: [Entry], id: Text, taken: Text?) -> Attempt? {
   last = try history.last()
   before = attempt(history[..history.size - 1], id, taken)
   match last.event {
     :attempt(it) if it.id == id => {
-      Attempt { charge: Charge { amount: it.amount, at: last.at }, notice: taken }
+      charge = Charge { amount: it.amount, at: last.at, notice: it.notice }
+      Attempt { charge, notice: it.notice else taken }
     }
     :succeeded(it) if it.id == id => settled(before, :succeeded)
     :failed(it) if it.id == id => settled(before, :failed(Failure { at: last.at, code: it.code }))

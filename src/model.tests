@@ -19,7 +19,10 @@ pub data Model {
 }
 
 pub fn Model.record(edit self, entry: Entry) {
-  if entry.event is :attempt(made) { @verdicts[made.id] = @verdict(made.amount, entry.at) }
+  if entry.event is :attempt(made) {
+    @verdicts[made.id] = @verdict(made.amount, entry.at, made.notice)
+  }
+
   @entries.push(entry)
 }
 
@@ -30,6 +33,7 @@ pub fn Model.problem(self, entry: Entry) -> Problem? {
     :amend(it) if @has_amendment(it.id) => :duplicate_id
     :notice(it) if @has_notice(it.id) => :duplicate_id
     :attempt(it) if @verdicts.has(it.id) => :duplicate_id
+    :attempt(it) if it.notice is some(id) and not @has_notice(id) => :unknown_id
     :confirm_amendment(it) if not @has_amendment(it.id) => :unknown_id
     :confirm_notice(it) | :withdraw_notice(it) if not @has_notice(it.id) => :unknown_id
     :succeeded(it) => @result_problem(it.id, entry.event)
@@ -52,7 +56,7 @@ pub fn is_result_of(event: Event, id: Str) -> Bool {
   (event is :succeeded(success) and success.id == id) or (event is :failed(it) and it.id == id)
 }
 
-pub fn Model.verdict(self, amount: Amount, at: Moment) -> Verdict {
+pub fn Model.verdict(self, amount: Amount, at: Moment, named: Text?) -> Verdict {
   cycle = @cycle(at)
   version = @version()
   var refusals = List<Refusal>()
@@ -67,14 +71,10 @@ pub fn Model.verdict(self, amount: Amount, at: Moment) -> Verdict {
   var total: Int = amount, used = Set<Text>(), failures = List<Entry>()
   for entry in @entries {
     :attempt(attempt) = entry.event else continue
-    if @cycle(entry.at) != cycle { continue }
     failure = @entries.first_where(other => other.event is :failed(it) and it.id == attempt.id)
-    if failure is some(found) {
-      failures.push(found)
-    } else {
-      total += attempt.amount
-      if @verdicts[attempt.id].notice is some(id) { used.add(id) }
-    }
+    if failure is none and @verdicts[attempt.id].notice is some(id) { used.add(id) }
+    if @cycle(entry.at) != cycle { continue }
+    if failure is some(found) { failures.push(found) } else { total += attempt.amount }
   }
 
   if total > version.limit { refusals.push(:over_limit) }
@@ -82,8 +82,8 @@ pub fn Model.verdict(self, amount: Amount, at: Moment) -> Verdict {
   var notices = List<(Announcement, List<Refusal>)>(), has_notice = false
   for entry in @entries {
     :notice(notice) = entry.event else continue
-    is_withdrawn = @has(event => event is :withdraw_notice(it) and it.id == notice.id)
-    if is_withdrawn or @cycle(notice.due) != cycle { continue }
+    is_candidate = if named is some(id) { notice.id == id } else { @cycle(notice.due) == cycle }
+    if not is_candidate or @is_withdrawn(notice.id) { continue }
     has_notice = true
     if not used.has(notice.id) {
       notices.push((notice, @faults(notice, entry.at, amount, at)))
@@ -101,24 +101,28 @@ pub fn Model.verdict(self, amount: Amount, at: Moment) -> Verdict {
   }
 
   if @retry_fault(failures, at) is some(fault) { refusals.push(fault) }
-  Verdict { cycle, version: version.number, notice: notices.first()?.0.id, refusals }
+  Verdict { cycle, version: version.number, notice: named else notices.first()?.0.id, refusals }
+}
+
+fn Model.is_withdrawn(self, id: Str) -> Bool {
+  @has(event => event is :withdraw_notice(it) and it.id == id)
 }
 
 // Tries each tick. No notice is due more than 6 ahead, and a cycle lasts for about 8.
-pub fn Model.earliest_retry(self, amount: Amount, now: Moment) -> Retry? {
+pub fn Model.earliest_retry(self, amount: Amount, now: Moment, named: Text?) -> Retry? {
   for ticks in 0..15 {
     at = now + @calendar.tick * ticks
-    then = @verdict(amount, at)
+    then = @verdict(amount, at, named)
     if then.refusals.is_empty() { return Retry { at, cycle: then.cycle, notice: then.notice } }
   }
 
   none
 }
 
-pub fn Model.decision(self, amount: Amount, at: Moment) -> Decision {
-  Verdict { cycle, version, notice, refusals } = @verdict(amount, at)
+pub fn Model.decision(self, amount: Amount, at: Moment, named: Text?) -> Decision {
+  Verdict { cycle, version, notice, refusals } = @verdict(amount, at, named)
   approved = refusals.is_empty()
-  earliest_retry = if approved { none } else { @earliest_retry(amount, at) }
+  earliest_retry = if approved { none } else { @earliest_retry(amount, at, named) }
   Decision { approved, cycle, version, notice, refusals, earliest_retry }
 }
 
@@ -206,10 +210,11 @@ fn Model.faults(
   at: Moment,
 ) -> List<Refusal> {
   is_confirmed = @has(event => event is :confirm_notice(it) and it.id == notice.id)
+  is_fresh = at - notice.due < (@rules.notice_valid_for else 9999h)
   checks: List<(Bool, Refusal)> = [
-    (at >= notice.due, :notice_not_due),
+    (at >= notice.due and @cycle(at) >= @cycle(notice.due), :notice_not_due),
     (at - sent >= @rules.notice_period, :notice_too_recent),
-    (at - notice.due < (@rules.notice_valid_for else 9999h), :notice_lapsed),
+    (is_fresh and @cycle(at) <= @cycle(notice.due), :notice_lapsed),
     (amount <= notice.amount, :above_notice),
     (amount <= (@rules.confirm_above else 9999) or is_confirmed, :needs_confirmation),
   ]

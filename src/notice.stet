@@ -4,14 +4,20 @@ import ./company { Rules }
 
 pub data Notice { amount: Amount, sent: Moment, due: Moment, is_confirmed: Bool = false }
 
-// Lists the ways in which this notice falls short of supporting the charge.
-pub fn Notice.refusals(self, rules: Rules, charge: Charge) -> List<Refusal> {
-  claim result.is_empty() == @supports(rules, charge)
+// Lists the ways in which this notice falls short of supporting the charge. It lapses with the
+// cycle in which it's due, if not before.
+pub fn Notice.refusals(
+  self,
+  rules: Rules,
+  charge: Charge,
+  is_cycle_over: Bool = false,
+) -> List<Refusal> {
+  claim result.is_empty() == (@supports(rules, charge) and not is_cycle_over)
 
   var refusals = List<Refusal>()
   if charge.at < @due { refusals.push(:notice_not_due) }
   if charge.at < @sent + rules.notice_period { refusals.push(:notice_too_recent) }
-  if rules.notice_valid_for is some(span) and charge.at >= @due + span {
+  if is_cycle_over or (rules.notice_valid_for is some(span) and charge.at >= @due + span) {
     refusals.push(:notice_lapsed)
   }
 

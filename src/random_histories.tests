@@ -94,32 +94,39 @@ fn compare_with_model(calendar: Calendar, seed: Int) -> List<List<Refusal>> {
   var now = calendar.starts() - tick * 2, answers = List<List<Refusal>>()
   while now < calendar.expires() + tick * 4 {
     if random_event(edit rng, model.entries, now, tick) is some(event) {
-      expected = if event is :attempt(made) { model.verdict(made.amount, now) } else { none }
+      expected = if event is :attempt(made) {
+        model.verdict(made.amount, now, made.notice)
+      } else {
+        none
+      }
+
       real.record(Entry { at: now, event })
       model.record(Entry { at: now, event })
       if event is :attempt(made) { expect real.verdicts.get(made.id) == expected }
     }
 
     if rng.below(2) == 0 { now += tick }
-    charge = Charge { amount: 1 + rng.below(5), at: now }
+    named = random_name(edit rng, model.entries)
+    charge = Charge { amount: 1 + rng.below(5), at: now, notice: named }
     verdict = real.decide(charge)
-    expect verdict == model.verdict(charge.amount, now)
+    expect verdict == model.verdict(charge.amount, now, named)
     answers.push(verdict.refusals)
 
     // A boundary that was an hour out could fall between two ticks.
     boundary = next_boundary(calendar, now)
     for at in [boundary - 1us, boundary] {
-      expect real.decide(charge.made_at(at)) == model.verdict(charge.amount, at)
+      expect real.decide(charge.made_at(at)) == model.verdict(charge.amount, at, named)
     }
 
-    expect real.earliest_retry(charge) == model.earliest_retry(charge.amount, now)?.at
-    expect report.decision(real, charge) == model.decision(charge.amount, now)
+    expect real.earliest_retry(charge) == model.earliest_retry(charge.amount, now, named)?.at
+    expect report.decision(real, charge) == model.decision(charge.amount, now, named)
   }
 
   // The command takes the whole history at once, in any order, and has to end up in the same place.
   replayed = mandate.replay(rules, terms, shuffled(edit rng, model.entries))
   expect replayed.permission == real.permission
   expect replayed.ledgers == real.ledgers
+  expect replayed.bills == real.bills
   expect replayed.verdicts == real.verdicts
   expect replayed.last_event == real.last_event
   expect report.statement(replayed) == model.statement()
@@ -172,12 +179,16 @@ test "once the retry rules refuse a time, no later event frees it" {
   expect List.filled_by(300, seed => seed).sum(seed => check_that_waits_hold(seed)) > 1000
 }
 
+fn careless_name(edit rng: Rng) -> Text? {
+  if rng.below(2) == 0 { none } else { "{rng.below(6)}" }
+}
+
 // All kinds of event share a few ids, so that many are repeated, unknown or contradictory.
 fn careless_event(edit rng: Rng, now: Moment, tick: Duration) -> Event {
   id = "{rng.below(6)}"
   match rng.below(12) {
     0..=1 => notice(id, 1 + rng.below(3), now + tick * (rng.below(4) - 1))
-    2 => attempt(id, 1 + rng.below(3))
+    2 => attempt(id, 1 + rng.below(3), careless_name(edit rng))
     3..=4 => failed(id, if rng.below(3) == 0 { "closed" } else { none })
     5 => succeeded(id)
     6 => amend(id, 1 + rng.below(12))
@@ -219,6 +230,7 @@ fn compare_careless_caller(seed: Int) -> List<Problem?> {
     compare_authorize(edit real, edit model, "{rng.below(12)}", Charge {
       amount: 1 + rng.below(3),
       at,
+      notice: careless_name(edit rng),
     })
 
     expect report.statement(real) == model.statement()
@@ -229,13 +241,13 @@ fn compare_careless_caller(seed: Int) -> List<Problem?> {
 }
 
 fn compare_authorize(edit real: Mandate, edit model: Model, id: Str, charge: Charge) {
-  entry = Entry { at: charge.at, event: attempt(id, charge.amount) }
+  entry = Entry { at: charge.at, event: attempt(id, charge.amount, charge.notice) }
   if model.verdicts.has(id) {
     expect real.authorize(id, charge) fails :duplicate_id
-  } else if model.problem(entry) is not none {
-    expect real.authorize(id, charge) fails :out_of_order
+  } else if model.problem(entry) is some(problem) {
+    expect real.authorize(id, charge) fails Problem(found) and found == problem
   } else {
-    expected = model.verdict(charge.amount, charge.at)
+    expected = model.verdict(charge.amount, charge.at, charge.notice)
     expect real.authorize(id, charge) == expected
     if expected.refusals.is_empty() { model.record(entry) }
   }

@@ -30,7 +30,7 @@ pub fn decision(mandate: Mandate, charge: Charge) -> Decision {
 
   // A refusal gives the first time that would be approved, with that time's own cycle and notice.
   claim if succeeds and result.earliest_retry is some(offer) {
-    not result.approved and offer.at > charge.at and offer.is_lawful(mandate, charge.amount)
+    not result.approved and offer.at > charge.at and offer.is_lawful(mandate, charge)
   }
 
   claim every at: Moment {
@@ -50,15 +50,16 @@ pub fn decision(mandate: Mandate, charge: Charge) -> Decision {
   }
 }
 
-spec fn Retry.is_lawful(self, mandate: Mandate, amount: Amount) -> Bool {
-  charge = Charge { amount, at: @at }
+spec fn Retry.is_lawful(self, mandate: Mandate, refused: Charge) -> Bool {
+  charge = refused.made_at(@at)
   mandate.allows(charge)
     and @cycle == mandate.schedule.cycle_at(@at)
     and @notice is some(id)
     and mandate.ledgers.get(@cycle) is some(ledger)
     and ledger.notices.get(id) is some(notice)
     and notice.supports(mandate.rules, charge)
-    and every _, attempt in ledger.attempts { attempt.held_notice() != id }
+    and (refused.notice else id) == id
+    and not mandate.is_charged(id)
 }
 
 fn retry(mandate: Mandate, charge: Charge) -> Retry? {

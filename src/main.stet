@@ -16,11 +16,12 @@ type Command =
   | replay(rules: cli.File, mandate: cli.File)
 
 data DecideOptions {
-  at: Moment?,  // when the charge would be made, such as 2027-02-01T09:00:00Z, if not now
+  at: Moment?,    // when the charge would be made, such as 2027-02-01T09:00:00Z, if not now
+  notice: Text?,  // the id of the notice that the charge is for, if one isn't to be chosen
 }
 
 Command is cli.Cli
-DecideOptions is cli.Cli { at as "--at TIME" }
+DecideOptions is cli.Cli { at as "--at TIME", notice as "--notice ID" }
 
 type BadInput { message: Text }
 type Answer { json: Text, is_lawful: Bool }
@@ -49,6 +50,7 @@ fn answer(command: Command) -> Answer fails BadInput {
       any report.decision(_, asked) returned _ {
         asked.amount == amount
           and asked.at == (options.at else asked.at)
+          and asked.notice == options.notice
           and result.is_lawful == loaded.allows(asked)
       }
     }
@@ -62,7 +64,8 @@ fn answer(command: Command) -> Answer fails BadInput {
     :decide(rules_file, mandate_file, amount, options) => {
       loaded = load(rules_file, mandate_file)
       at = options.at else Clock.now()
-      decision = report.decision(loaded, Charge { amount, at }) catch problem {
+      charge = Charge { amount, at, notice: options.notice }
+      decision = report.decision(loaded, charge) catch problem {
         fail BadInput { message: "can't decide a charge at {at}: {problem.message}" }
       }
 

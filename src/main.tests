@@ -255,3 +255,66 @@ test "a bill that's taken early doesn't use up another bill's notice" with scena
     )
   })
 }
+
+test "a named charge waits for its own notice, though another would do" with scenarios {
+  with_tool(() => {
+    write_bills([
+      notice("01-02", "big", 3000, due: "01-05"),
+      notice("01-02", "small", 500, due: "01-10"),
+    ])
+    expect decide("01-06", "500 --notice small") == prints(
+      1,
+      `{"approved":false,"cycle":1,"version":1,"notice":"small","refusals":["notice_not_due"],`
+        + `"earliest_retry":{"at":"2027-01-10T09:00:00.000Z","cycle":1,"notice":"small"}}`,
+    )
+    expect decide("01-10", "500 --notice small")
+      == prints(0, `{"approved":true,"cycle":1,"version":1,"notice":"small","refusals":[]}`)
+  })
+}
+
+test "a notice that attempts share stays used until all of them have failed" with scenarios {
+  with_tool(() => {
+    shared_notice: List<Text> = [
+      notice("01-02", "jan", 3000, due: "01-05"),
+      attempt("01-05", "a", 3000, named: "jan"),
+      attempt("01-06", "b", 3000, named: "jan"),
+      event("01-07", "failed", "a"),
+    ]
+    write_bills(shared_notice)
+    expect decide("01-12", "3000 --notice jan") == prints(
+      1,
+      `{"approved":false,"cycle":1,"version":1,"notice":"jan","refusals":["notice_used"]}`,
+    )
+
+    write_bills(shared_notice + [event("01-08", "failed", "b")])
+    expect decide("01-12", "3000 --notice jan") == prints(
+      1,
+      `{"approved":false,"cycle":1,"version":1,"notice":"jan","refusals":["retries_exhausted"]}`,
+    )
+  })
+}
+
+test "a named notice lapses with its cycle, and no other is offered" with scenarios {
+  with_tool(() => {
+    write_bills([
+      notice("01-02", "jan", 3000, due: "01-05"),
+      notice("01-20", "feb", 3000, due: "02-05"),
+    ])
+    expect decide("02-02", "3000 --notice jan") == prints(
+      1,
+      `{"approved":false,"cycle":2,"version":1,"notice":"jan","refusals":["notice_lapsed"]}`,
+    )
+  })
+}
+
+test "naming a notice that hasn't been sent is bad input" with scenarios {
+  with_tool(() => {
+    unknown = "no earlier event of the right kind has this id"
+    write_bills([notice("01-02", "jan", 3000, due: "01-05")])
+    expect decide("01-05", "3000 --notice feb")
+      == complains("can't decide a charge at 2027-01-05T09:00:00.000Z: {unknown}")
+
+    write_bills([notice("01-06", "jan", 3000, due: "01-07"), attempt("01-05", "a", 3000, "jan")])
+    expect run_command("replay rules bills") == complains("bills: history[1]: {unknown}")
+  })
+}

@@ -212,8 +212,9 @@ fn optional_field(name: Str, value: Str?) -> Text {
   if value is some(text) { ", \"{name}\": \"{text}\"" } else { "" }
 }
 
-fn notice(day: Str, id: Str, amount: Int, due: Str) -> Text {
-  event(day, "notice", id, ", \"amount\": {amount}, \"due\": \"{morning(due)}\"")
+fn notice(day: Str, id: Str, amount: Int, due: Str, replaces: Str? = none) -> Text {
+  fields = ", \"amount\": {amount}, \"due\": \"{morning(due)}\""
+  event(day, "notice", id, fields + optional_field("replaces", replaces))
 }
 
 fn attempt(day: Str, id: Str, amount: Int, named: Str? = none) -> Text {
@@ -316,5 +317,24 @@ test "naming a notice that hasn't been sent is bad input" with scenarios {
 
     write_bills([notice("01-06", "jan", 3000, due: "01-07"), attempt("01-05", "a", 3000, "jan")])
     expect run_command("replay rules bills") == complains("bills: history[1]: {unknown}")
+  })
+}
+
+test "a paid bill isn't approved again, however its notice is corrected" with scenarios {
+  with_tool(() => {
+    write_bills([
+      notice("01-02", "jan", 3000, due: "01-05"),
+      attempt("01-05", "a", 3000),
+      event("01-06", "succeeded", "a"),
+      event("01-07", "withdraw_notice", "jan"),
+      notice("01-07", "jan-2", 3000, due: "01-20", replaces: "jan"),
+      notice("01-10", "jan-3", 3000, due: "02-03", replaces: "jan-2"),
+    ])
+    expect decide("02-03", "3000 --notice jan-3") == prints(
+      1,
+      `{"approved":false,"cycle":2,"version":1,"notice":"jan-3","refusals":["notice_used"]}`,
+    )
+    expect decide("02-03", "3000")
+      == prints(1, `{"approved":false,"cycle":2,"version":1,"refusals":["notice_used"]}`)
   })
 }

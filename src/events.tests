@@ -11,8 +11,8 @@ pub fn amend(id: Str, limit: Amount) -> Event { :amend(Amendment { id, limit }) 
 pub fn confirm_amendment(id: Str) -> Event { :confirm_amendment(Reference { id }) }
 pub fn pause(until: Moment?) -> Event { :pause(PauseRequest { until }) }
 
-pub fn notice(id: Str, amount: Amount, due: Moment) -> Event {
-  :notice(Announcement { id, amount, due })
+pub fn notice(id: Str, amount: Amount, due: Moment, replaces: Text? = none) -> Event {
+  :notice(Announcement { id, amount, due, replaces })
 }
 
 pub fn confirm_notice(id: Str) -> Event { :confirm_notice(Reference { id }) }

@@ -24,7 +24,7 @@ pub Event is Json { tag = :member("type") }
 pub data Reference { id: Text }
 
 pub data PauseRequest { until: Moment? = none }
-pub data Announcement { id: Text, amount: Amount, due: Moment }
+pub data Announcement { id: Text, amount: Amount, due: Moment, replaces: Text? = none }
 pub data Collection { id: Text, amount: Amount, notice: Text? = none }
 pub data Decline { id: Text, code: Text? = none }
 

@@ -512,7 +512,7 @@ fn Mandate.announce(edit self, announcement: Announcement, sent: Moment) fails P
 
   claim @keeps_all_but_notice(old self, announcement.id)
 
-  Announcement { id, amount, due } = announcement
+  Announcement { id, amount, due, .. } = announcement
   if @notice_cycles.has(id) { fail :duplicate_id }
   cycle = @schedule.cycle_at(due)
   @notice_cycles[id] = cycle

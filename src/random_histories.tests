@@ -34,6 +34,12 @@ fn random_name(edit rng: Rng, past: [Entry]) -> Text? {
   try rng.choice(notices.last_items(4))
 }
 
+// Sometimes returns the id of a recent notice that hasn't been replaced.
+fn random_replaced(edit rng: Rng, past: [Entry]) -> Text? {
+  id = try random_name(edit rng, past)
+  if past.any(it => it.event is :notice(sent) and sent.replaces == id) { none } else { id }
+}
+
 // Returns none if there's nothing for the chosen kind of event to refer to.
 fn random_event(edit rng: Rng, past: [Entry], now: Moment, tick: Duration) -> Event? {
   id = "{past.size}"
@@ -42,7 +48,10 @@ fn random_event(edit rng: Rng, past: [Entry], now: Moment, tick: Duration) -> Ev
   attempts = past.filter_map(it => if it.event is :attempt(made) { made.id } else { none })
   unsettled = attempts.filter(attempt_id => not past.any(it => is_result_of(it.event, attempt_id)))
   match rng.below(100) {
-    0..=24 => notice(id, 1 + rng.below(5), now + tick * (rng.below(8) - 1))
+    0..=24 => {
+      due = now + tick * (rng.below(8) - 1)
+      notice(id, 1 + rng.below(5), due, random_replaced(edit rng, past))
+    }
     25..=44 => attempt(id, 1 + rng.below(4), random_name(edit rng, past))
     45..=59 => failed(try rng.choice(unsettled), if rng.below(6) == 0 { "closed" } else { none })
     60..=65 => succeeded(try rng.choice(unsettled))
@@ -324,7 +333,7 @@ fn check_that_bills_are_charged_once(seed: Int) -> Int {
     real.record(Entry { at: now, event })
     past.push(Entry { at: now, event })
     match event {
-      :notice(sent) => bills[sent.id] = sent.id
+      :notice(sent) => bills[sent.id] = if sent.replaces is some(id) { bills[id] } else { sent.id }
       :attempt(made) => {
         taken = made.notice else real.verdicts[made.id].notice
         if taken is some(id) { charged[made.id] = bills[id] }

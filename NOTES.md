@@ -8,7 +8,7 @@ None.
 2. A higher limit applies only after I confirm it.
 3. Once I revoke, no charge is approved, even if its notice was already sent.
 4. I'm not charged without notice in good time, during a pause, or for a large amount that I haven't confirmed.
-5. No charge is approved on a notice while another attempt on it has succeeded or has no result.
+5. No charge is approved for a bill while another attempt on that bill has succeeded or has no result, however its notice was corrected.
 6. A failed charge isn't retried sooner or more often than the company's rules allow.
 7. The retry time that a merchant is given is lawful, and no earlier time is.
 8. A mandate that has missed an event approves nothing until its history is replayed.
@@ -23,7 +23,7 @@ None.
 - An amendment changes only the limit. It replaces any raise that's still waiting, and confirming the replaced one does nothing. A confirmed raise applies to the current cycle too. Version 1 is always dated from the mandate's start, so a version that took effect before then has an earlier date.
 - Confirming a raise doesn't confirm a large charge, nor the other way around. `confirm_above` applies to each charge, and not to the cycle's total.
 - A new pause replaces the one in force, even if it ends sooner. A pause that ends no later than it starts is an error. Pauses don't move cycles or cancel notices.
-- A new notice adds a bill. To correct a notice, withdraw it and send another.
+- A new notice adds a bill, unless it `replaces` another. A withdrawn notice may still be replaced. A replaced one counts as withdrawn, and an attempt that names it still holds its bill.
 - A charge that names no notice takes the unused notice of its cycle that has the fewest faults, then the nearest amount, then the earliest due time, then the first id. An attempt that broke the rules uses up that notice too.
 - If a charge names a withdrawn notice, its only reason about notices is `no_notice`. Otherwise, if the notice is used, it's `notice_used`. Otherwise the usual ones apply, with `notice_not_due` before the notice's cycle and `notice_lapsed` after it.
 - Lawful or not, an attempt holds the notice that it names, in whichever cycle that's due, and even if it's withdrawn. So unlawful attempts may share a notice, which stays used until all of them have failed.

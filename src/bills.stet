@@ -1,21 +1,35 @@
-// Which notices are used. That's kept for the whole mandate, since an attempt in one cycle may name
-// a notice of another.
+// Which notices make up one bill, and which bills are used. That's kept for the whole mandate,
+// since an attempt or a correction may name a notice of another cycle. A bill has its first
+// notice's id.
 
 pub type Bills {
-  // For each notice, the ids of the attempts on it that haven't failed.
+  // The bill of each notice that replaced another.
+  pub readonly corrections: Map<Text, Text> = Map(),
+  pub readonly replaced: Set<Text> = Set(),
+  // For each bill, the ids of the attempts on it that haven't failed.
   pub readonly holders: Map<Text, Set<Text>> = Map(),
 }
 
 pub fn Bills.new() -> Bills { Bills {} }
 
+pub fn Bills.bill_of(self, notice: Str) -> Str { @corrections.get(notice) else notice }
+
+pub fn Bills.correct(edit self, earlier: Str, correction: Str) {
+  @corrections[correction] = @bill_of(earlier)
+  @replaced.add(earlier)
+}
+
 pub fn Bills.hold(edit self, notice: Str, attempt: Str) {
-  @holders.get_or_insert(notice, Set()).add(attempt)
+  bill: Text = @bill_of(notice)
+  @holders.get_or_insert(bill, Set()).add(attempt)
 }
 
 pub fn Bills.release(edit self, notice: Str, attempt: Str) {
-  _ = @holders[notice].swap_remove(attempt)
+  bill: Text = @bill_of(notice)
+  _ = @holders[bill].swap_remove(attempt)
 }
 
+// True if an attempt holds any notice of this notice's bill.
 pub fn Bills.is_used(self, notice: Str) -> Bool {
-  @holders.get(notice) is some(attempts) and not attempts.is_empty()
+  @holders.get(@bill_of(notice)) is some(attempts) and not attempts.is_empty()
 }

@@ -18,7 +18,7 @@ pub type Refusal =
   | paused
   | over_limit  // the cycle would collect more than its limit
   | no_notice
-  | notice_used        // each notice that it could take has a charge that succeeded, or may yet
+  | notice_used        // each bill that it could be for has a charge that succeeded, or may yet
   | notice_not_due     // it's before the time that the notice announced
   | notice_too_recent  // the notice period hasn't passed
   | notice_lapsed

@@ -33,6 +33,7 @@ pub table Problem    | message: LogLine {
   duplicate_id       | "an earlier event of this kind has the same id"
   unknown_id         | "no earlier event of the right kind has this id"
   conflicting_result | "the attempt already has a different result"
+  already_replaced   | "the notice that this one replaces has already been replaced"
   empty_pause        | "a pause has to end after it starts"
   total_too_large    | "the cycle's attempts add up to more than 64 bits can hold"
   needs_replay       | "the mandate has missed an event, so replay its history"

@@ -53,6 +53,10 @@ test "the terms and each kind of event are read" {
       `"type": "notice", "id": "x", "amount": 5, "due": "2027-02-01T00:00:00Z"`,
       notice("x", 5, on("02-01 00:00")),
     ),
+    (
+      `"type": "notice", "id": "x", "amount": 5, "due": "2027-02-01T00:00:00Z", "replaces": "y"`,
+      notice("x", 5, on("02-01 00:00"), replaces: "y"),
+    ),
     (`"type": "confirm_notice", "id": "x"`, confirm_notice("x")),
     (`"type": "withdraw_notice", "id": "x"`, withdraw_notice("x")),
     (`"type": "attempt", "id": "x", "amount": 5`, attempt("x", 5)),

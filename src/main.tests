@@ -338,3 +338,35 @@ test "a paid bill isn't approved again, however its notice is corrected" with sc
       == prints(1, `{"approved":false,"cycle":2,"version":1,"refusals":["notice_used"]}`)
   })
 }
+
+test "a bill whose attempt fails is retried under its correction" with scenarios {
+  with_tool(() => {
+    write_bills([
+      notice("01-02", "jan", 3000, due: "01-05"),
+      attempt("01-05", "a", 3000, named: "jan"),
+      notice("01-06", "jan-2", 2800, due: "01-08", replaces: "jan"),
+      event("01-07", "failed", "a"),
+    ])
+    expect decide("01-08", "2800") == prints(
+      1,
+      `{"approved":false,"cycle":1,"version":1,"notice":"jan-2","refusals":["retry_too_soon"],`
+        + `"earliest_retry":{"at":"2027-01-09T09:00:00.000Z","cycle":1,"notice":"jan-2"}}`,
+    )
+  })
+}
+
+test "replacing a notice that's unknown or already replaced is bad input" with scenarios {
+  (replaces, problem) = each(
+    ("jan", "the notice that this one replaces has already been replaced"),
+    ("dec", "no earlier event of the right kind has this id"),
+    ("jan-3", "no earlier event of the right kind has this id"),
+  )
+  with_tool(() => {
+    write_bills([
+      notice("01-02", "jan", 3000, due: "01-05"),
+      notice("01-03", "jan-2", 2800, due: "01-08", replaces: "jan"),
+      notice("01-04", "jan-3", 2900, due: "01-08", replaces),
+    ])
+    expect run_command("replay rules bills") == complains("bills: history[2]: {problem}")
+  })
+}

@@ -65,20 +65,17 @@ pub type Mandate {
     }
   }
 
-  // A notice is held by just those attempts on it that may have taken money.
+  // A bill is held by just those attempts on it that may have taken money.
   claim every id: Text {
-    every notice: Text {
-      (@bills.holders.get(notice) is some(attempts) and attempts.has(id))
-        == (@attempt(id)?.held_notice() == notice)
+    every bill: Text {
+      (@bills.holders.get(bill) is some(attempts) and attempts.has(id)) == (@held_bill(id) == bill)
     }
   }
 
-  // Two attempts that may have taken money only share a notice if one named it and was flagged.
+  // Two attempts that may have taken money only share a bill if one named it and was flagged.
   claim every id: Text {
     every other: Text {
-      if id != other
-          and @attempt(id)?.held_notice() is some(notice)
-          and @attempt(other)?.held_notice() == notice {
+      if id != other and @held_bill(id) is some(bill) and @held_bill(other) == bill {
         @is_named_and_flagged(id) or @is_named_and_flagged(other)
       }
     }
@@ -121,6 +118,8 @@ pub spec fn Mandate.follows_history(self) -> Bool {
     })
     and (every id: Text { @notice_cycles.has(id) == meaning.has_notice(@history, id) })
     and (every id: Text { @verdicts.has(id) == meaning.has_attempt(@history, id) })
+    and (every id: Text { @bills.replaced.has(id) == meaning.is_replaced(@history, id) })
+    and (every id: Text { @bills.bill_of(id) == meaning.bill(@history, id) })
     and (every id: Text { @notice(id) == meaning.notice(@history, id) })
     and (every id: Text {
       @attempt(id) == meaning.attempt(@history, id, @verdicts.get(id)?.notice)
@@ -134,6 +133,11 @@ pub spec fn Mandate.notice(self, id: Text) -> Notice? {
 pub spec fn Mandate.attempt(self, id: Text) -> Attempt? {
   verdict = try @verdicts.get(id)
   @ledger(verdict.cycle).attempts.get(id)
+}
+
+// Returns the attempt's bill, if it has one and may have taken money.
+pub spec fn Mandate.held_bill(self, id: Text) -> Text? {
+  @bills.bill_of(try @attempt(id)?.held_notice())
 }
 
 spec fn Mandate.is_named_and_flagged(self, id: Text) -> Bool {
@@ -234,7 +238,7 @@ pub fn Mandate.decide(self, charge: Charge) -> Verdict fails Problem {
   claim if succeeds { result.cycle == @schedule.cycle_at(charge.at) }
   claim if succeeds and @permission.is_revoked { not result.is_approved() }
 
-  // An approval names a notice that supports the charge, and that no other charge may have used.
+  // An approval names a notice that supports the charge, and whose bill is still unpaid.
   claim if succeeds and result.is_approved() {
     book = @ledger(result.cycle)
     result.notice is some(id)
@@ -259,9 +263,9 @@ pub spec fn Mandate.has_sent(self, named: Text?) -> Bool {
   if named is some(id) { @notice_cycles.has(id) }
 }
 
-// True if an attempt on this notice, in any cycle, has succeeded or has no result.
+// True if an attempt on this notice's bill, in any cycle, has succeeded or has no result.
 pub spec fn Mandate.is_charged(self, notice: Text) -> Bool {
-  any id: Text { @attempt(id)?.held_notice() == notice }
+  any id: Text { @held_bill(id) == @bills.bill_of(notice) }
 }
 
 fn Mandate.check_charge(self, charge: Charge) fails Problem {
@@ -411,6 +415,13 @@ pub fn Mandate.record(edit self, entry: Entry) fails Problem {
 
   claim every id, verdict in old @verdicts { @verdicts.get(id) == verdict }
 
+  // A correction joins the bill of the notice that it replaces, and no notice ever leaves its bill.
+  claim if succeeds and entry.event is :notice(sent) and sent.replaces is some(earlier) {
+    @bills.bill_of(sent.id) == @bills.bill_of(earlier)
+  }
+
+  claim every id, _ in old @notice_cycles { @bills.bill_of(id) == (old @bills).bill_of(id) }
+
   // An attempt is counted in its cycle at once, and only a failure takes anything off a cycle.
   claim if succeeds and entry.event is :attempt(attempt) {
     cycle = @schedule.cycle_at(entry.at)
@@ -467,7 +478,11 @@ pub spec fn Mandate.accepts(self, entry: Entry) -> Bool {
     :confirm_amendment(it) => @amendment_ids.has(it.id)
     :pause(it) => if it.until is some(end) { end > entry.at } else { true }
     :resume | :revoke => true
-    :notice(it) => not @notice_cycles.has(it.id)
+    :notice(it) => {
+      not @notice_cycles.has(it.id)
+        and @has_sent(it.replaces)
+        and not (it.replaces is some(earlier) and @bills.replaced.has(earlier))
+    }
     :confirm_notice(it) | :withdraw_notice(it) => @notice_cycles.has(it.id)
     :attempt(it) => {
       total = @ledger(@schedule.cycle_at(entry.at)).committed + it.amount
@@ -510,10 +525,22 @@ fn Mandate.announce(edit self, announcement: Announcement, sent: Moment) fails P
     @notice(announcement.id) == Notice { amount: announcement.amount, sent, due: announcement.due }
   }
 
-  claim @keeps_all_but_notice(old self, announcement.id)
+  claim if succeeds and announcement.replaces is some(earlier) { @notice(earlier) is none }
+  claim every other: Text {
+    @attempt(other) == (old self).attempt(other)
+      and (other == announcement.id
+        or other == announcement.replaces
+        or @notice(other) == (old self).notice(other))
+  }
 
-  Announcement { id, amount, due, .. } = announcement
+  Announcement { id, amount, due, replaces } = announcement
   if @notice_cycles.has(id) { fail :duplicate_id }
+  if replaces is some(earlier) {
+    if @bills.replaced.has(earlier) { fail :already_replaced }
+    @withdraw_notice(earlier)
+    @bills.correct(earlier, id)
+  }
+
   cycle = @schedule.cycle_at(due)
   @notice_cycles[id] = cycle
   @ledgers.get_or_insert(cycle, Ledger()).add_notice(id, Notice { amount, sent, due })

@@ -165,6 +165,27 @@ test "of two charges at once that each fit the limit, only the first is authoriz
   expect mandate.verdicts.keys() == ["a"]
 }
 
+test "a correction withdraws its notice, and needs its own notice period and confirmation" {
+  var mandate = Mandate(rules, Terms { ..terms(), limit: 200 })
+  mandate.add("01-05 09:00", notice("jan", 200, on("01-10 09:00")))
+  mandate.add("01-05 09:00", confirm_notice("jan"))
+  mandate.add("01-10 08:00", notice("jan-2", 200, on("01-10 09:00"), replaces: "jan"))
+  expect mandate.ask("01-10 09:00", 200) == [:notice_too_recent, :needs_confirmation]
+  expect mandate.decide(Charge { amount: 200, at: on("01-10 09:00"), notice: "jan" }).refusals
+    == [:no_notice]
+}
+
+test "an attempt on a notice that was replaced holds its correction too" {
+  var mandate = announced(50)
+  mandate.add("01-06 09:00", notice("feb", 50, on("02-10 09:00"), replaces: "jan"))
+  mandate.add("01-10 09:00", attempt("a", 50, named: "jan"))
+  expect mandate.verdicts["a"].refusals == [:no_notice]
+  expect mandate.ask("02-10 09:00", 50) == [:notice_used]
+
+  mandate.add("01-11 09:00", failed("a"))
+  expect mandate.ask("02-10 09:00", 50).is_empty()
+}
+
 fn replayed(events: [(Str, Event)]) -> Mandate {
   replay(rules, terms(), events.map(((time, event)) => Entry { at: on(time), event }))
 }

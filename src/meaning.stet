@@ -22,6 +22,21 @@ pub spec fn has_attempt(history: [Entry], id: Text) -> Bool {
   history.any(entry => entry.event is :attempt(it) and it.id == id)
 }
 
+pub spec fn is_replaced(history: [Entry], id: Text) -> Bool {
+  history.any(entry => entry.event is :notice(it) and it.replaces == id)
+}
+
+// Follows a notice's corrections back to the first notice of its bill.
+pub spec fn bill(history: [Entry], id: Text) -> Text {
+  last = history.last() else return id
+  before = history[..history.size - 1]
+  if last.event is :notice(it) and it.id == id and it.replaces is some(earlier) {
+    bill(before, earlier)
+  } else {
+    bill(before, id)
+  }
+}
+
 // The latest pause or resumption decides.
 pub spec fn pause(history: [Entry]) -> Pause {
   last = history.last() else return :not_paused
@@ -59,12 +74,13 @@ pub proof fn a_limit_holds(signed: Amount, earlier: [Entry], set: Entry, later: 
   if later.size > 0 { a_limit_holds(signed, earlier, set, later[..later.size - 1]) }
 }
 
-// Returns none if the notice was never sent, or has been withdrawn.
+// Returns none if the notice was never sent, or has been withdrawn or replaced.
 pub spec fn notice(history: [Entry], id: Text) -> Notice? {
   last = try history.last()
   before = notice(history[..history.size - 1], id)
   match last.event {
     :notice(it) if it.id == id => Notice { amount: it.amount, sent: last.at, due: it.due }
+    :notice(it) if it.replaces == id => none
     :confirm_notice(it) if it.id == id => Notice { ..try before, is_confirmed: true }
     :withdraw_notice(it) if it.id == id => none
     else => before

@@ -34,6 +34,8 @@ pub fn Model.problem(self, entry: Entry) -> Problem? {
     :notice(it) if @has_notice(it.id) => :duplicate_id
     :attempt(it) if @verdicts.has(it.id) => :duplicate_id
     :attempt(it) if it.notice is some(id) and not @has_notice(id) => :unknown_id
+    :notice(it) if it.replaces is some(id) and not @has_notice(id) => :unknown_id
+    :notice(it) if it.replaces is some(id) and @is_replaced(id) => :already_replaced
     :confirm_amendment(it) if not @has_amendment(it.id) => :unknown_id
     :confirm_notice(it) | :withdraw_notice(it) if not @has_notice(it.id) => :unknown_id
     :succeeded(it) => @result_problem(it.id, entry.event)
@@ -72,7 +74,10 @@ pub fn Model.verdict(self, amount: Amount, at: Moment, named: Text?) -> Verdict 
   for entry in @entries {
     :attempt(attempt) = entry.event else continue
     failure = @entries.first_where(other => other.event is :failed(it) and it.id == attempt.id)
-    if failure is none and @verdicts[attempt.id].notice is some(id) { used.add(id) }
+    if failure is none and @verdicts[attempt.id].notice is some(id) {
+      used.add(@latest_correction(id))
+    }
+
     if @cycle(entry.at) != cycle { continue }
     if failure is some(found) { failures.push(found) } else { total += attempt.amount }
   }
@@ -105,7 +110,21 @@ pub fn Model.verdict(self, amount: Amount, at: Moment, named: Text?) -> Verdict 
 }
 
 fn Model.is_withdrawn(self, id: Str) -> Bool {
-  @has(event => event is :withdraw_notice(it) and it.id == id)
+  @is_replaced(id) or @has(event => event is :withdraw_notice(it) and it.id == id)
+}
+
+fn Model.is_replaced(self, id: Str) -> Bool {
+  @has(event => event is :notice(it) and it.replaces == id)
+}
+
+// Of a bill's notices, only the latest can still stand, so an attempt on any of them uses that one.
+fn Model.latest_correction(self, id: Str) -> Text {
+  var latest: Text = id
+  for entry in @entries {
+    if entry.event is :notice(it) and it.replaces == latest { latest = it.id }
+  }
+
+  latest
 }
 
 // Tries each tick. No notice is due more than 6 ahead, and a cycle lasts for about 8.

@@ -196,7 +196,9 @@ fn careless_name(edit rng: Rng) -> Text? {
 fn careless_event(edit rng: Rng, now: Moment, tick: Duration) -> Event {
   id = "{rng.below(6)}"
   match rng.below(12) {
-    0..=1 => notice(id, 1 + rng.below(3), now + tick * (rng.below(4) - 1))
+    0..=1 => {
+      notice(id, 1 + rng.below(3), now + tick * (rng.below(4) - 1), careless_name(edit rng))
+    }
     2 => attempt(id, 1 + rng.below(3), careless_name(edit rng))
     3..=4 => failed(id, if rng.below(3) == 0 { "closed" } else { none })
     5 => succeeded(id)

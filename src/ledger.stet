@@ -92,16 +92,16 @@ fn Ledger.best_notice(self, rules: Rules, bills: Bills, charge: Charge) -> Text?
   claim (result is some(id) and @notices[id].supports(rules, charge))
     == @has_notice(rules, bills, charge)
 
-  unused = @notices.entry_list().filter(entry => not bills.is_used(entry.key))
+  unused = @notices.filter_map((id, notice) => if bills.is_used(id) { none } else { (id, notice) })
   best = try unused.min_by(
-    entry => (
-      entry.value.refusals(rules, charge).size,
-      (entry.value.amount - charge.amount).abs(),
-      entry.value.due,
-      entry.key[..],
+    ((id, notice)) => (
+      notice.refusals(rules, charge).size,
+      (notice.amount - charge.amount).abs(),
+      notice.due,
+      id[..],
     )
   )
-  best.key
+  best.0
 }
 
 pub spec fn Ledger.has_notice(self, rules: Rules, bills: Bills, charge: Charge) -> Bool {

@@ -20,6 +20,13 @@ pub fn Bills.correct(edit self, earlier: Str, correction: Str) {
 }
 
 pub fn Bills.hold(edit self, notice: Str, attempt: Str) {
+  claim every bill: Text {
+    every id: Text {
+      @is_held_by(bill, id)
+        == ((old self).is_held_by(bill, id) or (bill == @bill_of(notice) and id == attempt))
+    }
+  }
+
   bill: Text = @bill_of(notice)
   @holders.get_or_insert(bill, Set()).add(attempt)
 }
@@ -32,4 +39,8 @@ pub fn Bills.release(edit self, notice: Str, attempt: Str) {
 // True if an attempt holds any notice of this notice's bill.
 pub fn Bills.is_used(self, notice: Str) -> Bool {
   @holders.get(@bill_of(notice)) is some(attempts) and not attempts.is_empty()
+}
+
+pub spec fn Bills.is_held_by(self, bill: Str, attempt: Str) -> Bool {
+  @holders.get(bill) is some(attempts) and attempts.has(attempt)
 }

@@ -66,18 +66,26 @@ pub type Mandate {
   }
 
   // A bill is held by just those attempts on it that may have taken money.
-  claim every id: Text {
-    every bill: Text {
-      (@bills.holders.get(bill) is some(attempts) and attempts.has(id)) == (@held_bill(id) == bill)
+  claim every _, book in @ledgers {
+    every id, attempt in book.attempts {
+      if attempt.held_notice() is some(notice) { @bills.is_held_by(@bills.bill_of(notice), id) }
     }
   }
 
-  // Two attempts that may have taken money only share a bill if one named it and was flagged.
-  claim every id: Text {
-    every other: Text {
-      if id != other and @held_bill(id) is some(bill) and @held_bill(other) == bill {
-        @is_named_and_flagged(id) or @is_named_and_flagged(other)
-      }
+  claim every bill, attempts in @bills.holders {
+    every id in attempts {
+      @verdicts.get(id) is some(verdict)
+        and @ledgers.get(verdict.cycle) is some(book)
+        and book.attempts.get(id) is some(attempt)
+        and attempt.held_notice() is some(notice)
+        and @bills.bill_of(notice) == bill
+    }
+  }
+
+  // No two approved attempts that may have taken money share a bill.
+  claim every _, attempts in @bills.holders {
+    every id in attempts {
+      every other in attempts { id == other or @is_flagged(id) or @is_flagged(other) }
     }
   }
 
@@ -135,16 +143,8 @@ pub spec fn Mandate.attempt(self, id: Text) -> Attempt? {
   @ledger(verdict.cycle).attempts.get(id)
 }
 
-// Returns the attempt's bill, if it has one and may have taken money.
-pub spec fn Mandate.held_bill(self, id: Text) -> Text? {
-  @bills.bill_of(try @attempt(id)?.held_notice())
-}
-
-spec fn Mandate.is_named_and_flagged(self, id: Text) -> Bool {
-  @attempt(id) is some(made)
-    and made.charge.notice is not none
-    and @verdicts.get(id) is some(verdict)
-    and not verdict.is_approved()
+spec fn Mandate.is_flagged(self, id: Text) -> Bool {
+  @verdicts.get(id) is some(verdict) and not verdict.refusals.is_empty()
 }
 
 const empty_ledger = Ledger()
@@ -238,7 +238,7 @@ pub fn Mandate.decide(self, charge: Charge) -> Verdict fails Problem {
   claim if succeeds { result.cycle == @schedule.cycle_at(charge.at) }
   claim if succeeds and @permission.is_revoked { not result.is_approved() }
 
-  // An approval names a notice that supports the charge, and whose bill is still unpaid.
+  // An approval names a notice that supports the charge, and whose bill no attempt may have paid.
   claim if succeeds and result.is_approved() {
     book = @ledger(result.cycle)
     result.notice is some(id)
@@ -265,7 +265,15 @@ pub spec fn Mandate.has_sent(self, named: Text?) -> Bool {
 
 // True if an attempt on this notice's bill, in any cycle, has succeeded or has no result.
 pub spec fn Mandate.is_charged(self, notice: Text) -> Bool {
-  any id: Text { @held_bill(id) == @bills.bill_of(notice) }
+  any _, book in @ledgers {
+    any _, attempt in book.attempts {
+      attempt.held_notice() is some(held) and @bills.bill_of(held) == @bills.bill_of(notice)
+    }
+  }
+}
+
+pub proof fn only_a_charged_bill_is_used(mandate: Mandate, notice: Text) {
+  claim mandate.bills.is_used(notice) == mandate.is_charged(notice)
 }
 
 fn Mandate.check_charge(self, charge: Charge) fails Problem {
@@ -298,6 +306,7 @@ pub fn Mandate.authorize(edit self, id: Str, charge: Charge) -> Verdict fails Pr
     @history == old @history + [Entry { at: charge.at, event: made }]
   }
 
+  // This comes first, so that a repeated id doesn't hide it.
   if @has_missed_event { fail :needs_replay }
 
   // A caller who repeats a request mustn't take a refusal to mean that the first one wasn't made.
@@ -413,6 +422,13 @@ pub fn Mandate.record(edit self, entry: Entry) fails Problem {
         == Attempt { charge, notice: verdict.notice }
   }
 
+  // An attempt only takes a bill that's already charged if it names it, and then it's flagged.
+  claim if succeeds and entry.event is :attempt(attempt) {
+    if @verdicts.get(attempt.id)?.notice is some(id) and (old self).is_charged(id) {
+      attempt.notice == id and @is_flagged(attempt.id)
+    }
+  }
+
   claim every id, verdict in old @verdicts { @verdicts.get(id) == verdict }
 
   // A correction joins the bill of the notice that it replaces, and no notice ever leaves its bill.
@@ -442,16 +458,20 @@ pub fn Mandate.record(edit self, entry: Entry) fails Problem {
     }
   }
 
+  prove every id: Text {
+    if @is_charged(id) { @bills.is_used(id) }
+  }
+
   @apply(entry) catch problem {
     @has_missed_event = true
     fail problem
   }
-
-  @last_event = entry.at
-  @history = proof_only(@history + [entry])
 }
 
+// Changes nothing if it fails.
 fn Mandate.apply(edit self, entry: Entry) fails Problem {
+  claim if succeeds and (old self).follows_history() { @follows_history() }
+
   at = entry.at
   @check_order(at)
   match entry.event {
@@ -468,6 +488,29 @@ fn Mandate.apply(edit self, entry: Entry) fails Problem {
     }
     :succeeded(attempt) => @succeed(attempt.id)
     :failed(decline) => @decline(decline, at)
+  }
+
+  @last_event = at
+  @history = proof_only(@history + [entry])
+
+  // These parts of `follows_history` are quicker to prove one at a time.
+  spec followed = (old self).follows_history()
+  prove every id: Text {
+    if followed { @bills.replaced.has(id) == meaning.is_replaced(@history, id) }
+  }
+
+  prove every id: Text {
+    if followed { @bills.bill_of(id) == meaning.bill(@history, id) }
+  }
+
+  prove every id: Text {
+    if followed { @notice(id) == meaning.notice(@history, id) }
+  }
+
+  prove every id: Text {
+    if followed {
+      @attempt(id) == meaning.attempt(@history, id, @verdicts.get(id)?.notice)
+    }
   }
 }
 
@@ -569,6 +612,15 @@ fn Mandate.add_attempt(edit self, id: Str, charge: Charge) fails Problem {
     not (old @verdicts).has(id) and @attempt(id) == Attempt { charge, notice: @verdicts[id].notice }
   }
 
+  claim if succeeds and @verdicts[id].notice is some(notice) and (old @bills).is_used(notice) {
+    charge.notice == notice and @is_flagged(id)
+  }
+
+  claim every cycle: Cycle {
+    added = if succeeds and cycle == @schedule.cycle_at(charge.at) { charge.amount } else { 0 }
+    @ledger(cycle).committed == (old self).ledger(cycle).committed + added
+  }
+
   claim @keeps_all_but_attempt(old self, id)
 
   if @verdicts.has(id) { fail :duplicate_id }
@@ -639,12 +691,34 @@ fn Mandate.assess(self, charge: Charge) -> Verdict {
   require if charge.notice is some(id) { @notice_cycles.has(id) }
   claim result.is_approved() == @allows(charge)
   claim result.cycle == @schedule.cycle_at(charge.at)
+  claim if charge.notice is not none {
+    result.notice == charge.notice
+  } else if result.notice is some(id) {
+    @notice_cycles.get(id) == result.cycle and not @bills.is_used(id)
+  }
+
+  claim if result.is_approved() {
+    result.notice is some(id)
+      and @ledger(result.cycle).notices.get(id) is some(notice)
+      and notice.supports(@rules, charge)
+      and not @bills.is_used(id)
+  }
 
   cycle = @schedule.cycle_at(charge.at)
   version = @permission.version
 
   // The limit and the retries go by the charge's own cycle, wherever its notice is due.
   notice_cycle = if charge.notice is some(id) { @notice_cycles[id] } else { cycle }
+
+  // A notice of a later cycle isn't due yet.
+  prove every _, notice in @ledger(notice_cycle).notices {
+    if notice.due <= charge.at { notice_cycle <= cycle }
+  } by {
+    if notice.due <= charge.at {
+      schedule.cycles_only_advance(@schedule, notice.due, charge.at)
+    }
+  }
+
   support =
     @ledger(notice_cycle).support(@rules, @bills, charge, is_cycle_over: notice_cycle < cycle)
   refusals = @permission.refusals(charge.at)

@@ -1,5 +1,5 @@
 #!/bin/sh
-# Runs the built program on a very long history, and on one with a very busy cycle.
+# Runs the built program on a very long history, a very busy cycle and a long chain of corrections.
 set -eu
 
 echo '{"notice_period": "24h"}' > rules.json
@@ -36,3 +36,29 @@ code=0
 "$PROGRAM" decide rules.json busy.json 1 --at 2000-01-07T00:00:00Z > out || code=$?
 [ "$code" = 1 ]
 grep -qF over_limit out
+
+# One bill is corrected into each month up to the year 9999, and an attempt names each notice. All
+# of them fail but the first.
+awk 'BEGIN {
+  printf "{\"starts\": \"2000-01-01\", \"period\": {\"months\": 1}, \"time_zone\": \"UTC\","
+  printf "\"limit\": 5, \"history\": [{\"at\": \"1999-01-01T00:00:00Z\", \"type\": \"resume\"}"
+  for (m = 0; m < 96000; m++) {
+    at = sprintf("\"%d-%02d-%%02dT09:00:00Z\"", 2000 + int(m / 12), m % 12 + 1)
+    event = ",\n{\"at\": " at ", \"id\": \"" m "\", \"type\": "
+    replaces = m > 0 ? ", \"replaces\": \"" (m - 1) "\"" : ""
+    printf event "\"notice\", \"amount\": 5, \"due\": " at replaces "}", 1, 5
+    printf event "\"attempt\", \"amount\": 5, \"notice\": \"" m "\"}", 5
+    if (m > 0) printf event "\"failed\"}", 6
+  }
+  print "]}"
+}' > corrected.json
+
+code=0
+"$PROGRAM" replay rules.json corrected.json > out || code=$?
+[ "$code" = 1 ]
+[ "$(grep -c notice_used out)" = 95999 ]
+
+code=0
+"$PROGRAM" decide rules.json corrected.json 5 --at 9999-12-31T00:00:00Z --notice 95999 > out || code=$?
+[ "$code" = 1 ]
+grep -qF notice_used out

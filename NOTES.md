@@ -24,13 +24,13 @@ None.
 - Confirming a raise doesn't confirm a large charge, nor the other way around. `confirm_above` applies to each charge, and not to the cycle's total.
 - A new pause replaces the one in force, even if it ends sooner. A pause that ends no later than it starts is an error. Pauses don't move cycles or cancel notices.
 - A new notice adds a bill, unless it `replaces` another. A withdrawn notice may still be replaced. A replaced one counts as withdrawn, and an attempt that names it still holds its bill.
-- A charge that names no notice takes the unused notice of its cycle that has the fewest faults, then the nearest amount, then the earliest due time, then the first id. An attempt that broke the rules uses up that notice too.
+- A charge that names no notice takes the unused notice of its cycle that has the fewest faults, then the nearest amount, then the earliest due time, then the first id. An attempt that broke the rules uses up that notice too. If there's none, it holds no bill.
 - If a charge names a withdrawn notice, its only reason about notices is `no_notice`. Otherwise, if the notice is used, it's `notice_used`. Otherwise the usual ones apply, with `notice_not_due` before the notice's cycle and `notice_lapsed` after it.
 - Lawful or not, an attempt holds the notice that it names, in whichever cycle that's due, and even if it's withdrawn. So unlawful attempts may share a notice, which stays used until all of them have failed.
 - An attempt that broke the rules is flagged, and counted like any other, since the money may have moved. The limit is a promise about what we approve.
 - A lower limit applies at once. If the cycle has already collected more, it gets nothing further, and no refund is worked out.
 - For the limit and for retries, an attempt counts in the cycle in which it's made, whichever notice it names. So a January bill that's retried in February needs a February notice and uses February's limit, and a bill whose wait runs past the end of its cycle gets no retry under its notice.
-- Retries and final declines go by cycle, and not by bill, so a new notice can't reset them. If two bills fail together and the rules allow one retry, neither gets it. Each cycle starts afresh: if January's attempt comes back `account_closed`, February's charge is still approved.
+- Retries and final declines go by cycle, and not by bill, so a new notice in that cycle can't reset them. If two bills fail together and the rules allow one retry, neither gets it. Each cycle starts afresh: if January's attempt comes back `account_closed`, February's charge is still approved, even if it's January's bill, corrected into February.
 - A result can't be reversed, and refunds and chargebacks aren't modeled. A history that gives one attempt two different results, or two different decline codes, is rejected.
 - A wait runs from its `failed` event, and not from the attempt. If two waits overlap, both have to end.
 - An unknown or repeated field in either file is an error.

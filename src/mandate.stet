@@ -315,6 +315,9 @@ pub fn Mandate.authorize(edit self, id: Str, charge: Charge) -> Verdict fails Pr
   if verdict.is_approved() {
     collection = Collection { id, amount: charge.amount, notice: charge.notice }
     @record(Entry { at: charge.at, event: :attempt(collection) })
+
+    // The ledger's own claim turns this into the sum of its attempts.
+    prove @ledger(verdict.cycle).committed <= old @permission.version.limit
   }
 
   verdict

@@ -1,6 +1,6 @@
 // The notices and attempts of one billing cycle.
 import ./bills { Bills }
-import ./charge { Amount, Charge, Refusal }
+import ./charge { Charge, Refusal }
 import ./company { Rules }
 import ./notice { Notice }
 import ./retries { Failure }
@@ -146,50 +146,8 @@ pub fn Ledger.support(
   Support { notice: id, refusals: notice.refusals(rules, charge, is_cycle_over) }
 }
 
-// Checks the charge against the cycle's limit and its failures, and lists what's wrong with its
-// notice between the two.
-pub fn Ledger.refusals(
-  self,
-  rules: Rules,
-  limit: Amount,
-  charge: Charge,
-  about_notice: [Refusal],
-) -> List<Refusal> {
-  claim result.is_empty() == (@has_room(rules, limit, charge) and about_notice.is_empty())
-
-  var refusals = List<Refusal>()
-  if charge.amount > limit - @committed { refusals.push(:over_limit) }
-  refusals.extend(about_notice)
-  if retries.refusal(rules, @failures(), charge.at) is some(refusal) { refusals.push(refusal) }
-  refusals
-}
-
-pub spec fn Ledger.has_room(self, rules: Rules, limit: Amount, charge: Charge) -> Bool {
-  @committed + charge.amount <= limit and retries.may_try(rules, @failures(), charge.at)
-}
-
-pub spec fn Ledger.allows(self, rules: Rules, bills: Bills, limit: Amount, charge: Charge) -> Bool {
-  @has_room(rules, limit, charge) and @has_notice(rules, bills, charge)
-}
-
-// Returns the first time, from the charge's own on, at which this ledger would allow it.
-pub fn Ledger.earliest(self, rules: Rules, bills: Bills, limit: Amount, charge: Charge) -> Moment? {
-  claim if result is some(at) {
-    at >= charge.at and @allows(rules, bills, limit, charge.made_at(at))
-  }
-
-  claim every at: Moment {
-    if at >= charge.at and @allows(rules, bills, limit, charge.made_at(at)) {
-      result is some(earliest) and earliest <= at
-    }
-  }
-
-  from = max(charge.at, retries.wait_ends(rules, @failures()) else charge.at)
-  first = try @first_notice_time(rules, bills, charge.made_at(from))
-  if @refusals(rules, limit, charge.made_at(first), []).is_empty() { first } else { none }
-}
-
-fn Ledger.first_notice_time(self, rules: Rules, bills: Bills, charge: Charge) -> Moment? {
+// Returns the first time, from the charge's own on, at which a notice here would support it.
+pub fn Ledger.first_notice_time(self, rules: Rules, bills: Bills, charge: Charge) -> Moment? {
   claim if result is some(at) {
     at >= charge.at and @has_notice(rules, bills, charge.made_at(at))
   }

@@ -355,6 +355,7 @@ pub fn Mandate.earliest_retry(self, charge: Charge) -> Moment? fails Problem {
 
 fn Mandate.earliest_in(self, cycle: Cycle, charge: Charge) -> Moment? {
   require charge.at >= @permission.ready_at()
+  require if charge.notice is some(id) { @notice_cycles.has(id) }
   claim if result is some(at) { at >= charge.at and @allows(charge.made_at(at)) }
   claim every at: Moment {
     if at >= charge.at and @schedule.cycle_at(at) == cycle and @allows(charge.made_at(at)) {
@@ -362,7 +363,8 @@ fn Mandate.earliest_in(self, cycle: Cycle, charge: Charge) -> Moment? {
     }
   }
 
-  first = try @ledger(cycle).earliest(@rules, @bills, @permission.version.limit, charge)
+  from = max(charge.at, retries.wait_ends(@rules, @ledger(cycle).failures()) else charge.at)
+  first = try @ledger(cycle).first_notice_time(@rules, @bills, charge.made_at(from))
 
   // By then the cycle may be over. If so, it's over at every later time too.
   prove every at: Moment {
@@ -377,11 +379,7 @@ fn Mandate.earliest_in(self, cycle: Cycle, charge: Charge) -> Moment? {
     if notice.due <= first { schedule.cycles_only_advance(@schedule, notice.due, first) }
   }
 
-  if @schedule.cycle_at(first) == cycle and @permission.refusals(first).is_empty() {
-    first
-  } else {
-    none
-  }
+  if @assess(charge.made_at(first)).is_approved() { first } else { none }
 }
 
 fn Mandate.ledger(self, cycle: Cycle) -> read Ledger {
@@ -724,13 +722,21 @@ fn Mandate.assess(self, charge: Charge) -> Verdict {
 
   support =
     @ledger(notice_cycle).support(@rules, @bills, charge, is_cycle_over: notice_cycle < cycle)
-  refusals = @permission.refusals(charge.at)
-    + @ledger(cycle).refusals(@rules, version.limit, charge, support.refusals)
+  var refusals = @permission.refusals(charge.at)
+  if charge.amount > version.limit - @ledger(cycle).committed { refusals.push(:over_limit) }
+  refusals.extend(support.refusals)
+  if @retry_refusal(cycle, charge) is some(refusal) { refusals.push(refusal) }
   Verdict { cycle, version: version.number, notice: support.notice, refusals }
+}
+
+fn Mandate.retry_refusal(self, cycle: Cycle, charge: Charge) -> Refusal? {
+  retries.refusal(@rules, @ledger(cycle).failures(), charge.at)
 }
 
 pub spec fn Mandate.allows(self, charge: Charge) -> Bool {
   book = @ledger(@schedule.cycle_at(charge.at))
   @permission.is_active(charge.at)
-    and book.allows(@rules, @bills, @permission.version.limit, charge)
+    and book.committed + charge.amount <= @permission.version.limit
+    and book.has_notice(@rules, @bills, charge)
+    and retries.may_try(@rules, book.failures(), charge.at)
 }

@@ -87,6 +87,29 @@ fn Mandate.ask(self, time: Str, amount: Amount) -> List<Refusal> {
   @decide(Charge { amount, at: on(time) }).refusals
 }
 
+test "an attempt counts toward the limit until it's known to have failed" {
+  var mandate = announced(60)
+  mandate.add("01-05 09:00", notice("extra", 60, on("01-10 09:00")))
+  mandate.add("01-10 09:00", attempt("first", 60))
+  expect mandate.ask("01-10 09:00", 40).is_empty()
+  expect mandate.ask("01-10 09:00", 41) == [:over_limit]
+
+  mandate.add("01-10 09:00", failed("first"))
+  expect mandate.ask("01-12 09:00", 60).is_empty()
+}
+
+test "another notice doesn't get around the retry rules" {
+  var mandate = announced(30)
+  mandate.add("01-05 09:00", notice("extra", 30, on("01-10 09:00")))
+  mandate.add("01-10 09:00", attempt("first", 30))
+  mandate.add("01-10 09:00", failed("first"))
+  expect mandate.ask("01-11 09:00", 30) == [:retry_too_soon]
+
+  mandate.add("01-12 09:00", attempt("second", 30))
+  mandate.add("01-12 09:00", failed("second"))
+  expect mandate.ask("01-30 09:00", 30) == [:retries_exhausted]
+}
+
 test "no charge is approved after revocation, though its notice was sent" {
   var mandate = announced(100)
   expect mandate.ask("01-10 09:00", 100).is_empty()

@@ -14,4 +14,7 @@ pub data Rules {
   retry_waits: List<Span> = [],
   // The decline codes after which nothing more is tried in that cycle.
   final_declines: List<Text> = [],
+  // How long a bill may be retried after its first failure. With one, each charge has to name its
+  // notice, and belongs to that notice's cycle.
+  retry_window: Span? = none,
 }

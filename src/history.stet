@@ -32,6 +32,7 @@ pub table Problem    | message: LogLine {
   out_of_order       | "the history already has a later event"
   duplicate_id       | "an earlier event of this kind has the same id"
   unknown_id         | "no earlier event of the right kind has this id"
+  unnamed_notice     | "with a retry_window, each attempt and charge has to name its notice"
   conflicting_result | "the attempt already has a different result"
   already_replaced   | "the notice that this one replaces has already been replaced"
   empty_pause        | "a pause has to end after it starts"

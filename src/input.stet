@@ -27,6 +27,7 @@ data RulesFile is Json {
   confirm_above: Threshold?,
   retry_waits: List<SpanText> = [],
   final_declines: List<Text> = [],
+  retry_window: SpanText?,
 }
 
 pub fn read_rules(source: [u8]) -> Rules {
@@ -37,6 +38,7 @@ pub fn read_rules(source: [u8]) -> Rules {
     confirm_above: file.confirm_above,
     retry_waits: file.retry_waits.map(wait => wait.span),
     final_declines: file.final_declines,
+    retry_window: file.retry_window?.span,
   }
 }
 

@@ -5,7 +5,7 @@ import ./helpers { day }
 test "rules are read, with lengths of time as text" {
   source = """
     \{"notice_period": "24h", "notice_valid_for": "10d", "confirm_above": 0,
-     "retry_waits": ["90m", "3d"], "final_declines": ["closed"]}
+     "retry_waits": ["90m", "3d"], "final_declines": ["closed"], "retry_window": "14d"}
     """
   expect read_rules(source) == Rules {
     notice_period: 24h,
@@ -13,6 +13,7 @@ test "rules are read, with lengths of time as text" {
     confirm_above: 0,
     retry_waits: [90m, 72h],
     final_declines: ["closed"],
+    retry_window: 336h,
   }
 }
 
@@ -29,6 +30,7 @@ test "rules that are missing, negative or misspelled are refused" {
     (`{}`, "notice_period"),
     (`{"notice_period": "-1h"}`, "notice_period"),
     (`{"notice_period": "1h", "retry_waits": ["soon"]}`, "retry_waits[0]"),
+    (`{"notice_period": "1h", "retry_window": "-1h"}`, "retry_window"),
     (`{"notice_period": "1h", "confirm_abve": 5}`, "confirm_abve"),
   )
   expect read_rules(source) fails json.Error(e) and e.path == path and e.logged_path() == path

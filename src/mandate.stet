@@ -42,7 +42,9 @@ pub type Mandate {
   }
 
   claim every cycle, book in @ledgers {
-    every _, attempt in book.attempts { @schedule.cycle_at(attempt.charge.at) == cycle }
+    every _, attempt in book.attempts {
+      @is_well_named(attempt.charge.notice) and @cycle_of(attempt.charge) == cycle
+    }
   }
 
   // An id leads to the one cycle that has its notice or its attempt.
@@ -235,7 +237,7 @@ pub fn Mandate.decide(self, charge: Charge) -> Verdict fails Problem {
   claim succeeds == @can_decide(charge)
   claim if @has_missed_event { fails :needs_replay }
   claim if succeeds { result.is_approved() == @allows(charge) }
-  claim if succeeds { result.cycle == @schedule.cycle_at(charge.at) }
+  claim if succeeds { result.cycle == @cycle_of(charge) }
   claim if succeeds and @permission.is_revoked { not result.is_approved() }
 
   // An approval names a notice that supports the charge, and whose bill no attempt may have paid.
@@ -255,7 +257,24 @@ pub fn Mandate.decide(self, charge: Charge) -> Verdict fails Problem {
 
 // True if the charge gets an answer, whether that's an approval or a refusal.
 pub spec fn Mandate.can_decide(self, charge: Charge) -> Bool {
-  not @has_missed_event and charge.at >= (@last_event else charge.at) and @has_sent(charge.notice)
+  not @has_missed_event
+    and charge.at >= (@last_event else charge.at)
+    and @is_well_named(charge.notice)
+}
+
+// True if a charge names a notice that has been sent, or names none and doesn't have to.
+pub spec fn Mandate.is_well_named(self, named: Text?) -> Bool {
+  @has_sent(named) and (named is not none or @rules.retry_window is none)
+}
+
+// With a retry window a charge belongs to its notice's cycle, and otherwise to the one it's made
+// in.
+pub spec fn Mandate.cycle_of(self, charge: Charge) -> Cycle {
+  if @rules.retry_window is not none and charge.notice is some(id) {
+    @notice_cycles.get(id) else 0
+  } else {
+    @schedule.cycle_at(charge.at)
+  }
 }
 
 // True if no notice is named, or one that has been sent.
@@ -283,6 +302,7 @@ fn Mandate.check_charge(self, charge: Charge) fails Problem {
 }
 
 fn Mandate.check_named(self, notice: Text?) fails Problem {
+  if notice is none and @rules.retry_window is not none { fail :unnamed_notice }
   if notice is some(id) and not @notice_cycles.has(id) { fail :unknown_id }
 }
 
@@ -293,7 +313,7 @@ pub fn Mandate.authorize(edit self, id: Str, charge: Charge) -> Verdict fails Pr
   claim if succeeds { result.is_approved() == (old self).allows(charge) }
   claim if fails or not result.is_approved() { identical(self, old self) }
   claim if succeeds and result.is_approved() {
-    attempts = @ledger(@schedule.cycle_at(charge.at)).attempts
+    attempts = @ledger(@cycle_of(charge)).attempts
     attempts.get(id) is some(attempt)
       and attempt.exposure() == charge.amount
       and attempt.held_notice() is not none
@@ -342,7 +362,9 @@ pub fn Mandate.earliest_retry(self, charge: Charge) -> Moment? fails Problem {
   var first: Moment? = none
   for cycle, _ in @ledgers {
     invariant every at: Moment {
-      if at >= from.at and @allows(from.made_at(at)) and not _rest.has(@schedule.cycle_at(at)) {
+      if at >= from.at
+          and @allows(from.made_at(at))
+          and not _rest.has(@cycle_of(from.made_at(at))) {
         first is some(earliest) and earliest <= at
       }
     }
@@ -358,7 +380,7 @@ fn Mandate.earliest_in(self, cycle: Cycle, charge: Charge) -> Moment? {
   require if charge.notice is some(id) { @notice_cycles.has(id) }
   claim if result is some(at) { at >= charge.at and @allows(charge.made_at(at)) }
   claim every at: Moment {
-    if at >= charge.at and @schedule.cycle_at(at) == cycle and @allows(charge.made_at(at)) {
+    if at >= charge.at and @cycle_of(charge.made_at(at)) == cycle and @allows(charge.made_at(at)) {
       result is some(earliest) and earliest <= at
     }
   }
@@ -441,7 +463,7 @@ pub fn Mandate.record(edit self, entry: Entry) fails Problem {
 
   // An attempt is counted in its cycle at once, and only a failure takes anything off a cycle.
   claim if succeeds and entry.event is :attempt(attempt) {
-    cycle = @schedule.cycle_at(entry.at)
+    cycle = @cycle_of(Charge { amount: attempt.amount, at: entry.at, notice: attempt.notice })
     @ledger(cycle).committed == (old self).ledger(cycle).committed + attempt.amount
   }
 
@@ -529,8 +551,9 @@ pub spec fn Mandate.accepts(self, entry: Entry) -> Bool {
     }
     :confirm_notice(it) | :withdraw_notice(it) => @notice_cycles.has(it.id)
     :attempt(it) => {
-      total = @ledger(@schedule.cycle_at(entry.at)).committed + it.amount
-      not @verdicts.has(it.id) and @has_sent(it.notice) and total <= Int.max_value()
+      cycle = @cycle_of(Charge { amount: it.amount, at: entry.at, notice: it.notice })
+      total = @ledger(cycle).committed + it.amount
+      not @verdicts.has(it.id) and @is_well_named(it.notice) and total <= Int.max_value()
     }
     :succeeded(it) => @attempt(it.id) is some(made) and made.outcome is not :failed(_)
     :failed(it) => {
@@ -618,7 +641,7 @@ fn Mandate.add_attempt(edit self, id: Str, charge: Charge) fails Problem {
   }
 
   claim every cycle: Cycle {
-    added = if succeeds and cycle == @schedule.cycle_at(charge.at) { charge.amount } else { 0 }
+    added = if succeeds and cycle == @cycle_of(charge) { charge.amount } else { 0 }
     @ledger(cycle).committed == (old self).ledger(cycle).committed + added
   }
 
@@ -691,7 +714,7 @@ spec fn Mandate.keeps_all_but_attempt(self, before: Mandate, id: Text) -> Bool {
 fn Mandate.assess(self, charge: Charge) -> Verdict {
   require if charge.notice is some(id) { @notice_cycles.has(id) }
   claim result.is_approved() == @allows(charge)
-  claim result.cycle == @schedule.cycle_at(charge.at)
+  claim result.cycle == @cycle_of(charge)
   claim if charge.notice is not none {
     result.notice == charge.notice
   } else if result.notice is some(id) {
@@ -705,15 +728,14 @@ fn Mandate.assess(self, charge: Charge) -> Verdict {
       and not @bills.is_used(id)
   }
 
-  cycle = @schedule.cycle_at(charge.at)
+  made_in = @schedule.cycle_at(charge.at)
+  notice_cycle = if charge.notice is some(id) { @notice_cycles[id] } else { made_in }
+  cycle = if @rules.retry_window is none { made_in } else { notice_cycle }
   version = @permission.version
-
-  // The limit and the retries go by the charge's own cycle, wherever its notice is due.
-  notice_cycle = if charge.notice is some(id) { @notice_cycles[id] } else { cycle }
 
   // A notice of a later cycle isn't due yet.
   prove every _, notice in @ledger(notice_cycle).notices {
-    if notice.due <= charge.at { notice_cycle <= cycle }
+    if notice.due <= charge.at { notice_cycle <= made_in }
   } by {
     if notice.due <= charge.at {
       schedule.cycles_only_advance(@schedule, notice.due, charge.at)
@@ -721,7 +743,7 @@ fn Mandate.assess(self, charge: Charge) -> Verdict {
   }
 
   support =
-    @ledger(notice_cycle).support(@rules, @bills, charge, is_cycle_over: notice_cycle < cycle)
+    @ledger(notice_cycle).support(@rules, @bills, charge, is_cycle_over: notice_cycle < made_in)
   var refusals = @permission.refusals(charge.at)
   if charge.amount > version.limit - @ledger(cycle).committed { refusals.push(:over_limit) }
   refusals.extend(support.refusals)
@@ -734,8 +756,10 @@ fn Mandate.retry_refusal(self, cycle: Cycle, charge: Charge) -> Refusal? {
 }
 
 pub spec fn Mandate.allows(self, charge: Charge) -> Bool {
-  book = @ledger(@schedule.cycle_at(charge.at))
+  cycle = @cycle_of(charge)
+  book = @ledger(cycle)
   @permission.is_active(charge.at)
+    and @schedule.cycle_at(charge.at) <= cycle
     and book.committed + charge.amount <= @permission.version.limit
     and book.has_notice(@rules, @bills, charge)
     and retries.may_try(@rules, book.failures(), charge.at)

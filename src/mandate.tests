@@ -313,3 +313,50 @@ test "no retry is offered if waiting won't help" {
   mandate.add("01-06 09:00", notice("far off", 100, on("01-01 00:00") + 24h * 2_000_000))
   expect mandate.retry("01-06 09:00", 100) is none
 }
+
+const window_rules = Rules {
+  notice_period: 24h,
+  retry_waits: [48h, 96h],
+  final_declines: ["closed"],
+  retry_window: 24h * 14,
+}
+
+// A mandate with a retry window, and a bill of 60 that's due near the end of January.
+fn with_window(company_rules: Rules = window_rules) -> Mandate {
+  var mandate = Mandate(company_rules, terms())
+  mandate.add("01-20 09:00", notice("jan", 60, on("01-29 09:00")))
+  mandate
+}
+
+fn Mandate.judge(self, time: Str, named: Str, amount: Amount = 60) -> Verdict {
+  @decide(Charge { amount, at: on(time), notice: named })
+}
+
+test "with a window, a missing name is treated like an unknown one" {
+  var mandate = with_window()
+  unnamed = Charge { amount: 60, at: on("01-29 09:00") }
+  expect mandate.decide(unnamed) fails :unnamed_notice
+  expect mandate.earliest_retry(unnamed) fails :unnamed_notice
+  expect mandate.authorize("a", unnamed) fails :unnamed_notice
+  expect mandate.judge("01-29 09:00", "jan").is_approved()
+
+  expect mandate.add("01-29 09:00", attempt("a", 60)) fails :unnamed_notice
+  expect mandate.judge("01-29 09:00", "jan") fails :needs_replay
+}
+
+test "with a window, an attempt counts in its notice's cycle, early, late or withdrawn" {
+  var mandate = with_window()
+  mandate.add("01-20 09:00", notice("feb", 60, on("02-10 09:00")))
+  mandate.add("01-21 09:00", attempt("early", 50, named: "feb"))
+  mandate.add("01-22 09:00", withdraw_notice("jan"))
+  mandate.add("02-02 09:00", attempt("late", 60, named: "jan"))
+  expect mandate.verdicts["early"]
+    == Verdict { cycle: 2, version: 1, notice: "feb", refusals: [:notice_not_due] }
+  expect mandate.verdicts["late"]
+    == Verdict { cycle: 1, version: 1, notice: "jan", refusals: [:no_notice] }
+  expect mandate.ledger(1).committed == 60 and mandate.ledger(2).committed == 50
+  expect mandate.add(
+    "02-02 09:00",
+    attempt("huge", Int.max_value() - 55, named: "jan"),
+  ) fails :total_too_large
+}

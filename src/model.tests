@@ -33,6 +33,7 @@ pub fn Model.problem(self, entry: Entry) -> Problem? {
     :amend(it) if @has_amendment(it.id) => :duplicate_id
     :notice(it) if @has_notice(it.id) => :duplicate_id
     :attempt(it) if @verdicts.has(it.id) => :duplicate_id
+    :attempt(it) if it.notice is none and @has_window() => :unnamed_notice
     :attempt(it) if it.notice is some(id) and not @has_notice(id) => :unknown_id
     :notice(it) if it.replaces is some(id) and not @has_notice(id) => :unknown_id
     :notice(it) if it.replaces is some(id) and @is_replaced(id) => :already_replaced
@@ -45,6 +46,7 @@ pub fn Model.problem(self, entry: Entry) -> Problem? {
   }
 }
 
+fn Model.has_window(self) -> Bool { @rules.retry_window is not none }
 fn Model.has_amendment(self, id: Str) -> Bool { @has(event => event is :amend(it) and it.id == id) }
 fn Model.has_notice(self, id: Str) -> Bool { @has(event => event is :notice(it) and it.id == id) }
 
@@ -59,11 +61,11 @@ pub fn is_result_of(event: Event, id: Str) -> Bool {
 }
 
 pub fn Model.verdict(self, amount: Amount, at: Moment, named: Text?) -> Verdict {
-  cycle = @cycle(at)
+  cycle = @cycle_of_charge(at, named)
   version = @version()
   var refusals = List<Refusal>()
   if @has(event => event is :revoke) { refusals.push(:revoked) }
-  if cycle == 0 { refusals.push(:not_started) }
+  if @cycle(at) == 0 { refusals.push(:not_started) }
   if at >= @calendar.expires() { refusals.push(:expired) }
   last_pause = @entries.last_where(entry => entry.event is :pause(_) | :resume)
   if last_pause is some(entry) and entry.event is :pause(pause) {
@@ -78,7 +80,7 @@ pub fn Model.verdict(self, amount: Amount, at: Moment, named: Text?) -> Verdict 
       used.add(@latest_correction(id))
     }
 
-    if @cycle(entry.at) != cycle { continue }
+    if @cycle_of_charge(entry.at, attempt.notice) != cycle { continue }
     if failure is some(found) { failures.push(found) } else { total += attempt.amount }
   }
 
@@ -187,6 +189,15 @@ fn Model.attempt_line(self, entry: Entry) -> AttemptLine? {
 }
 
 fn Model.cycle(self, at: Moment) -> Int { @calendar.cycles.count(((_, starts)) => starts <= at) }
+
+fn Model.cycle_of_charge(self, at: Moment, named: Text?) -> Int {
+  if not @has_window() { return @cycle(at) }
+  for entry in @entries {
+    if entry.event is :notice(it) and named == it.id { return @cycle(it.due) }
+  }
+
+  panic("with a window, each charge names a notice")
+}
 
 fn Model.has(self, matches: fn(Event) -> Bool) -> Bool {
   @entries.any(entry => matches(entry.event))

@@ -13,13 +13,14 @@ import ./report
 import ./schedule { Schedule }
 
 // Every time is a whole number of ticks, so ties are common, and trying each tick finds a retry.
-fn random_rules(edit rng: Rng, tick: Duration) -> Rules {
+fn random_rules(edit rng: Rng, tick: Duration, has_window: Bool = false) -> Rules {
   Rules {
     notice_period: tick * rng.below(3),
     notice_valid_for: if rng.below(2) == 0 { none } else { tick * rng.below(5) },
     confirm_above: if rng.below(2) == 0 { none } else { rng.below(4) },
     retry_waits: List.filled_by(rng.below(4), _ => tick * rng.below(4)),
     final_declines: ["closed"],
+    retry_window: if has_window { tick * rng.below(12) } else { none },
   }
 }
 
@@ -27,9 +28,10 @@ fn notice_ids(past: [Entry]) -> List<Text> {
   past.filter_map(it => if it.event is :notice(sent) { sent.id } else { none })
 }
 
-// Half of the time, returns the id of a recent notice, whatever has become of it.
-fn random_name(edit rng: Rng, past: [Entry]) -> Text? {
-  if rng.below(2) == 0 { return none }
+// Returns the id of a recent notice, whatever has become of it, or half of the time none, if it
+// may.
+fn random_name(edit rng: Rng, past: [Entry], must_name: Bool = false) -> Text? {
+  if not must_name and rng.below(2) == 0 { return none }
   notices = notice_ids(past)
   try rng.choice(notices.last_items(4))
 }
@@ -41,7 +43,13 @@ fn random_replaced(edit rng: Rng, past: [Entry]) -> Text? {
 }
 
 // Returns none if there's nothing for the chosen kind of event to refer to.
-fn random_event(edit rng: Rng, past: [Entry], now: Moment, tick: Duration) -> Event? {
+fn random_event(
+  edit rng: Rng,
+  past: [Entry],
+  now: Moment,
+  tick: Duration,
+  has_window: Bool = false,
+) -> Event? {
   id = "{past.size}"
   amendments = past.filter_map(it => if it.event is :amend(made) { made.id } else { none })
   notices = notice_ids(past)
@@ -52,6 +60,7 @@ fn random_event(edit rng: Rng, past: [Entry], now: Moment, tick: Duration) -> Ev
       due = now + tick * (rng.below(8) - 1)
       notice(id, 1 + rng.below(5), due, random_replaced(edit rng, past))
     }
+    25..=44 if has_window => attempt(id, 1 + rng.below(4), try random_name(edit rng, past, true))
     25..=44 => attempt(id, 1 + rng.below(4), random_name(edit rng, past))
     45..=59 => failed(try rng.choice(unsettled), if rng.below(6) == 0 { "closed" } else { none })
     60..=65 => succeeded(try rng.choice(unsettled))
@@ -93,16 +102,16 @@ fn next_boundary(calendar: Calendar, now: Moment) -> Moment {
 }
 
 // Returns the refusals of each charge that it proposed.
-fn compare_with_model(calendar: Calendar, seed: Int) -> List<List<Refusal>> {
+fn compare_with_model(calendar: Calendar, seed: Int, has_window: Bool) -> List<List<Refusal>> {
   var rng = random.new(seed)
   tick = calendar.tick
-  rules = random_rules(edit rng, tick)
+  rules = random_rules(edit rng, tick, has_window)
   terms = terms_of(calendar)
   var real = Mandate(rules, terms)
   var model = Model { rules, calendar, signed_limit: 6 }
   var now = calendar.starts() - tick * 2, answers = List<List<Refusal>>()
   while now < calendar.expires() + tick * 4 {
-    if random_event(edit rng, model.entries, now, tick) is some(event) {
+    if random_event(edit rng, model.entries, now, tick, has_window) is some(event) {
       expected = if event is :attempt(made) {
         model.verdict(made.amount, now, made.notice)
       } else {
@@ -115,8 +124,13 @@ fn compare_with_model(calendar: Calendar, seed: Int) -> List<List<Refusal>> {
     }
 
     if rng.below(2) == 0 { now += tick }
-    named = random_name(edit rng, model.entries)
+    named = random_name(edit rng, model.entries, must_name: has_window)
     charge = Charge { amount: 1 + rng.below(5), at: now, notice: named }
+    if has_window and named is none {
+      expect real.decide(charge) fails :unnamed_notice
+      continue
+    }
+
     verdict = real.decide(charge)
     expect verdict == model.verdict(charge.amount, now, named)
     answers.push(verdict.refusals)
@@ -146,7 +160,9 @@ fn compare_with_model(calendar: Calendar, seed: Int) -> List<List<Refusal>> {
 test "the library agrees with the model, on approvals and on every kind of refusal" {
   set_time_limit(120s)
   calendar = each(calendars.utc, calendars.santiago, calendars.new_york, calendars.sydney)
-  answers = List.filled_by(1000, seed => seed).flat_map(seed => compare_with_model(calendar, seed))
+  has_window = each(false, true)
+  seeds = List.filled_by(1000, seed => seed)
+  answers = seeds.flat_map(seed => compare_with_model(calendar, seed, has_window))
   expect answers.count(refusals => refusals.is_empty()) > 500
 
   // Each reason has to stand alone somewhere, or another could hide a mistake in it.
@@ -212,10 +228,10 @@ fn careless_event(edit rng: Rng, now: Moment, tick: Duration) -> Event {
 }
 
 // Returns the problem, if any, with each entry that it tried to record.
-fn compare_careless_caller(seed: Int) -> List<Problem?> {
+fn compare_careless_caller(seed: Int, has_window: Bool) -> List<Problem?> {
   var rng = random.new(seed)
   calendar = calendars.new_york
-  rules = random_rules(edit rng, calendar.tick)
+  rules = random_rules(edit rng, calendar.tick, has_window)
   terms = terms_of(calendar)
   var real = Mandate(rules, terms), model = Model { rules, calendar, signed_limit: 6 }
   var now = calendar.starts(), problems = List<Problem?>()
@@ -266,11 +282,14 @@ fn compare_authorize(edit real: Mandate, edit model: Model, id: Str, charge: Cha
 
 test "record, replay and authorize reject just the entries that the model does" {
   set_time_limit(120s)
-  problems = List.filled_by(300, seed => seed).flat_map(seed => compare_careless_caller(seed))
+  has_window = each(false, true)
+  seeds = List.filled_by(300, seed => seed)
+  problems = seeds.flat_map(seed => compare_careless_caller(seed, has_window))
+  expect problems.has(Problem.unnamed_notice) == has_window
 
   // mandate.tests has a total that's too large, and only a charge can need a replay.
   for problem in Problem.all {
-    expect problem is :total_too_large | :needs_replay or problems.has(problem)
+    expect problem is :total_too_large | :needs_replay | :unnamed_notice or problems.has(problem)
   }
 }
 
@@ -321,17 +340,17 @@ test "after any rejected entry, no charge gets an answer, whatever is recorded l
 
 // Keeps a merchant's own books beside the mandate, and returns how many approvals it checked
 // against them. It doesn't use the model.
-fn check_that_bills_are_charged_once(seed: Int) -> Int {
+fn check_that_bills_are_charged_once(seed: Int, has_window: Bool) -> Int {
   var rng = random.new(seed)
   calendar = calendars.utc
   tick = calendar.tick
-  var real = Mandate(random_rules(edit rng, tick), terms_of(calendar))
+  var real = Mandate(random_rules(edit rng, tick, has_window), terms_of(calendar))
   var now = calendar.starts() - tick * 2, past = List<Entry>(), approvals = 0
 
   // The bill of each notice, and of each attempt that may have taken money.
   var bills = Map<Text, Text>(), charged = Map<Text, Text>()
   while now < calendar.expires() {
-    event = random_event(edit rng, past, now, tick) else continue
+    event = random_event(edit rng, past, now, tick, has_window) else continue
     real.record(Entry { at: now, event })
     past.push(Entry { at: now, event })
     match event {
@@ -345,7 +364,8 @@ fn check_that_bills_are_charged_once(seed: Int) -> Int {
     }
 
     for ticks in 0..4 {
-      named = random_name(edit rng, past)
+      named = random_name(edit rng, past, must_name: has_window)
+      if has_window and named is none { continue }
       verdict = real.decide(Charge { amount: 1, at: now + tick * ticks, notice: named })
       id = (named else verdict.notice) else continue
       is_charged = charged.values().has(bills[id])
@@ -366,6 +386,7 @@ fn check_that_bills_are_charged_once(seed: Int) -> Int {
 
 test "no bill is approved while an attempt on it may have taken money" {
   set_time_limit(120s)
-  approvals = List.filled_by(300, seed => seed).sum(seed => check_that_bills_are_charged_once(seed))
-  expect approvals > 1000
+  has_window = each(false, true)
+  seeds = List.filled_by(300, seed => seed)
+  expect seeds.sum(seed => check_that_bills_are_charged_once(seed, has_window)) > 1000
 }

@@ -53,7 +53,7 @@ pub fn decision(mandate: Mandate, charge: Charge) -> Decision {
 spec fn Retry.is_lawful(self, mandate: Mandate, refused: Charge) -> Bool {
   charge = refused.made_at(@at)
   mandate.allows(charge)
-    and @cycle == mandate.schedule.cycle_at(@at)
+    and @cycle == mandate.cycle_of(charge)
     and @notice is some(id)
     and mandate.ledgers.get(@cycle) is some(ledger)
     and ledger.notices.get(id) is some(notice)

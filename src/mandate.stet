@@ -7,7 +7,7 @@ import ./history { Announcement, Collection, Decline, Entry, Event, Problem }
 import ./ledger { Attempt, Ledger, Outcome }
 import ./meaning
 import ./notice { Notice }
-import ./permission { Amendment, Permission }
+import ./permission { Amendment, Permission, Version }
 import ./retries { Failure }
 import ./schedule { Cycle, Schedule }
 
@@ -731,7 +731,7 @@ fn Mandate.assess(self, charge: Charge) -> Verdict {
   made_in = @schedule.cycle_at(charge.at)
   notice_cycle = if charge.notice is some(id) { @notice_cycles[id] } else { made_in }
   cycle = if @rules.retry_window is none { made_in } else { notice_cycle }
-  version = @permission.version
+  version = @version_for(cycle)
 
   // A notice of a later cycle isn't due yet.
   prove every _, notice in @ledger(notice_cycle).notices {
@@ -751,6 +751,25 @@ fn Mandate.assess(self, charge: Charge) -> Verdict {
   Verdict { cycle, version: version.number, notice: support.notice, refusals }
 }
 
+// Returns the version that gives the cycle its limit. Only with a retry window can a charge belong
+// to a cycle that's over. A raise since then gives it no room, and a cut still applies.
+fn Mandate.version_for(self, cycle: Cycle) -> read Version {
+  claim result.limit == @limit_for(cycle)
+
+  current = @permission.version
+  if @rules.retry_window is none { return current }
+  last = @permission.version_before(@schedule.end_of(cycle) else return current)
+  if last.limit < current.limit { last } else { current }
+}
+
+pub spec fn Mandate.limit_for(self, cycle: Cycle) -> Int {
+  if @rules.retry_window is not none and @schedule.end_of(cycle) is some(end) {
+    min(@permission.version_before(end).limit, @permission.version.limit)
+  } else {
+    @permission.version.limit
+  }
+}
+
 fn Mandate.retry_refusal(self, cycle: Cycle, charge: Charge) -> Refusal? {
   retries.refusal(@rules, @ledger(cycle).failures(), charge.at)
 }
@@ -760,7 +779,7 @@ pub spec fn Mandate.allows(self, charge: Charge) -> Bool {
   book = @ledger(cycle)
   @permission.is_active(charge.at)
     and @schedule.cycle_at(charge.at) <= cycle
-    and book.committed + charge.amount <= @permission.version.limit
+    and book.committed + charge.amount <= @limit_for(cycle)
     and book.has_notice(@rules, @bills, charge)
     and retries.may_try(@rules, book.failures(), charge.at)
 }

@@ -360,3 +360,35 @@ test "with a window, an attempt counts in its notice's cycle, early, late or wit
     attempt("huge", Int.max_value() - 55, named: "jan"),
   ) fails :total_too_large
 }
+
+fn Mandate.set_limit(edit self, time: Str, limit: Amount) {
+  id = "limit {@permission.version.number}"
+  @add(time, amend(id, limit))
+  @add(time, confirm_amendment(id))
+}
+
+test "a cycle that's over has the lower of its last limit and the current one" {
+  changes: List<(Str, Amount)> = [
+    ("01-31 23:59", 80),
+    ("02-01 00:00", 200),
+    ("02-02 09:00", 80),
+    ("02-03 09:00", 70),
+    ("02-04 09:00", 90),
+  ]
+  (made, limit, version) = each((1, 80, 2), (2, 80, 2), (3, 80, 4), (4, 70, 5), (5, 80, 2))
+  var mandate = with_window()
+  for (time, new_limit) in changes[..made] { mandate.set_limit(time, new_limit) }
+  expect mandate.judge("02-05 09:00", "jan").version == version
+  expect not mandate.judge("02-05 09:00", "jan", limit).refusals.has(:over_limit)
+  expect mandate.judge("02-05 09:00", "jan", limit + 1).refusals.has(:over_limit)
+}
+
+test "cycle 0 keeps the limit that it had when the mandate started" {
+  var mandate = Mandate(window_rules, terms())
+  eve = moment("2026-12-31T00:00:00Z")
+  is_cut_early = each(false, true)
+  mandate.record(Entry { at: eve, event: notice("early", 60, eve) })
+  if is_cut_early { mandate.record(Entry { at: eve, event: amend("cut", 50) }) }
+  mandate.set_limit("01-01 00:00", 200)
+  expect mandate.judge("01-02 09:00", "early").version == if is_cut_early { 2 } else { 1 }
+}

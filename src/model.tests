@@ -62,7 +62,7 @@ pub fn is_result_of(event: Event, id: Str) -> Bool {
 
 pub fn Model.verdict(self, amount: Amount, at: Moment, named: Text?) -> Verdict {
   cycle = @cycle_of_charge(at, named)
-  version = @version()
+  version = @version_for(cycle, at)
   var refusals = List<Refusal>()
   if @has(event => event is :revoke) { refusals.push(:revoked) }
   if @cycle(at) == 0 { refusals.push(:not_started) }
@@ -225,6 +225,13 @@ fn Model.versions(self) -> List<Version> {
 }
 
 fn Model.version(self) -> Version { @versions().last() else panic("there's always a version 1") }
+
+// A cycle that's over has the lower of its last limit and the current one.
+fn Model.version_for(self, cycle: Int, at: Moment) -> Version {
+  if cycle >= @cycle(at) { return @version() }
+  then = Model { ..self, entries: @entries.filter(entry => @cycle(entry.at) <= cycle) }
+  if then.version().limit < @version().limit { then.version() } else { @version() }
+}
 
 fn Model.unconfirmed_raise(self) -> Amendment? {
   amendments = @entries.filter_map(it => if it.event is :amend(made) { made } else { none })

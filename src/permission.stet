@@ -62,6 +62,12 @@ fn Permission.adopt(edit self, amendment: Amendment, at: Moment) {
   @unconfirmed_raise = none
 }
 
+// Returns the last version that took effect before this time, or else the one that was signed.
+pub fn Permission.version_before(self, end: Moment) -> read Version {
+  if @version.since < end or @earlier_versions.is_empty() { return @version }
+  @earlier_versions.last_where(version => version.since < end) else @earlier_versions[0]
+}
+
 pub fn Permission.set_pause(edit self, pause: Pause) { @pause = pause }
 
 pub fn Permission.revoke(edit self) { @is_revoked = true }

@@ -48,6 +48,11 @@ pub fn Schedule.first_day_of(self, cycle: Cycle) -> time.Date? {
   }
 }
 
+// Returns the first instant after the cycle, or none if the calendar ends first.
+pub fn Schedule.end_of(self, cycle: Cycle) -> Moment? {
+  @start_of_day(try @first_day_of(cycle + 1))
+}
+
 pub fn Schedule.cycle_at(self, at: Moment) -> Cycle {
   // The cycle's first day has begun, and the next one's hasn't.
   claim result == 0 or (@first_day_of(result) is some(day) and @start_of_day(day) <= at)

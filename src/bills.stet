@@ -1,6 +1,7 @@
-// Which notices make up one bill, and which bills are used. That's kept for the whole mandate,
-// since an attempt or a correction may name a notice of another cycle. A bill has its first
-// notice's id.
+// Which notices make up one bill, which bills are used, and which have failed. That's kept for the
+// whole mandate, since an attempt or a correction may name a notice of another cycle. A bill has
+// its first notice's id.
+import ./retries { Failure }
 
 pub type Bills {
   // The bill of each notice that replaced another.
@@ -8,6 +9,8 @@ pub type Bills {
   pub readonly replaced: Set<Text> = Set(),
   // For each bill, the ids of the attempts on it that haven't failed.
   pub readonly holders: Map<Text, Set<Text>> = Map(),
+  // Each bill's failures, which are only kept if there's a retry window.
+  pub readonly failures: Map<Text, List<Failure>> = Map(),
 }
 
 pub fn Bills.new() -> Bills { Bills {} }
@@ -35,6 +38,14 @@ pub fn Bills.release(edit self, notice: Str, attempt: Str) {
   bill: Text = @bill_of(notice)
   _ = @holders[bill].swap_remove(attempt)
 }
+
+pub fn Bills.add_failure(edit self, notice: Str, failure: Failure) {
+  bill: Text = @bill_of(notice)
+  @failures.get_or_insert(bill, []).push(failure)
+}
+
+// Returns the failures of this notice's bill, through all of its corrections.
+pub fn Bills.failures_of(self, notice: Str) -> [Failure] { @failures.get(@bill_of(notice)) else [] }
 
 // True if an attempt holds any notice of this notice's bill.
 pub fn Bills.is_used(self, notice: Str) -> Bool {

@@ -25,5 +25,6 @@ pub type Refusal =
   | above_notice  // the notice announced a smaller amount
   | needs_confirmation
   | retry_too_soon
+  | retry_window_closed
   | retries_exhausted
   | final_decline  // the bank gave a code after which the company allows no retry

@@ -10,11 +10,11 @@ pub data Rules {
   notice_valid_for: Span? = none,
   // The customer has to confirm each charge that's larger than this.
   confirm_above: Threshold? = none,
-  // How long to wait after a cycle's first failure, its second, and so on. Each allows one retry.
+  // How long to wait after the first failure, the second, and so on. Each allows one retry.
   retry_waits: List<Span> = [],
   // The decline codes after which nothing more is tried in that cycle.
   final_declines: List<Text> = [],
-  // How long a bill may be retried after its first failure. With one, each charge has to name its
-  // notice, and belongs to that notice's cycle.
+  // How long a bill may be retried after its first failure. With one, retries go by bill and not
+  // by cycle, and each charge has to name its notice, and belongs to that notice's cycle.
   retry_window: Span? = none,
 }

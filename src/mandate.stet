@@ -385,7 +385,7 @@ fn Mandate.earliest_in(self, cycle: Cycle, charge: Charge) -> Moment? {
     }
   }
 
-  from = max(charge.at, retries.wait_ends(@rules, @ledger(cycle).failures()) else charge.at)
+  from = max(charge.at, @wait_ends(cycle, charge) else charge.at)
   first = try @ledger(cycle).first_notice_time(@rules, @bills, charge.made_at(from))
 
   // By then the cycle may be over. If so, it's over at every later time too.
@@ -689,8 +689,12 @@ fn Mandate.decline(edit self, decline: Decline, at: Moment) fails Problem {
   edit ledger = @ledgers[@cycle_of_attempt(decline.id)]
   match ledger.attempts[decline.id].outcome {
     :unknown => {
-      ledger.decline(decline.id, Failure { at, code: decline.code })
-      if ledger.attempts[decline.id].notice is some(notice) { @bills.release(notice, decline.id) }
+      failure = Failure { at, code: decline.code }
+      ledger.decline(decline.id, failure)
+      if ledger.attempts[decline.id].notice is some(notice) {
+        @bills.release(notice, decline.id)
+        if @rules.retry_window is not none { @bills.add_failure(notice, failure) }
+      }
     }
     :failed(known) if known.code == decline.code => {}
     :failed(_) | :succeeded => fail :conflicting_result
@@ -771,7 +775,27 @@ pub spec fn Mandate.limit_for(self, cycle: Cycle) -> Int {
 }
 
 fn Mandate.retry_refusal(self, cycle: Cycle, charge: Charge) -> Refusal? {
-  retries.refusal(@rules, @ledger(cycle).failures(), charge.at)
+  if @rules.retry_window is not none and charge.notice is some(id) {
+    retries.refusal(@rules, @bills.failures_of(id), charge.at)
+  } else {
+    retries.refusal(@rules, @ledger(cycle).failures(), charge.at)
+  }
+}
+
+fn Mandate.wait_ends(self, cycle: Cycle, charge: Charge) -> Moment? {
+  if @rules.retry_window is not none and charge.notice is some(id) {
+    retries.wait_ends(@rules, @bills.failures_of(id))
+  } else {
+    retries.wait_ends(@rules, @ledger(cycle).failures())
+  }
+}
+
+pub spec fn Mandate.may_try(self, cycle: Cycle, charge: Charge) -> Bool {
+  if @rules.retry_window is not none and charge.notice is some(id) {
+    retries.may_try(@rules, @bills.failures_of(id), charge.at)
+  } else {
+    retries.may_try(@rules, @ledger(cycle).failures(), charge.at)
+  }
 }
 
 pub spec fn Mandate.allows(self, charge: Charge) -> Bool {
@@ -781,5 +805,5 @@ pub spec fn Mandate.allows(self, charge: Charge) -> Bool {
     and @schedule.cycle_at(charge.at) <= cycle
     and book.committed + charge.amount <= @limit_for(cycle)
     and book.has_notice(@rules, @bills, charge)
-    and retries.may_try(@rules, book.failures(), charge.at)
+    and @may_try(cycle, charge)
 }

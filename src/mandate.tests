@@ -392,3 +392,32 @@ test "cycle 0 keeps the limit that it had when the mandate started" {
   mandate.set_limit("01-01 00:00", 200)
   expect mandate.judge("01-02 09:00", "early").version == if is_cut_early { 2 } else { 1 }
 }
+
+test "with a window, one bill's failure doesn't hold up another" {
+  var mandate = with_window()
+  mandate.add("01-20 09:00", notice("fee", 10, on("01-30 09:00")))
+  mandate.add("01-29 09:00", attempt("a", 60, named: "jan"))
+  mandate.add("01-30 09:00", failed("a"))
+  expect mandate.judge("01-30 09:00", "jan").refusals == [:retry_too_soon]
+  expect mandate.judge("01-30 09:00", "fee", 10).is_approved()
+}
+
+test "a bill keeps its failures and its window through corrections and cycles" {
+  var mandate = with_window()
+  mandate.add("01-29 09:00", attempt("a", 60, named: "jan"))
+  mandate.add("01-30 09:00", notice("jan-2", 60, on("02-01 09:00"), replaces: "jan"))
+  mandate.add("01-31 09:00", failed("a"))
+  expect mandate.judge("02-01 09:00", "jan-2").refusals == [:retry_too_soon]
+
+  mandate.add("02-01 09:00", attempt("unlawful", 60, named: "jan-2"))
+  mandate.add("02-02 09:00", failed("unlawful"))
+  mandate.add("02-03 09:00", failed("a"))
+  mandate.add("02-03 09:00", notice("jan-3", 60, on("02-04 09:00"), replaces: "jan-2"))
+  charge = Charge { amount: 60, at: on("02-04 09:00"), notice: "jan-3" }
+  expect mandate.earliest_retry(charge) == on("02-06 09:00")
+  expect mandate.judge("02-14 09:00", "jan-3").refusals == [:retry_window_closed]
+
+  mandate.add("02-06 09:00", attempt("last", 60, named: "jan-3"))
+  mandate.add("02-07 09:00", failed("last"))
+  expect mandate.judge("02-13 09:00", "jan-3").refusals == [:retries_exhausted]
+}

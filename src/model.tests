@@ -80,8 +80,13 @@ pub fn Model.verdict(self, amount: Amount, at: Moment, named: Text?) -> Verdict 
       used.add(@latest_correction(id))
     }
 
-    if @cycle_of_charge(entry.at, attempt.notice) != cycle { continue }
-    if failure is some(found) { failures.push(found) } else { total += attempt.amount }
+    is_in_cycle = @cycle_of_charge(entry.at, attempt.notice) == cycle
+    if failure is some(found) {
+      counts = if @has_window() { @is_one_bill(attempt.notice, named) } else { is_in_cycle }
+      if counts { failures.push(found) }
+    } else if is_in_cycle {
+      total += attempt.amount
+    }
   }
 
   if total > version.limit { refusals.push(:over_limit) }
@@ -127,6 +132,10 @@ fn Model.latest_correction(self, id: Str) -> Text {
   }
 
   latest
+}
+
+fn Model.is_one_bill(self, first: Text?, second: Text?) -> Bool {
+  first.map(id => @latest_correction(id)) == second.map(id => @latest_correction(id))
 }
 
 // Tries each tick. No notice is due more than 6 ahead, and a cycle lasts for about 8.
@@ -266,6 +275,9 @@ fn Model.retry_fault(self, failures: [Entry], at: Moment) -> Refusal? {
   }
 
   if failures.size > @rules.retry_waits.size { return :retries_exhausted }
+  if @rules.retry_window is some(window) and failures.map(it => it.at).min() is some(first) {
+    if at - first >= window { return :retry_window_closed }
+  }
 
   // The nth wait is over once n failures are at least that old.
   for index, wait in @rules.retry_waits[..failures.size] {

@@ -166,7 +166,9 @@ test "the library agrees with the model, on approvals and on every kind of refus
   expect answers.count(refusals => refusals.is_empty()) > 500
 
   // Each reason has to stand alone somewhere, or another could hide a mistake in it.
-  for reason in Refusal.all { expect answers.has([reason]) }
+  for reason in Refusal.all {
+    expect answers.has([reason]) == (has_window or reason != :retry_window_closed)
+  }
 }
 
 // Returns how many times it found that the retry rules held back. It doesn't use the model, which

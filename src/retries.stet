@@ -1,11 +1,12 @@
-// When a cycle may be charged again after attempts have failed.
+// When a charge may be tried again after attempts have failed. The failures that count are its
+// cycle's, or with a retry window, its bill's.
 import ./charge { Refusal }
 import ./company { Rules }
 
 // `at` is when the failure became known, which may be days after the attempt.
 pub data Failure { at: Moment, code: Text? }
 
-// Returns the reason, if any, that a cycle with these failures can't be charged at this time.
+// Returns the reason, if any, that these failures rule out a charge at this time.
 pub fn refusal(rules: Rules, failures: [Failure], at: Moment) -> Refusal? {
   claim (result is none) == may_try(rules, failures, at)
 
@@ -14,6 +15,10 @@ pub fn refusal(rules: Rules, failures: [Failure], at: Moment) -> Refusal? {
   }
 
   if failures.size > rules.retry_waits.size { return :retries_exhausted }
+  if rules.retry_window is some(window) and failures.any(failure => at >= failure.at + window) {
+    return :retry_window_closed
+  }
+
   if wait_ends(rules, failures) is some(end) and at < end { return :retry_too_soon }
   none
 }
@@ -71,14 +76,23 @@ spec fn has_waited(rules: Rules, failures: [Failure], at: Moment) -> Bool {
   }
 }
 
-pub spec fn may_try(rules: Rules, failures: [Failure], at: Moment) -> Bool {
-  has_waited(rules, failures, at) and every failure in failures {
-    every code in rules.final_declines { failure.code != code }
+// No failure, and so not the first, is as old as the window.
+spec fn is_in_window(rules: Rules, failures: [Failure], at: Moment) -> Bool {
+  if rules.retry_window is some(window) {
+    every failure in failures { at < failure.at + window }
   }
 }
 
+pub spec fn may_try(rules: Rules, failures: [Failure], at: Moment) -> Bool {
+  has_waited(rules, failures, at)
+    and is_in_window(rules, failures, at)
+    and every failure in failures {
+      every code in rules.final_declines { failure.code != code }
+    }
+}
+
 // Bad news never brings a retry forward: a time that was refused stays refused after another
-// attempt fails, wherever that attempt comes in the cycle.
+// attempt fails, wherever that attempt comes among the others.
 pub proof fn a_failure_never_ends_a_wait(
   rules: Rules,
   before: [Failure],

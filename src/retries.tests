@@ -29,3 +29,18 @@ test "a final decline ends retries, whatever follows it" {
   failures = [failure("01-10 09:00", "closed"), failure("01-11 09:00", "no_funds")]
   expect refusal(rules, failures, on("01-30 09:00")) == :final_decline
 }
+
+test "the window runs from the first failure, and is closed from the instant that it ends" {
+  windowed = Rules { ..rules, retry_window: 240h }
+  twice = [failure("01-12 09:00"), failure("01-10 09:00")]
+  expect refusal(windowed, twice, on("01-20 09:00") - 1us) is none
+  expect refusal(windowed, twice, on("01-20 09:00")) == :retry_window_closed
+  expect refusal(Rules { ..rules, retry_window: 0s }, [], on("01-20 09:00")) is none
+}
+
+test "a closed window comes after exhausted retries, and before a wait" {
+  shut = Rules { ..rules, retry_window: 0s }
+  once = failure("01-10 09:00")
+  expect refusal(shut, [once], once.at) == :retry_window_closed
+  expect refusal(shut, [once, once, once], once.at) == :retries_exhausted
+}

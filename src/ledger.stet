@@ -39,6 +39,11 @@ pub fn Ledger.confirm_notice(edit self, id: Str) {
   if edit @notices.get(id) is some(notice) { notice.is_confirmed = true }
 }
 
+// Does nothing if the notice has been withdrawn.
+pub fn Ledger.extend_notice(edit self, id: Str) {
+  if edit @notices.get(id) is some(notice) { notice.is_extended = true }
+}
+
 pub fn Ledger.add_attempt(edit self, id: Str, charge: Charge, notice: Text?) {
   require not @attempts.has(id)
 
@@ -89,8 +94,8 @@ pub fn Ledger.failures(self) -> List<Failure> {
 fn Ledger.best_notice(self, rules: Rules, bills: Bills, charge: Charge) -> Text? {
   require charge.notice is none
   claim if result is some(id) { @notices.has(id) and not bills.is_used(id) }
-  claim (result is some(id) and @notices[id].supports(rules, charge))
-    == @has_notice(rules, bills, charge)
+  claim (result is some(id) and @notices[id].supports(rules, charge, is_cycle_over: false))
+    == @has_notice(rules, bills, charge, is_cycle_over: false)
 
   unused = @notices.filter_map((id, notice) => if bills.is_used(id) { none } else { (id, notice) })
   best = try unused.min_by(
@@ -104,9 +109,17 @@ fn Ledger.best_notice(self, rules: Rules, bills: Bills, charge: Charge) -> Text?
   best.0
 }
 
-pub spec fn Ledger.has_notice(self, rules: Rules, bills: Bills, charge: Charge) -> Bool {
+pub spec fn Ledger.has_notice(
+  self,
+  rules: Rules,
+  bills: Bills,
+  charge: Charge,
+  is_cycle_over: Bool,
+) -> Bool {
   any id, notice in @notices {
-    (charge.notice else id) == id and not bills.is_used(id) and notice.supports(rules, charge)
+    (charge.notice else id) == id
+      and not bills.is_used(id)
+      and notice.supports(rules, charge, is_cycle_over)
   }
 }
 
@@ -122,7 +135,8 @@ pub fn Ledger.support(
   charge: Charge,
   is_cycle_over: Bool,
 ) -> Support {
-  claim result.refusals.is_empty() == (@has_notice(rules, bills, charge) and not is_cycle_over)
+  require charge.notice is not none or not is_cycle_over
+  claim result.refusals.is_empty() == @has_notice(rules, bills, charge, is_cycle_over)
   claim if charge.notice is not none {
     result.notice == charge.notice
   } else if result.notice is some(id) {
@@ -132,7 +146,7 @@ pub fn Ledger.support(
   claim if result.refusals.is_empty() {
     result.notice is some(id)
       and @notices.get(id) is some(notice)
-      and notice.supports(rules, charge)
+      and notice.supports(rules, charge, is_cycle_over)
       and not bills.is_used(id)
   }
 
@@ -146,14 +160,15 @@ pub fn Ledger.support(
   Support { notice: id, refusals: notice.refusals(rules, charge, is_cycle_over) }
 }
 
-// Returns the first time, from the charge's own on, at which a notice here would support it.
+// Returns the first time, from the charge's own on, at which a notice here would support it, if
+// the cycle weren't over by then.
 pub fn Ledger.first_notice_time(self, rules: Rules, bills: Bills, charge: Charge) -> Moment? {
   claim if result is some(at) {
-    at >= charge.at and @has_notice(rules, bills, charge.made_at(at))
+    at >= charge.at and @has_notice(rules, bills, charge.made_at(at), is_cycle_over: false)
   }
 
   claim every at: Moment {
-    if at >= charge.at and @has_notice(rules, bills, charge.made_at(at)) {
+    if at >= charge.at and @has_notice(rules, bills, charge.made_at(at), is_cycle_over: false) {
       result is some(earliest) and earliest <= at
     }
   }

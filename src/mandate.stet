@@ -245,7 +245,7 @@ pub fn Mandate.decide(self, charge: Charge) -> Verdict fails Problem {
     book = @ledger(result.cycle)
     result.notice is some(id)
       and book.notices.get(id) is some(notice)
-      and notice.supports(@rules, charge)
+      and notice.supports(@rules, charge, @is_late(charge))
       and not @is_charged(id)
   }
 
@@ -275,6 +275,11 @@ pub spec fn Mandate.cycle_of(self, charge: Charge) -> Cycle {
   } else {
     @schedule.cycle_at(charge.at)
   }
+}
+
+// True if the charge is made after the cycle that it belongs to.
+pub spec fn Mandate.is_late(self, charge: Charge) -> Bool {
+  @cycle_of(charge) < @schedule.cycle_at(charge.at)
 }
 
 // True if no notice is named, or one that has been sent.
@@ -693,7 +698,10 @@ fn Mandate.decline(edit self, decline: Decline, at: Moment) fails Problem {
       ledger.decline(decline.id, failure)
       if ledger.attempts[decline.id].notice is some(notice) {
         @bills.release(notice, decline.id)
-        if @rules.retry_window is not none { @bills.add_failure(notice, failure) }
+        if @rules.retry_window is not none {
+          @bills.add_failure(notice, failure)
+          if @verdicts[decline.id].is_approved() { ledger.extend_notice(notice) }
+        }
       }
     }
     :failed(known) if known.code == decline.code => {}
@@ -728,7 +736,7 @@ fn Mandate.assess(self, charge: Charge) -> Verdict {
   claim if result.is_approved() {
     result.notice is some(id)
       and @ledger(result.cycle).notices.get(id) is some(notice)
-      and notice.supports(@rules, charge)
+      and notice.supports(@rules, charge, @is_late(charge))
       and not @bills.is_used(id)
   }
 
@@ -802,8 +810,7 @@ pub spec fn Mandate.allows(self, charge: Charge) -> Bool {
   cycle = @cycle_of(charge)
   book = @ledger(cycle)
   @permission.is_active(charge.at)
-    and @schedule.cycle_at(charge.at) <= cycle
     and book.committed + charge.amount <= @limit_for(cycle)
-    and book.has_notice(@rules, @bills, charge)
+    and book.has_notice(@rules, @bills, charge, @is_late(charge))
     and @may_try(cycle, charge)
 }

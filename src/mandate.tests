@@ -421,3 +421,63 @@ test "a bill keeps its failures and its window through corrections and cycles" {
   mandate.add("02-07 09:00", failed("last"))
   expect mandate.judge("02-13 09:00", "jan-3").refusals == [:retries_exhausted]
 }
+
+// January's bill, whose lawful attempt has failed too late to be retried in January.
+fn failed_late(company_rules: Rules = window_rules) -> Mandate {
+  var mandate = with_window(company_rules)
+  mandate.add("01-29 09:00", attempt("a", 60, named: "jan"))
+  mandate.add("01-31 09:00", failed("a"))
+  mandate
+}
+
+fn Mandate.retry_of(self, time: Str, named: Str) -> Moment? {
+  @earliest_retry(Charge { amount: 60, at: on(time), notice: named })
+}
+
+test "a late retry uses its own cycle's limit, and leaves the next one's free" {
+  var mandate = failed_late(Rules { ..window_rules, notice_valid_for: 24h })
+  mandate.add("01-31 09:00", notice("feb", 100, on("02-02 09:00")))
+  expect mandate.retry_of("01-31 09:00", "jan") == on("02-02 09:00")
+
+  retry = Charge { amount: 60, at: on("02-02 09:00"), notice: "jan" }
+  expect mandate.authorize("b", retry)
+    == Verdict { cycle: 1, version: 1, notice: "jan", refusals: [] }
+  expect mandate.authorize("c", retry).refusals == [:over_limit, :notice_used]
+  expect mandate.judge("02-02 09:00", "feb", 100).is_approved()
+}
+
+test "a late retry is stopped by all that would stop any other charge" {
+  (stop, refusal) = each(
+    (pause(none), Refusal.paused),
+    (withdraw_notice("jan"), Refusal.no_notice),
+    (amend("cut", 59), Refusal.over_limit),
+    (Event.revoke, Refusal.revoked),
+  )
+  var mandate = failed_late(Rules { ..window_rules, retry_window: 24h * 365 })
+  expect mandate.judge("02-02 09:00", "jan", 61).refusals == [:above_notice]
+  expect mandate.judge("07-01 00:00", "jan").refusals == [:expired]
+
+  mandate.add("02-01 09:00", stop)
+  expect mandate.judge("02-02 09:00", "jan").refusals == [refusal]
+}
+
+test "no retry is offered outside the window" {
+  var mandate = failed_late()
+  mandate.add("02-01 09:00", pause(on("02-14 08:59")))
+  expect mandate.retry_of("02-01 09:00", "jan") == on("02-14 08:59")
+
+  mandate.add("02-01 09:00", pause(on("02-14 09:00")))
+  expect mandate.retry_of("02-01 09:00", "jan") is none
+  expect mandate.judge("02-14 09:00", "jan").refusals == [:retry_window_closed]
+}
+
+test "a flagged attempt earns no extension, and a correction doesn't inherit one" {
+  var flagged = with_window()
+  flagged.add("01-28 09:00", attempt("early", 60, named: "jan"))
+  flagged.add("01-31 09:00", failed("early"))
+  expect flagged.judge("02-02 09:00", "jan").refusals == [:notice_lapsed]
+
+  var corrected = failed_late()
+  corrected.add("01-31 09:00", notice("jan-2", 60, on("01-31 09:00"), replaces: "jan"))
+  expect corrected.judge("02-02 09:00", "jan-2").refusals == [:notice_lapsed]
+}

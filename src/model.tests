@@ -260,11 +260,19 @@ fn Model.faults(
   checks: List<(Bool, Refusal)> = [
     (at >= notice.due and @cycle(at) >= @cycle(notice.due), :notice_not_due),
     (at - sent >= @rules.notice_period, :notice_too_recent),
-    (is_fresh and @cycle(at) <= @cycle(notice.due), :notice_lapsed),
+    ((is_fresh and @cycle(at) <= @cycle(notice.due)) or @is_extended(notice.id), :notice_lapsed),
     (amount <= notice.amount, :above_notice),
     (amount <= (@rules.confirm_above else 9999) or is_confirmed, :needs_confirmation),
   ]
   checks.filter(check => not check.0).map(check => check.1)
+}
+
+// True if there's a window, and an attempt that named this notice and broke no rule has failed.
+fn Model.is_extended(self, id: Str) -> Bool {
+  @has_window() and @has(event => {
+    :failed(decline) = event else return false
+    @verdicts[decline.id].notice == id and @verdicts[decline.id].refusals.is_empty()
+  })
 }
 
 fn Model.retry_fault(self, failures: [Entry], at: Moment) -> Refusal? {

@@ -75,6 +75,19 @@ fn random_event(
   }
 }
 
+// With a window, half of the charges repeat a recent attempt, as a retry would.
+fn random_charge(edit rng: Rng, past: [Entry], at: Moment, has_window: Bool) -> Charge {
+  if has_window and rng.below(2) == 0 {
+    attempts = past.filter_map(it => if it.event is :attempt(made) { made } else { none })
+    if rng.choice(attempts.last_items(3)) is some(made) {
+      return Charge { amount: made.amount, at, notice: made.notice }
+    }
+  }
+
+  named = random_name(edit rng, past, must_name: has_window)
+  Charge { amount: 1 + rng.below(5), at, notice: named }
+}
+
 // Mixes the entries up, except that those with the same time stay in order.
 fn shuffled(edit rng: Rng, entries: [Entry]) -> List<Entry> {
   var times = entries.map(entry => entry.at)
@@ -101,17 +114,25 @@ fn next_boundary(calendar: Calendar, now: Moment) -> Moment {
   boundaries.filter(at => at > now).min() else panic("no history reaches the sixth cycle")
 }
 
-// Returns the refusals of each charge that it proposed.
-fn compare_with_model(calendar: Calendar, seed: Int, has_window: Bool) -> List<List<Refusal>> {
+// A charge is late if it's made after the cycle that it belongs to.
+data Answer { refusals: List<Refusal>, is_late: Bool }
+
+// Returns the answer to each charge that it proposed.
+fn compare_with_model(calendar: Calendar, seed: Int, has_window: Bool) -> List<Answer> {
   var rng = random.new(seed)
   tick = calendar.tick
   rules = random_rules(edit rng, tick, has_window)
   terms = terms_of(calendar)
   var real = Mandate(rules, terms)
   var model = Model { rules, calendar, signed_limit: 6 }
-  var now = calendar.starts() - tick * 2, answers = List<List<Refusal>>()
+  var now = calendar.starts() - tick * 2, answers = List<Answer>()
+
+  // Few random attempts are lawful, and only a lawful one earns a late retry. So with a window,
+  // half of the merchants make just the charges that are approved.
+  is_careful = has_window and seed % 2 == 0
   while now < calendar.expires() + tick * 4 {
-    if random_event(edit rng, model.entries, now, tick, has_window) is some(event) {
+    if random_event(edit rng, model.entries, now, tick, has_window) is some(event)
+        and not (is_careful and event is :attempt(_) | :revoke) {
       expected = if event is :attempt(made) {
         model.verdict(made.amount, now, made.notice)
       } else {
@@ -124,8 +145,8 @@ fn compare_with_model(calendar: Calendar, seed: Int, has_window: Bool) -> List<L
     }
 
     if rng.below(2) == 0 { now += tick }
-    named = random_name(edit rng, model.entries, must_name: has_window)
-    charge = Charge { amount: 1 + rng.below(5), at: now, notice: named }
+    charge = random_charge(edit rng, model.entries, now, has_window)
+    named = charge.notice
     if has_window and named is none {
       expect real.decide(charge) fails :unnamed_notice
       continue
@@ -133,7 +154,8 @@ fn compare_with_model(calendar: Calendar, seed: Int, has_window: Bool) -> List<L
 
     verdict = real.decide(charge)
     expect verdict == model.verdict(charge.amount, now, named)
-    answers.push(verdict.refusals)
+    is_late = verdict.cycle < real.schedule.cycle_at(now)
+    answers.push(Answer { refusals: verdict.refusals, is_late })
 
     // A boundary that was an hour out could fall between two ticks.
     boundary = next_boundary(calendar, now)
@@ -143,6 +165,9 @@ fn compare_with_model(calendar: Calendar, seed: Int, has_window: Bool) -> List<L
 
     expect real.earliest_retry(charge) == model.earliest_retry(charge.amount, now, named)?.at
     expect report.decision(real, charge) == model.decision(charge.amount, now, named)
+    if is_careful {
+      compare_authorize(edit real, edit model, "{model.entries.size}", charge)
+    }
   }
 
   // The command takes the whole history at once, in any order, and has to end up in the same place.
@@ -163,11 +188,15 @@ test "the library agrees with the model, on approvals and on every kind of refus
   has_window = each(false, true)
   seeds = List.filled_by(1000, seed => seed)
   answers = seeds.flat_map(seed => compare_with_model(calendar, seed, has_window))
-  expect answers.count(refusals => refusals.is_empty()) > 500
+  approvals = answers.filter(answer => answer.refusals.is_empty())
+  expect approvals.size > 500
+  late = approvals.count(answer => answer.is_late)
+  expect if has_window { late > 50 } else { late == 0 }
 
   // Each reason has to stand alone somewhere, or another could hide a mistake in it.
   for reason in Refusal.all {
-    expect answers.has([reason]) == (has_window or reason != :retry_window_closed)
+    expect answers.any(answer => answer.refusals == [reason])
+      == (has_window or reason != :retry_window_closed)
   }
 }
 

@@ -57,7 +57,7 @@ spec fn Retry.is_lawful(self, mandate: Mandate, refused: Charge) -> Bool {
     and @notice is some(id)
     and mandate.ledgers.get(@cycle) is some(ledger)
     and ledger.notices.get(id) is some(notice)
-    and notice.supports(mandate.rules, charge)
+    and notice.supports(mandate.rules, charge, mandate.is_late(charge))
     and (refused.notice else id) == id
     and not mandate.is_charged(id)
 }

@@ -12,9 +12,14 @@ pub data Rules {
   confirm_above: Threshold? = none,
   // How long to wait after the first failure, the second, and so on. Each allows one retry.
   retry_waits: List<Span> = [],
-  // The decline codes after which nothing more is tried in that cycle.
+  // The decline codes after which nothing more is tried in that cycle, or with a retry window, on
+  // that account.
   final_declines: List<Text> = [],
   // How long a bill may be retried after its first failure. With one, retries go by bill and not
   // by cycle, and each charge has to name its notice, and belongs to that notice's cycle.
   retry_window: Span? = none,
+}
+
+pub fn Rules.is_final(self, code: Text?) -> Bool {
+  code is some(known) and @final_declines.has(known)
 }

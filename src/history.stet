@@ -17,6 +17,7 @@ pub type Event =
   | attempt(Collection)
   | succeeded(Reference)
   | failed(Decline)
+  | account_updated
 
 pub Event is Json { tag = :member("type") }
 

@@ -51,6 +51,7 @@ test "the terms and each kind of event are read" {
     (`"type": "pause", "until": "2027-02-01T00:00:00Z"`, pause(on("02-01 00:00"))),
     (`"type": "resume"`, Event.resume),
     (`"type": "revoke"`, Event.revoke),
+    (`"type": "account_updated"`, Event.account_updated),
     (
       `"type": "notice", "id": "x", "amount": 5, "due": "2027-02-01T00:00:00Z"`,
       notice("x", 5, on("02-01 00:00")),
@@ -108,6 +109,7 @@ test "a bad mandate is refused, with the place of the mistake" {
     (`"amount": 5`, `"amount": 5.5`, "history[0].amount"),
     (`"amount": 5`, `"amount": 5, "cycle": 1`, "history[0].cycle"),
     ("attempt", "revoked", "history[0].type"),
+    ("attempt", "account_updated", "history[0].id"),
     ("+01:00", "", "history[0].at"),
     (`"x"`, `"\ud800"`, "history[0].id"),
   )

@@ -1,5 +1,6 @@
 // Replays a mandate's history, and decides whether a charge may be made.
 import time
+import ./account { Account }
 import ./bills { Bills }
 import ./charge { Amount, Charge, Refusal }
 import ./company { Rules }
@@ -26,6 +27,8 @@ pub type Mandate {
   pub readonly permission: Permission,
   pub readonly ledgers: Map<Cycle, Ledger> = Map(),
   pub readonly bills: Bills = Bills(),
+  // This is only told of attempts if there's a retry window.
+  pub readonly account: Account = Account(),
   // How each attempt stood when it was made, in the order that they were made.
   pub readonly verdicts: Map<Text, Verdict> = Map(),
   amendment_ids: Set<Text> = Set(),
@@ -516,6 +519,7 @@ fn Mandate.apply(edit self, entry: Entry) fails Problem {
     }
     :succeeded(attempt) => @succeed(attempt.id)
     :failed(decline) => @decline(decline, at)
+    :account_updated => @account = Account()
   }
 
   @last_event = at
@@ -548,7 +552,7 @@ pub spec fn Mandate.accepts(self, entry: Entry) -> Bool {
     :amend(it) => not @amendment_ids.has(it.id)
     :confirm_amendment(it) => @amendment_ids.has(it.id)
     :pause(it) => if it.until is some(end) { end > entry.at } else { true }
-    :resume | :revoke => true
+    :resume | :revoke | :account_updated => true
     :notice(it) => {
       not @notice_cycles.has(it.id)
         and @has_sent(it.replaces)
@@ -658,6 +662,7 @@ fn Mandate.add_attempt(edit self, id: Str, charge: Charge) fails Problem {
   if charge.amount > Int.max_value() - @ledger(verdict.cycle).committed { fail :total_too_large }
   @ledgers.get_or_insert(verdict.cycle, Ledger()).add_attempt(id, charge, verdict.notice)
   if verdict.notice is some(notice) { @bills.hold(notice, id) }
+  if @rules.retry_window is not none { @account.add_attempt(id) }
   @verdicts[id] = verdict
 }
 
@@ -707,6 +712,8 @@ fn Mandate.decline(edit self, decline: Decline, at: Moment) fails Problem {
     :failed(known) if known.code == decline.code => {}
     :failed(_) | :succeeded => fail :conflicting_result
   }
+
+  if @rules.is_final(decline.code) { @account.decline_finally(decline.id) }
 }
 
 spec fn Mandate.keeps_all_but_notice(self, before: Mandate, id: Text) -> Bool {
@@ -784,6 +791,7 @@ pub spec fn Mandate.limit_for(self, cycle: Cycle) -> Int {
 
 fn Mandate.retry_refusal(self, cycle: Cycle, charge: Charge) -> Refusal? {
   if @rules.retry_window is not none and charge.notice is some(id) {
+    if @account.has_final_decline { return :final_decline }
     retries.refusal(@rules, @bills.failures_of(id), charge.at)
   } else {
     retries.refusal(@rules, @ledger(cycle).failures(), charge.at)
@@ -800,7 +808,7 @@ fn Mandate.wait_ends(self, cycle: Cycle, charge: Charge) -> Moment? {
 
 pub spec fn Mandate.may_try(self, cycle: Cycle, charge: Charge) -> Bool {
   if @rules.retry_window is not none and charge.notice is some(id) {
-    retries.may_try(@rules, @bills.failures_of(id), charge.at)
+    not @account.has_final_decline and retries.may_try(@rules, @bills.failures_of(id), charge.at)
   } else {
     retries.may_try(@rules, @ledger(cycle).failures(), charge.at)
   }

@@ -481,3 +481,37 @@ test "a flagged attempt earns no extension, and a correction doesn't inherit one
   corrected.add("01-31 09:00", notice("jan-2", 60, on("01-31 09:00"), replaces: "jan"))
   expect corrected.judge("02-02 09:00", "jan-2").refusals == [:notice_lapsed]
 }
+
+test "with a window, a final decline stops every bill until the account is updated" {
+  var mandate = with_window()
+  mandate.add("01-20 09:00", notice("feb", 60, on("02-01 09:00")))
+  mandate.add(each("01-28 09:00", "01-29 09:00"), attempt("a", 60, named: "jan"))
+  mandate.add("01-30 09:00", failed("a", "closed"))
+  expect mandate.judge("01-31 09:00", "jan").refusals == [:final_decline]
+  expect mandate.judge("02-01 09:00", "feb").refusals == [:final_decline]
+  expect mandate.retry_of("02-01 09:00", "feb") is none
+
+  mandate.add("01-31 09:00", :account_updated)
+  mandate.add("01-31 09:00", failed("a", "closed"))
+  expect mandate.judge("01-31 09:00", "jan").refusals == [:retry_too_soon]
+  expect mandate.judge("02-01 09:00", "feb").is_approved()
+}
+
+test "an update clears the declines of earlier attempts alone, whenever they're reported" {
+  var mandate = with_window()
+  is_updated_first = each(false, true)
+  if is_updated_first { mandate.add("01-29 09:00", :account_updated) }
+  mandate.add("01-29 09:00", attempt("a", 60, named: "jan"))
+  if not is_updated_first { mandate.add("01-29 09:00", :account_updated) }
+  mandate.add("01-31 09:00", failed("a", "closed"))
+  expect mandate.judge("02-01 09:00", "jan").refusals
+    == [if is_updated_first { Refusal.final_decline } else { Refusal.retry_too_soon }]
+}
+
+test "without a window, an update clears nothing" {
+  var mandate = with_window(Rules { ..window_rules, retry_window: none })
+  mandate.add("01-29 09:00", attempt("a", 60))
+  mandate.add("01-29 09:00", failed("a", "closed"))
+  mandate.add("01-30 09:00", :account_updated)
+  expect mandate.ask("01-31 09:00", 60) == [:final_decline]
+}

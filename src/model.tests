@@ -275,8 +275,18 @@ fn Model.is_extended(self, id: Str) -> Bool {
   })
 }
 
+// Returns the failures of the attempts that come after the last `account_updated`.
+fn Model.failures_on_account(self) -> List<Entry> {
+  since = @entries[@entries.find_last_where(entry => entry.event is :account_updated) else 0..]
+  since.filter(entry => {
+    :failed(decline) = entry.event else return false
+    since.any(other => other.event is :attempt(made) and made.id == decline.id)
+  })
+}
+
 fn Model.retry_fault(self, failures: [Entry], at: Moment) -> Refusal? {
-  for failure in failures {
+  declines = if @has_window() { @failures_on_account() } else { copy failures }
+  for failure in declines {
     if failure.event is :failed(it) and @rules.final_declines.has(it.code else "") {
       return :final_decline
     }

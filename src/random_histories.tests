@@ -55,7 +55,7 @@ fn random_event(
   notices = notice_ids(past)
   attempts = past.filter_map(it => if it.event is :attempt(made) { made.id } else { none })
   unsettled = attempts.filter(attempt_id => not past.any(it => is_result_of(it.event, attempt_id)))
-  match rng.below(100) {
+  match rng.below(105) {
     0..=24 => {
       due = now + tick * (rng.below(8) - 1)
       notice(id, 1 + rng.below(5), due, random_replaced(edit rng, past))
@@ -71,7 +71,8 @@ fn random_event(
     91..=93 => pause(now + tick * (1 + rng.below(6)))
     94 => pause(none)
     95..=98 => Event.resume
-    else => Event.revoke
+    99 => Event.revoke
+    else => Event.account_updated
   }
 }
 
@@ -175,6 +176,7 @@ fn compare_with_model(calendar: Calendar, seed: Int, has_window: Bool) -> List<A
   expect replayed.permission == real.permission
   expect replayed.ledgers == real.ledgers
   expect replayed.bills == real.bills
+  expect replayed.account == real.account
   expect replayed.verdicts == real.verdicts
   expect replayed.last_event == real.last_event
   expect report.statement(replayed) == model.statement()
@@ -242,7 +244,7 @@ fn careless_name(edit rng: Rng) -> Text? {
 // All kinds of event share a few ids, so that many are repeated, unknown or contradictory.
 fn careless_event(edit rng: Rng, now: Moment, tick: Duration) -> Event {
   id = "{rng.below(6)}"
-  match rng.below(12) {
+  match rng.below(13) {
     0..=1 => {
       notice(id, 1 + rng.below(3), now + tick * (rng.below(4) - 1), careless_name(edit rng))
     }
@@ -254,7 +256,8 @@ fn careless_event(edit rng: Rng, now: Moment, tick: Duration) -> Event {
     8 => confirm_notice(id)
     9 => withdraw_notice(id)
     10 => pause(now + tick * (rng.below(3) - 1))
-    else => Event.resume
+    11 => Event.resume
+    else => Event.account_updated
   }
 }
 

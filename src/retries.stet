@@ -10,7 +10,8 @@ pub data Failure { at: Moment, code: Text? }
 pub fn refusal(rules: Rules, failures: [Failure], at: Moment) -> Refusal? {
   claim (result is none) == may_try(rules, failures, at)
 
-  if failures.any(failure => failure.code is some(code) and rules.final_declines.has(code)) {
+  // With a window, a final decline goes by the account, and here it's a failure like any other.
+  if rules.retry_window is none and failures.any(failure => rules.is_final(failure.code)) {
     return :final_decline
   }
 
@@ -76,19 +77,14 @@ spec fn has_waited(rules: Rules, failures: [Failure], at: Moment) -> Bool {
   }
 }
 
-// No failure, and so not the first, is as old as the window.
-spec fn is_in_window(rules: Rules, failures: [Failure], at: Moment) -> Bool {
-  if rules.retry_window is some(window) {
-    every failure in failures { at < failure.at + window }
-  }
-}
-
 pub spec fn may_try(rules: Rules, failures: [Failure], at: Moment) -> Bool {
-  has_waited(rules, failures, at)
-    and is_in_window(rules, failures, at)
-    and every failure in failures {
-      every code in rules.final_declines { failure.code != code }
+  has_waited(rules, failures, at) and every failure in failures {
+    match rules.retry_window {
+      // No failure, and so not the first, is as old as the window.
+      some(window) => at < failure.at + window
+      none => every code in rules.final_declines { failure.code != code }
     }
+  }
 }
 
 // Bad news never brings a retry forward: a time that was refused stays refused after another

@@ -191,13 +191,13 @@ test "a stop that comes after every attempt refuses the next, but isn't a violat
   })
 }
 
-// Writes the files "rules" and "bills", for a mandate of up to 10,000 a month from January 2027.
-fn write_bills(history: [Text]) {
+// Writes the files "rules" and "bills", for a monthly mandate from January 2027.
+fn write_bills(history: [Text], limit: Int = 10_000) {
   write_file("rules", `{"notice_period": "24h", "retry_waits": ["2d"]}`)
   write_file(
     "bills",
-    `{"starts": "2027-01-01", "period": {"months": 1}, "time_zone": "UTC", "limit": 10000, `
-      + "\"history\": [{history.join(", ")}]}",
+    `{"starts": "2027-01-01", "period": {"months": 1}, "time_zone": "UTC", `
+      + "\"limit\": {limit}, \"history\": [{history.join(", ")}]}",
   )
 }
 
@@ -368,5 +368,169 @@ test "replacing a notice that's unknown or already replaced is bad input" with s
       notice("01-04", "jan-3", 2900, due: "01-08", replaces),
     ])
     expect run_command("replay rules bills") == complains("bills: history[2]: {problem}")
+  })
+}
+
+const window_rules = `{"notice_period": "24h", "retry_waits": ["2d", "4d"], `
+  + `"final_declines": ["account_closed"], "retry_window": "14d"}`
+
+// Writes the same two files, with a retry window, and a bill "jan" that's due on January 29.
+fn write_window_bills(history: [Text], limit: Int = 3000) {
+  write_bills([notice("01-20", "jan", 3000, due: "01-29")] + history, limit)
+  write_file("rules", window_rules)
+}
+
+fn january_fails() -> List<Text> {
+  [attempt("01-29", "a", 3000, named: "jan"), event("01-31", "failed", "a")]
+}
+
+fn event_with_no_id(day: Str, kind: Str, fields: Str = "") -> Text {
+  "\{\"at\": \"{morning(day)}\", \"type\": \"{kind}\"{fields}}"
+}
+
+test "a retry is offered after its notice and its cycle have ended" with scenarios {
+  with_tool(() => {
+    write_window_bills(january_fails())
+    write_file("rules", window_rules.replace("}", `, "notice_valid_for": "3d"}`))
+    expect decide("02-01", "3000 --notice jan") == prints(
+      1,
+      `{"approved":false,"cycle":1,"version":1,"notice":"jan","refusals":["retry_too_soon"],`
+        + `"earliest_retry":{"at":"2027-02-02T09:00:00.000Z","cycle":1,"notice":"jan"}}`,
+    )
+  })
+}
+
+test "January's retries count in January, beside February's charge" with scenarios {
+  with_tool(() => {
+    write_window_bills(
+      january_fails() + [
+        notice("01-31", "feb", 3000, due: "02-01"),
+        attempt("02-01", "b", 3000, named: "feb"),
+        attempt("02-02", "c", 3000, named: "jan"),
+        event("02-03", "succeeded", "b"),
+        event("02-04", "failed", "c"),
+        attempt("02-08", "d", 3000, named: "jan"),
+      ]
+    )
+    expect run_command("replay rules bills") == prints(
+      0,
+      `{"revoked":false,"versions":[{"number":1,"limit":3000,"since":"2027-01-01T00:00:00.000Z"}],`
+        + `"cycles":[{"cycle":1,"first_day":"2027-01-01","collected":0,"unknown":3000},`
+        + `{"cycle":2,"first_day":"2027-02-01","collected":3000,"unknown":0}],`
+        + `"attempts":[{"id":"a","at":"2027-01-29T09:00:00.000Z","amount":3000,"outcome":"failed",`
+        + `"cycle":1,"version":1,"notice":"jan","violations":[]},`
+        + `{"id":"b","at":"2027-02-01T09:00:00.000Z","amount":3000,"outcome":"succeeded",`
+        + `"cycle":2,"version":1,"notice":"feb","violations":[]},`
+        + `{"id":"c","at":"2027-02-02T09:00:00.000Z","amount":3000,"outcome":"failed",`
+        + `"cycle":1,"version":1,"notice":"jan","violations":[]},`
+        + `{"id":"d","at":"2027-02-08T09:00:00.000Z","amount":3000,"outcome":"unknown",`
+        + `"cycle":1,"version":1,"notice":"jan","violations":[]}]}`,
+    )
+  })
+}
+
+test "a raise in February gives January's retry no room" with scenarios {
+  with_tool(() => {
+    write_window_bills(
+      january_fails() + [
+        notice("01-30", "extra", 1000, due: "01-31"),
+        attempt("01-31", "b", 1000, named: "extra"),
+        event("02-01", "amend", "up", `, "limit": 6000`),
+        event("02-01", "confirm_amendment", "up"),
+      ]
+    )
+    expect decide("02-02", "3000 --notice jan") == prints(
+      1,
+      `{"approved":false,"cycle":1,"version":1,"notice":"jan","refusals":["over_limit"]}`,
+    )
+  })
+}
+
+test "a cut and a pause in February apply to January's retry" with scenarios {
+  with_tool(() => {
+    write_window_bills(
+      january_fails() + [
+        event("02-01", "amend", "down", `, "limit": 2000`),
+        event_with_no_id("02-01", "pause", optional_field("until", morning("02-06"))),
+      ]
+    )
+    expect decide("02-03", "2000 --notice jan") == prints(
+      1,
+      `{"approved":false,"cycle":1,"version":2,"notice":"jan","refusals":["paused"],`
+        + `"earliest_retry":{"at":"2027-02-06T09:00:00.000Z","cycle":1,"notice":"jan"}}`,
+    )
+  })
+}
+
+test "neither a correction nor another failure extends the window" with scenarios {
+  with_tool(() => {
+    write_window_bills(
+      january_fails() + [
+        notice("02-01", "jan2", 3000, due: "02-10", replaces: "jan"),
+        attempt("02-10", "b", 3000, named: "jan2"),
+        event("02-11", "failed", "b"),
+      ]
+    )
+    expect decide("02-14", "3000 --notice jan2") == prints(
+      1,
+      `{"approved":false,"cycle":2,"version":1,"notice":"jan2","refusals":["retry_window_closed"]}`,
+    )
+  })
+}
+
+test "new bank details clear a final decline, which still counts as a failure" with scenarios {
+  closed = optional_field("code", "account_closed")
+  with_tool(() => {
+    history: List<Text> = [
+      notice("01-20", "fee", 500, due: "01-29"),
+      notice("01-20", "feb", 3000, due: "02-01"),
+      attempt("01-29", "a", 3000, named: "jan"),
+      attempt("01-29", "b", 500, named: "fee"),
+      event("01-31", "failed", "a", closed),
+      attempt("02-01", "c", 3000, named: "feb"),
+      event_with_no_id("02-02", "account_updated"),
+      event("02-03", "failed", "b", closed),
+      attempt("02-03", "d", 3000, named: "jan"),
+      attempt("02-04", "e", 500, named: "fee"),
+    ]
+    write_window_bills(history, limit: 3500)
+    expect run_command("replay rules bills") == prints(
+      1,
+      `{"revoked":false,"versions":[{"number":1,"limit":3500,"since":"2027-01-01T00:00:00.000Z"}],`
+        + `"cycles":[{"cycle":1,"first_day":"2027-01-01","collected":0,"unknown":3500},`
+        + `{"cycle":2,"first_day":"2027-02-01","collected":0,"unknown":3000}],`
+        + `"attempts":[{"id":"a","at":"2027-01-29T09:00:00.000Z","amount":3000,"outcome":"failed",`
+        + `"cycle":1,"version":1,"notice":"jan","violations":[]},`
+        + `{"id":"b","at":"2027-01-29T09:00:00.000Z","amount":500,"outcome":"failed",`
+        + `"cycle":1,"version":1,"notice":"fee","violations":[]},`
+        + `{"id":"c","at":"2027-02-01T09:00:00.000Z","amount":3000,"outcome":"unknown",`
+        + `"cycle":2,"version":1,"notice":"feb","violations":["final_decline"]},`
+        + `{"id":"d","at":"2027-02-03T09:00:00.000Z","amount":3000,"outcome":"unknown",`
+        + `"cycle":1,"version":1,"notice":"jan","violations":[]},`
+        + `{"id":"e","at":"2027-02-04T09:00:00.000Z","amount":500,"outcome":"unknown",`
+        + `"cycle":1,"version":1,"notice":"fee","violations":["retry_too_soon"]}]}`,
+    )
+  })
+}
+
+test "an attempt that came too late earns no late retry" with scenarios {
+  with_tool(() => {
+    write_window_bills([attempt("02-01", "a", 3000, named: "jan"), event("02-02", "failed", "a")])
+    expect decide("02-05", "3000 --notice jan") == prints(
+      1,
+      `{"approved":false,"cycle":1,"version":1,"notice":"jan","refusals":["notice_lapsed"]}`,
+    )
+  })
+}
+
+test "with a window, naming no notice is bad input" with scenarios {
+  with_tool(() => {
+    unnamed = "with a retry_window, each attempt and charge has to name its notice"
+    write_window_bills(january_fails())
+    expect decide("02-02", "3000")
+      == complains("can't decide a charge at 2027-02-02T09:00:00.000Z: {unnamed}")
+
+    write_window_bills([attempt("01-29", "a", 3000)])
+    expect run_command("replay rules bills") == complains("bills: history[1]: {unnamed}")
   })
 }

@@ -424,3 +424,94 @@ test "no bill is approved while an attempt on it may have taken money" {
   seeds = List.filled_by(300, seed => seed)
   expect seeds.sum(seed => check_that_bills_are_charged_once(seed, has_window)) > 1000
 }
+
+// What a customer could write down about a mandate with a retry window. It doesn't use the model.
+type Diary {
+  // Each notice's bill and cycle.
+  notices: Map<Text, (Text, Int)> = Map(),
+  // The notice and amount of each attempt that may have taken money.
+  charged: Map<Text, (Text, Int)> = Map(),
+  failures: List<(Text, Moment)> = [],
+  // The last limit that was seen during each cycle.
+  limits: Map<Int, Int> = Map(),
+  on_account: List<Text> = [],
+  is_account_closed: Bool = false,
+}
+
+fn cycle_in_utc(at: Moment) -> Int { calendars.utc.cycles.count(((_, starts)) => starts <= at) }
+
+fn Diary.write(edit self, event: Event, at: Moment) {
+  match event {
+    :notice(sent) => {
+      bill = if sent.replaces is some(id) { @notices[id].0 } else { sent.id }
+      @notices[sent.id] = (bill, cycle_in_utc(sent.due))
+    }
+    :attempt(made) => {
+      @charged[made.id] = (made.notice else panic("each attempt is named"), made.amount)
+      @on_account.push(made.id)
+    }
+    :failed(decline) => {
+      (named, _) = @charged.swap_remove(decline.id) else panic("each attempt fails once at most")
+      @failures.push((@notices[named].0, at))
+      if decline.code == "closed" and @on_account.has(decline.id) { @is_account_closed = true }
+    }
+    :account_updated => {
+      @on_account.clear()
+      @is_account_closed = false
+    }
+    else => {}
+  }
+}
+
+fn Diary.expect_no_harm(self, rules: Rules, named: Str, amount: Int, at: Moment) {
+  (bill, cycle) = @notices[named]
+  failures = @failures.filter(failure => failure.0 == bill).map(failure => failure.1)
+  expect failures.size <= rules.retry_waits.size
+  for index, failure in failures { expect at - failure >= rules.retry_waits[index] }
+  if failures.first() is some(first) { expect at - first < (rules.retry_window else 0s) }
+
+  in_cycle = @charged.values().filter(held => @notices[held.0].1 == cycle)
+  total = in_cycle.sum(held => held.1) + amount
+  expect total <= @limits[cycle] and total <= @limits[cycle_in_utc(at)]
+  expect not @is_account_closed
+}
+
+// A merchant takes every charge that it can get, and a few that it can't. Returns how many
+// approvals came after their cycle.
+fn check_that_retries_do_no_harm(seed: Int) -> Int {
+  var rng = random.new(seed)
+  calendar = calendars.utc
+  tick = calendar.tick
+  rules = random_rules(edit rng, tick, has_window: true)
+  var real = Mandate(rules, terms_of(calendar)), diary = Diary {}
+  var now = calendar.starts(), past = List<Entry>(), late = 0
+  while now < calendar.expires() {
+    event = random_event(edit rng, past, now, tick, has_window: true) else continue
+    if event is :attempt(_) and rng.below(4) > 0 { continue }
+    real.record(Entry { at: now, event })
+    past.push(Entry { at: now, event })
+    diary.write(event, now)
+    diary.limits[cycle_in_utc(now)] = real.permission.version.limit
+
+    for named in notice_ids(past) {
+      id = "{past.size}"
+      amount = 1 + rng.below(4)
+      verdict = real.authorize(id, Charge { amount, at: now, notice: named })
+      if not verdict.is_approved() { continue }
+      diary.expect_no_harm(rules, named, amount, now)
+      past.push(Entry { at: now, event: attempt(id, amount, named) })
+      diary.write(attempt(id, amount, named), now)
+      if verdict.cycle < cycle_in_utc(now) { late += 1 }
+    }
+
+    if rng.below(3) == 0 { now += tick }
+  }
+
+  late
+}
+
+test "with a window, no approval breaks a bill's retries, a cycle's limit or a final decline" {
+  set_time_limit(120s)
+  late = List.filled_by(1000, seed => seed).sum(seed => check_that_retries_do_no_harm(seed))
+  expect late > 100
+}

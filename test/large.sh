@@ -62,3 +62,35 @@ code=0
 "$PROGRAM" decide rules.json corrected.json 5 --at 9999-12-31T00:00:00Z --notice 95999 > out || code=$?
 [ "$code" = 1 ]
 grep -qF notice_used out
+
+# With a retry window, the same bill has all of those failures.
+echo '{"notice_period": "24h", "retry_waits": ["20d"], "retry_window": "30d"}' > window.json
+code=0
+"$PROGRAM" replay window.json corrected.json > out || code=$?
+[ "$code" = 1 ]
+[ "$(grep -c retries_exhausted out)" = 95997 ]
+
+# Each month's bill fails, and is retried in the next month, after the limit has been raised.
+awk 'BEGIN {
+  printf "{\"starts\": \"2000-01-01\", \"period\": {\"months\": 1}, \"time_zone\": \"UTC\","
+  printf "\"limit\": 5, \"history\": [{\"at\": \"1999-01-01T00:00:00Z\", \"type\": \"resume\"}"
+  for (m = 0; m < 96000; m++) {
+    at = sprintf("\"%d-%02d-%%02dT09:00:00Z\"", 2000 + int(m / 12), m % 12 + 1)
+    event = ",\n{\"at\": " at ", \"id\": \"%s\", \"type\": "
+    printf event "\"amend\", \"limit\": " (5 + m) "}", 1, m
+    printf event "\"confirm_amendment\"}", 1, m
+    if (m > 0) printf event "\"attempt\", \"amount\": 5, \"notice\": \"" (m - 1) "\"}", 20, "retry-" m
+    printf event "\"notice\", \"amount\": 5, \"due\": " at "}", 1, m, 25
+    printf event "\"attempt\", \"amount\": 5, \"notice\": \"" m "\"}", 25, m
+    printf event "\"failed\"}", 28, m
+  }
+  print "]}"
+}' > late.json
+
+"$PROGRAM" replay window.json late.json > out
+[ "$(grep -c '"unknown": 5' out)" = 95999 ]
+
+code=0
+"$PROGRAM" decide window.json late.json 5 --at 9999-12-29T00:00:00Z --notice 95999 > out || code=$?
+[ "$code" = 1 ]
+grep -qF retry_too_soon out

@@ -40,6 +40,15 @@ pub fn Bills.release(edit self, notice: Str, attempt: Str) {
 }
 
 pub fn Bills.add_failure(edit self, notice: Str, failure: Failure) {
+  claim every bill: Text {
+    @failures_by(bill)
+      == if bill == @bill_of(notice) {
+        (old self).failures_by(bill) + [failure]
+      } else {
+        (old self).failures_by(bill)
+      }
+  }
+
   bill: Text = @bill_of(notice)
   @failures.get_or_insert(bill, []).push(failure)
 }
@@ -51,6 +60,8 @@ pub fn Bills.failures_of(self, notice: Str) -> [Failure] { @failures.get(@bill_o
 pub fn Bills.is_used(self, notice: Str) -> Bool {
   @holders.get(@bill_of(notice)) is some(attempts) and not attempts.is_empty()
 }
+
+pub spec fn Bills.failures_by(self, bill: Str) -> [Failure] { @failures.get(bill) else [] }
 
 pub spec fn Bills.is_held_by(self, bill: Str, attempt: Str) -> Bool {
   @holders.get(bill) is some(attempts) and attempts.has(attempt)

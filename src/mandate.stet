@@ -46,7 +46,32 @@ pub type Mandate {
 
   claim every cycle, book in @ledgers {
     every _, attempt in book.attempts {
-      @is_well_named(attempt.charge.notice) and @cycle_of(attempt.charge) == cycle
+      @is_well_named(attempt.charge.notice)
+        and @cycle_of(attempt.charge) == cycle
+        and (attempt.charge.notice is none or attempt.notice == attempt.charge.notice)
+    }
+  }
+
+  // A notice is extended just if there's a retry window, and a lawful attempt on it has failed.
+  claim every _, book in @ledgers {
+    every id, notice in book.notices {
+      if notice.is_extended {
+        @rules.retry_window is not none and any made, attempt in book.attempts {
+          attempt.notice == id and attempt.outcome is :failed(_) and not @is_flagged(made)
+        }
+      }
+    }
+  }
+
+  claim every _, book in @ledgers {
+    every made, attempt in book.attempts {
+      if @rules.retry_window is not none
+          and attempt.outcome is :failed(_)
+          and not @is_flagged(made) {
+        if attempt.notice is some(id) and book.notices.get(id) is some(notice) {
+          notice.is_extended
+        }
+      }
     }
   }
 
@@ -137,10 +162,37 @@ pub spec fn Mandate.follows_history(self) -> Bool {
     and (every id: Text {
       @attempt(id) == meaning.attempt(@history, id, @verdicts.get(id)?.notice)
     })
+    and @follows_past_limits()
+    and (if @rules.retry_window is not none { @follows_failures() and @follows_account() })
 }
 
+spec fn Mandate.follows_past_limits(self) -> Bool {
+  (@permission.earlier_versions.is_empty()
+      or (@last_event is some(last) and @permission.version.since <= last))
+    and every end: Moment {
+      @permission.version_before(end).limit == meaning.limit_before(@signed_limit, @history, end)
+    }
+}
+
+spec fn Mandate.follows_failures(self) -> Bool {
+  (every id: Text { @awaited_notice(id) == meaning.awaited_notice(@history, id) })
+    and every bill: Text { @bills.failures_by(bill) == meaning.failures(@history, bill) }
+}
+
+spec fn Mandate.follows_account(self) -> Bool {
+  @account.has_final_decline == meaning.has_final_decline(@rules, @history) and every id: Text {
+    @account.attempts.has(id) == meaning.is_on_account(@history, id)
+  }
+}
+
+// Leaves out whether it's extended, since a history doesn't say which attempts were lawful.
 pub spec fn Mandate.notice(self, id: Text) -> Notice? {
-  @ledger(try @notice_cycles.get(id)).notices.get(id)
+  Notice { ..try @ledger(try @notice_cycles.get(id)).notices.get(id), is_extended: false }
+}
+
+spec fn Mandate.awaited_notice(self, id: Text) -> Text? {
+  made = try @attempt(id)
+  if made.outcome is :unknown { made.charge.notice } else { none }
 }
 
 pub spec fn Mandate.attempt(self, id: Text) -> Attempt? {
@@ -270,8 +322,7 @@ pub spec fn Mandate.is_well_named(self, named: Text?) -> Bool {
   @has_sent(named) and (named is not none or @rules.retry_window is none)
 }
 
-// With a retry window a charge belongs to its notice's cycle, and otherwise to the one it's made
-// in.
+// With a retry window a charge belongs to its notice's cycle, and otherwise to its own time's.
 pub spec fn Mandate.cycle_of(self, charge: Charge) -> Cycle {
   if @rules.retry_window is not none and charge.notice is some(id) {
     @notice_cycles.get(id) else 0
@@ -303,6 +354,35 @@ pub proof fn only_a_charged_bill_is_used(mandate: Mandate, notice: Text) {
   claim mandate.bills.is_used(notice) == mandate.is_charged(notice)
 }
 
+// What the customer is promised with a retry window, in the history's own terms.
+pub proof fn retries_do_no_harm(mandate: Mandate, charge: Charge, id: Text, window: Duration) {
+  require mandate.follows_history() and mandate.allows(charge)
+  require mandate.rules.retry_window == window and charge.notice == id
+
+  spec past = mandate.history
+  spec failures = meaning.failures(past, meaning.bill(past, id))
+
+  // No retry of my bill comes sooner, more often or later than the rules allow.
+  claim failures.size <= mandate.rules.retry_waits.size
+  claim every index in 0..failures.size {
+    failures.count(failure => failure.at + mandate.rules.retry_waits[index] <= charge.at) > index
+  }
+
+  claim every failure in failures { charge.at < failure.at + window }
+
+  // Its own cycle stays within what I permit now, and what I permitted when that cycle ended.
+  claim meaning.notice(past, id) is some(notice) and {
+    cycle = mandate.schedule.cycle_at(notice.due)
+    total = mandate.ledger(cycle).attempts.values().sum(each => each.exposure()) + charge.amount
+    total <= meaning.limit(mandate.signed_limit, past).in_force
+      and if mandate.schedule.end_of(cycle) is some(end) {
+        total <= meaning.limit_before(mandate.signed_limit, past, end)
+      }
+  }
+
+  claim not meaning.has_final_decline(mandate.rules, past)
+}
+
 fn Mandate.check_charge(self, charge: Charge) fails Problem {
   if @has_missed_event { fail :needs_replay }
   @check_order(charge.at)
@@ -326,6 +406,7 @@ pub fn Mandate.authorize(edit self, id: Str, charge: Charge) -> Verdict fails Pr
       and attempt.exposure() == charge.amount
       and attempt.held_notice() is not none
       and attempts.values().sum(each => each.exposure()) <= old @permission.version.limit
+      and attempts.values().sum(each => each.exposure()) <= (old self).limit_for(@cycle_of(charge))
   }
 
   // An approval adds just that charge to the history.
@@ -345,7 +426,10 @@ pub fn Mandate.authorize(edit self, id: Str, charge: Charge) -> Verdict fails Pr
     @record(Entry { at: charge.at, event: :attempt(collection) })
 
     // The ledger's own claim turns this into the sum of its attempts.
-    prove @ledger(verdict.cycle).committed <= old @permission.version.limit
+    spec book = @ledger(@cycle_of(charge))
+    prove @cycle_of(charge) == verdict.cycle
+    prove book.committed <= (old self).limit_for(verdict.cycle) <= old @permission.version.limit
+    prove book.committed == book.attempts.values().sum(each => each.exposure())
   }
 
   verdict
@@ -469,6 +553,9 @@ pub fn Mandate.record(edit self, entry: Entry) fails Problem {
 
   claim every id, _ in old @notice_cycles { @bills.bill_of(id) == (old @bills).bill_of(id) }
 
+  // A notice stays in the cycle in which it was due, even once it's withdrawn.
+  claim every id, cycle in old @notice_cycles { @notice_cycles.get(id) == cycle }
+
   // An attempt is counted in its cycle at once, and only a failure takes anything off a cycle.
   claim if succeeds and entry.event is :attempt(attempt) {
     cycle = @cycle_of(Charge { amount: attempt.amount, at: entry.at, notice: attempt.notice })
@@ -543,6 +630,27 @@ fn Mandate.apply(edit self, entry: Entry) fails Problem {
     if followed {
       @attempt(id) == meaning.attempt(@history, id, @verdicts.get(id)?.notice)
     }
+  }
+
+  prove if followed { @follows_past_limits() }
+
+  spec has_window = followed and @rules.retry_window is not none
+  prove every id: Text {
+    if has_window {
+      @account.attempts.has(id) == meaning.is_on_account(@history, id)
+    }
+  }
+
+  prove if has_window {
+    @account.has_final_decline == meaning.has_final_decline(@rules, @history)
+  }
+
+  prove every id: Text {
+    if has_window { @awaited_notice(id) == meaning.awaited_notice(@history, id) }
+  }
+
+  prove every bill: Text {
+    if has_window { @bills.failures_by(bill) == meaning.failures(@history, bill) }
   }
 }
 
@@ -695,6 +803,17 @@ fn Mandate.decline(edit self, decline: Decline, at: Moment) fails Problem {
   }
 
   claim @keeps_all_but_attempt(old self, decline.id)
+
+  // Only an attempt's first result adds to its bill's failures.
+  claim every bill: Text {
+    if succeeds and @rules.retry_window is not none {
+      before = (old @bills).failures_by(bill)
+      is_added =
+        (old self).awaited_notice(decline.id) is some(id) and (old @bills).bill_of(id) == bill
+      @bills.failures_by(bill)
+        == if is_added { before + [Failure { at, code: decline.code }] } else { before }
+    }
+  }
 
   edit ledger = @ledgers[@cycle_of_attempt(decline.id)]
   match ledger.attempts[decline.id].outcome {

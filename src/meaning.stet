@@ -1,6 +1,7 @@
 // What a history says, for claims to compare a mandate with. Each history here is in the order in
 // which it's recorded. None of this is built, and it mustn't call the code that it judges.
 import ./charge { Amount, Charge }
+import ./company { Rules }
 import ./history { Entry }
 import ./ledger { Attempt, Outcome }
 import ./notice { Notice }
@@ -64,6 +65,13 @@ pub spec fn limit(signed: Amount, history: [Entry]) -> Limit {
   }
 }
 
+// The limit that was in force just before this time.
+pub spec fn limit_before(signed: Amount, history: [Entry], end: Moment) -> Int {
+  last = history.last() else return signed
+  if last.at < end { return limit(signed, history).in_force }
+  limit_before(signed, history[..history.size - 1], end)
+}
+
 // If I set a limit and confirm nothing afterward, no later event gets above it.
 pub proof fn a_limit_holds(signed: Amount, earlier: [Entry], set: Entry, later: [Entry]) {
   require not later.any(entry => entry.event is :confirm_amendment(_))
@@ -107,4 +115,71 @@ pub spec fn attempt(history: [Entry], id: Text, taken: Text?) -> Attempt? {
 pub spec fn settled(made: Attempt?, outcome: Outcome) -> Attempt? {
   before = try made
   if before.outcome is :unknown { Attempt { ..before, outcome } } else { before }
+}
+
+// The first failure of each attempt that named a notice of this bill, lawful or not.
+pub spec fn failures(history: [Entry], bill_id: Text) -> [Failure] {
+  last = history.last() else return []
+  before = history[..history.size - 1]
+  if last.event is :failed(it)
+      and awaited_notice(before, it.id) is some(id)
+      and bill(before, id) == bill_id {
+    failures(before, bill_id) + [Failure { at: last.at, code: it.code }]
+  } else {
+    failures(before, bill_id)
+  }
+}
+
+// Returns the notice that the attempt named, until it has a result.
+pub spec fn awaited_notice(history: [Entry], id: Text) -> Text? {
+  last = try history.last()
+  match last.event {
+    :attempt(it) if it.id == id => it.notice
+    :succeeded(it) if it.id == id => none
+    :failed(it) if it.id == id => none
+    else => awaited_notice(history[..history.size - 1], id)
+  }
+}
+
+// True if the attempt was made, and the account hasn't been updated since.
+pub spec fn is_on_account(history: [Entry], id: Text) -> Bool {
+  last = history.last() else return false
+  match last.event {
+    :account_updated => false
+    :attempt(it) if it.id == id => true
+    else => is_on_account(history[..history.size - 1], id)
+  }
+}
+
+// True if an attempt on the current account has had one of the company's final declines.
+pub spec fn has_final_decline(rules: Rules, history: [Entry]) -> Bool {
+  last = history.last() else return false
+  before = history[..history.size - 1]
+  match last.event {
+    :account_updated => false
+    :failed(it)
+      if is_on_account(before, it.id)
+        and it.code is some(code)
+        and rules.final_declines.has(code) => true
+    else => has_final_decline(rules, before)
+  }
+}
+
+// A final decline on my current account stands, whatever follows, until I give new details.
+pub proof fn a_final_decline_holds(
+  rules: Rules,
+  earlier: [Entry],
+  declined: Entry,
+  later: [Entry],
+) {
+  require not later.any(entry => entry.event is :account_updated)
+  claim if declined.event is :failed(it)
+      and it.code is some(code)
+      and rules.final_declines.has(code) {
+    if is_on_account(earlier, it.id) { has_final_decline(rules, earlier + [declined] + later) }
+  }
+
+  if later.size > 0 {
+    a_final_decline_holds(rules, earlier, declined, later[..later.size - 1])
+  }
 }

@@ -50,6 +50,11 @@ pub fn Schedule.first_day_of(self, cycle: Cycle) -> time.Date? {
 
 // Returns the first instant after the cycle, or none if the calendar ends first.
 pub fn Schedule.end_of(self, cycle: Cycle) -> Moment? {
+  claim match @first_day_of(cycle + 1) {
+    some(day) => result is some(end) and @day_begins_at(day, end)
+    none => result is none
+  }
+
   @start_of_day(try @first_day_of(cycle + 1))
 }
 

@@ -534,3 +534,15 @@ test "with a window, naming no notice is bad input" with scenarios {
     expect run_command("replay rules bills") == complains("bills: history[1]: {unnamed}")
   })
 }
+
+const example_window_rules: Str = embed "../examples/window_rules.json"
+const example_late: Str = embed "../examples/late.json"
+
+test "README.md's late retry is approved in February, and belongs to January" with scenarios {
+  with_tool(() => {
+    write_file("rules", example_window_rules)
+    write_file("bills", example_late)
+    expect decide("02-02", "3000 --notice jan")
+      == prints(0, `{"approved":true,"cycle":1,"version":1,"notice":"jan","refusals":[]}`)
+  })
+}

@@ -1,8 +1,15 @@
 // What the customer has agreed to: a limit for each cycle, and the times at which it may be used.
 import ./charge { Amount, Refusal }
 
-// Version 1 is the mandate as it was signed. Each amendment that takes effect makes another.
-pub data Version { number: Int, limit: Amount, since: Moment, amendment: Text? }
+// Version 1 is the mandate as it was signed. Each amendment that takes effect makes another, and so
+// does going back on one. That version has `withdraws` in place of `amendment`.
+pub data Version {
+  number: Int,
+  limit: Amount,
+  since: Moment,
+  amendment: Text?,
+  withdraws: Text? = none,
+}
 
 pub data Amendment { id: Text, limit: Amount }
 pub type Pause = not_paused | until(Moment) | until_resumed
@@ -13,6 +20,8 @@ pub type Permission {
   pub readonly version: Version,
   pub readonly earlier_versions: List<Version> = [],
   pub readonly unconfirmed_raise: Amendment? = none,
+  // True if the current version is a cut that has been withdrawn, and still applies.
+  pub readonly is_cut_withdrawn: Bool = false,
   pub readonly pause: Pause = :not_paused,
   pub readonly is_revoked: Bool = false,
 }
@@ -50,16 +59,33 @@ pub fn Permission.confirm_amendment(edit self, id: Str, at: Moment) {
   if @unconfirmed_raise is some(raise) and raise.id == id { @adopt(raise, at) }
 }
 
+// Drops the raise that's waiting, or goes back on the amendment that gave the current version.
+// Going back is an amendment under the same id, so after a cut it waits for confirmation.
+pub fn Permission.withdraw_amendment(edit self, id: Str, at: Moment) {
+  if @version.amendment == id {
+    if @is_cut_withdrawn { return }
+    before = @earlier_versions.last() else panic("an amendment's version follows another")
+    @is_cut_withdrawn = before.limit > @version.limit
+    @amend(Amendment { id, limit: before.limit }, at)
+  } else if @unconfirmed_raise is some(raise) and raise.id == id {
+    @unconfirmed_raise = none
+  }
+}
+
 fn Permission.adopt(edit self, amendment: Amendment, at: Moment) {
+  // The mandate rejects a repeated id, so only a withdrawal has that of the current version.
+  is_withdrawal = @version.amendment == amendment.id
   @earlier_versions.push(@version)
   @version = Version {
     number: @earlier_versions.size + 1,
     limit: amendment.limit,
     since: at,
-    amendment: amendment.id,
+    amendment: if is_withdrawal { none } else { amendment.id },
+    withdraws: if is_withdrawal { amendment.id } else { none },
   }
 
   @unconfirmed_raise = none
+  @is_cut_withdrawn = false
 }
 
 // Returns the last version that took effect before this time, or else the one that was signed.

@@ -36,6 +36,75 @@ test "confirming a raise that was replaced changes nothing" {
   expect permission.version.limit == min(newer_limit, 100)
 }
 
+// Signed at 100, and then amended to this limit under the id "change".
+fn changed_to(limit: Amount) -> Permission {
+  var permission = limited_to(100)
+  permission.amend(Amendment { id: "change", limit }, start + 1h)
+  permission.confirm_amendment("change", start + 1h)
+  permission
+}
+
+fn back_to_100(since: Moment) -> Version {
+  Version { number: 3, limit: 100, since, amendment: none, withdraws: "change" }
+}
+
+test "withdrawing the raise that's waiting leaves no trace of it" {
+  var permission = changed_to(60)
+  permission.amend(Amendment { id: "up", limit: 200 }, start + 2h)
+  permission.withdraw_amendment("up", start + 3h)
+  permission.confirm_amendment("up", start + 4h)
+  expect permission == changed_to(60)
+}
+
+test "going back to a limit that's no higher applies at once, and drops a waiting raise" {
+  var permission = changed_to(each(100, 200))
+  versions = permission.earlier_versions + [permission.version]
+  permission.amend(Amendment { id: "up", limit: 300 }, start + 2h)
+  permission.withdraw_amendment("change", start + 3h)
+  expect permission.version == back_to_100(start + 3h)
+  expect permission.earlier_versions == versions and permission.unconfirmed_raise is none
+}
+
+test "a withdrawn cut applies until the customer confirms going back" {
+  var permission = changed_to(60)
+  permission.amend(Amendment { id: "up", limit: 300 }, start + 2h)
+  permission.withdraw_amendment("change", start + 3h)
+  permission.confirm_amendment("up", start + 4h)
+  expect permission.version == changed_to(60).version
+  expect permission.unconfirmed_raise == Amendment { id: "change", limit: 100 }
+
+  permission.confirm_amendment("change", start + 5h)
+  expect permission.version == back_to_100(start + 5h) and permission.unconfirmed_raise is none
+}
+
+test "withdrawing an amendment again changes nothing, whatever came between" {
+  var permission = changed_to(each(60, 100, 200))
+  permission.withdraw_amendment("change", start + 2h)
+  if each(false, true) {
+    permission.amend(Amendment { id: "up", limit: 300 }, start + 3h)
+  }
+
+  if each(false, true) { permission.withdraw_amendment("up", start + 3h) }
+  if each(false, true) {
+    permission.confirm_amendment(each("change", "up"), start + 3h)
+  }
+
+  once = copy permission
+  permission.withdraw_amendment("change", start + 4h)
+  expect permission == once
+}
+
+test "an amendment that follows a withdrawn cut can be withdrawn in its turn" {
+  var permission = changed_to(60)
+  permission.withdraw_amendment("change", start + 2h)
+  permission.amend(Amendment { id: "up", limit: 300 }, start + 3h)
+  permission.confirm_amendment("up", start + 4h)
+  permission.withdraw_amendment("up", start + 5h)
+  permission.confirm_amendment("change", start + 6h)
+  expect permission.version
+    == Version { number: 4, limit: 60, since: start + 5h, amendment: none, withdraws: "up" }
+}
+
 test "the term includes its start, and not its end" {
   permission = limited_to(100)
   expect permission.refusals(start - 1us) == [:not_started]

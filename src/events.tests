@@ -9,6 +9,7 @@ pub fn on(time: Str) -> Moment { moment("2027-{time}:00Z") }
 
 pub fn amend(id: Str, limit: Amount) -> Event { :amend(Amendment { id, limit }) }
 pub fn confirm_amendment(id: Str) -> Event { :confirm_amendment(Reference { id }) }
+pub fn withdraw_amendment(id: Str) -> Event { :withdraw_amendment(Reference { id }) }
 pub fn pause(until: Moment?) -> Event { :pause(PauseRequest { until }) }
 
 pub fn notice(id: Str, amount: Amount, due: Moment, replaces: Text? = none) -> Event {

@@ -8,6 +8,7 @@ pub data Entry { at: Moment, event: Event }
 pub type Event =
   | amend(Amendment)
   | confirm_amendment(Reference)
+  | withdraw_amendment(Reference)
   | pause(PauseRequest)
   | resume
   | revoke

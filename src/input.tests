@@ -1,5 +1,5 @@
 import ./events { amend, attempt, confirm_amendment, confirm_notice, failed, notice, on, pause }
-import ./events { succeeded, withdraw_notice }
+import ./events { succeeded, withdraw_amendment, withdraw_notice }
 import ./helpers { day }
 
 test "rules are read, with lengths of time as text" {
@@ -47,6 +47,7 @@ test "the terms and each kind of event are read" {
   (fields, event) = each(
     (`"type": "amend", "id": "x", "limit": 5`, amend("x", 5)),
     (`"type": "confirm_amendment", "id": "x"`, confirm_amendment("x")),
+    (`"type": "withdraw_amendment", "id": "x"`, withdraw_amendment("x")),
     (`"type": "pause"`, pause(none)),
     (`"type": "pause", "until": "2027-02-01T00:00:00Z"`, pause(on("02-01 00:00"))),
     (`"type": "resume"`, Event.resume),

@@ -594,6 +594,7 @@ fn Mandate.apply(edit self, entry: Entry) fails Problem {
   match entry.event {
     :amend(amendment) => @amend(amendment, at)
     :confirm_amendment(amendment) => @confirm_amendment(amendment.id, at)
+    :withdraw_amendment(amendment) => @withdraw_amendment(amendment.id, at)
     :pause(pause) => @pause(pause.until, at)
     :resume => @permission.set_pause(:not_paused)
     :revoke => @permission.revoke()
@@ -657,7 +658,7 @@ fn Mandate.apply(edit self, entry: Entry) fails Problem {
 pub spec fn Mandate.accepts(self, entry: Entry) -> Bool {
   entry.at >= (@last_event else entry.at) and match entry.event {
     :amend(it) => not @amendment_ids.has(it.id)
-    :confirm_amendment(it) => @amendment_ids.has(it.id)
+    :confirm_amendment(it) | :withdraw_amendment(it) => @amendment_ids.has(it.id)
     :pause(it) => if it.until is some(end) { end > entry.at } else { true }
     :resume | :revoke | :account_updated => true
     :notice(it) => {
@@ -692,6 +693,11 @@ fn Mandate.amend(edit self, amendment: Amendment, at: Moment) fails Problem {
 fn Mandate.confirm_amendment(edit self, id: Str, at: Moment) fails Problem {
   if not @amendment_ids.has(id) { fail :unknown_id }
   @permission.confirm_amendment(id, at)
+}
+
+fn Mandate.withdraw_amendment(edit self, id: Str, at: Moment) fails Problem {
+  if not @amendment_ids.has(id) { fail :unknown_id }
+  @permission.withdraw_amendment(id, at)
 }
 
 fn Mandate.pause(edit self, until: Moment?, at: Moment) fails Problem {

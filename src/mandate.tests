@@ -1,5 +1,5 @@
 import ./events { amend, attempt, confirm_amendment, confirm_notice, failed, notice, on, pause }
-import ./events { succeeded, withdraw_notice }
+import ./events { succeeded, withdraw_amendment, withdraw_notice }
 import ./helpers { day, moment }
 import ./history { Event }
 
@@ -168,6 +168,41 @@ test "a higher limit applies only after the customer confirms it" {
 
   mandate.add("01-10 09:00", confirm_amendment("up"))
   expect mandate.ask("01-10 09:00", 120).is_empty()
+}
+
+test "a withdrawn amendment keeps its id, and only an amendment's id can be withdrawn" {
+  var mandate = announced(100)
+  now = "01-06 09:00"
+  mandate.add(now, amend("up", 200))
+  mandate.add(now, withdraw_amendment("up"))
+  expect mandate.add(now, amend("up", 200)) fails :duplicate_id
+  expect mandate.add(now, withdraw_amendment("jan")) fails :unknown_id
+}
+
+test "a withdrawal leaves earlier attempts as they were judged, and still counted" {
+  var mandate = announced(100)
+  limit: Amount = each(60, 200)
+  mandate.add("01-06 09:00", amend("change", limit))
+  mandate.add("01-06 09:00", confirm_amendment("change"))
+  mandate.add("01-10 09:00", attempt("a", 100))
+  mandate.add("01-10 09:00", notice("extra", 1, on("01-12 09:00")))
+  mandate.add("01-10 09:00", withdraw_amendment("change"))
+  mandate.add("01-10 09:00", confirm_amendment("change"))
+  expect mandate.permission.version.limit == 100
+  expect mandate.verdicts["a"].version == 2
+  expect mandate.verdicts["a"].is_approved() == (limit == 200)
+  expect mandate.ask("01-12 09:00", 1) == [:over_limit]
+}
+
+test "withdrawing a cut approves nothing more until the customer confirms it" {
+  var mandate = announced(100)
+  mandate.add("01-06 09:00", amend("cut", 60))
+  if each(false, true) { mandate.add("01-06 09:00", confirm_amendment("cut")) }
+  mandate.add("01-07 09:00", withdraw_amendment("cut"))
+  expect mandate.ask("01-10 09:00", 100) == [:over_limit]
+
+  mandate.add("01-10 09:00", confirm_amendment("cut"))
+  expect mandate.ask("01-10 09:00", 100).is_empty()
 }
 
 test "a limit that's lowered below what was collected stops the cycle" {
@@ -381,6 +416,16 @@ test "a cycle that's over has the lower of its last limit and the current one" {
   expect mandate.judge("02-05 09:00", "jan").version == version
   expect not mandate.judge("02-05 09:00", "jan", limit).refusals.has(:over_limit)
   expect mandate.judge("02-05 09:00", "jan", limit + 1).refusals.has(:over_limit)
+}
+
+test "going back on a cut only gives a cycle room if it's confirmed before that cycle ends" {
+  var mandate = with_window()
+  (confirmed, version) = each(("01-31 23:59", 3), ("02-01 00:00", 2))
+  mandate.add("01-30 09:00", amend("cut", 50))
+  mandate.add("01-31 09:00", withdraw_amendment("cut"))
+  mandate.add(confirmed, confirm_amendment("cut"))
+  verdict = mandate.judge("02-02 09:00", "jan")
+  expect verdict.version == version and verdict.refusals.has(:over_limit) == (version == 2)
 }
 
 test "cycle 0 keeps the limit that it had when the mandate started" {

@@ -546,3 +546,158 @@ test "README.md's late retry is approved in February, and belongs to January" wi
       == prints(0, `{"approved":true,"cycle":1,"version":1,"notice":"jan","refusals":[]}`)
   })
 }
+
+fn amend(day: Str, id: Str, limit: Int) -> Text { event(day, "amend", id, ", \"limit\": {limit}") }
+fn confirm(day: Str, id: Str) -> Text { event(day, "confirm_amendment", id) }
+fn withdraw(day: Str, id: Str) -> Text { event(day, "withdraw_amendment", id) }
+
+fn raised_to_4000(id: Str) -> List<Text> { [amend("01-02", id, 4000), confirm("01-03", id)] }
+
+// How `replay` begins, up to the end of version 1, for a mandate that was signed at 3000.
+const signed_at_3000 =
+  `{"revoked":false,"versions":[{"number":1,"limit":3000,"since":"2027-01-01T00:00:00.000Z"}`
+
+test "a waiting raise that's withdrawn makes no version, and can't be confirmed" with scenarios {
+  with_tool(() => {
+    write_bills([amend("01-02", "up", 4000), withdraw("01-03", "up"), confirm("01-04", "up")], 3000)
+    expect run_command("replay rules bills")
+      == prints(0, signed_at_3000 + `],"cycles":[],"attempts":[]}`)
+  })
+}
+
+test "a raise that's withdrawn no longer covers the charge that was announced" with scenarios {
+  with_tool(() => {
+    later: List<Text> = [notice("01-10", "jan", 4000, due: "01-20"), withdraw("01-12", "up")]
+    write_bills(raised_to_4000("up") + later, limit: 3000)
+    expect decide("01-20", "4000 --notice jan") == prints(
+      1,
+      `{"approved":false,"cycle":1,"version":3,"notice":"jan","refusals":["over_limit"]}`,
+    )
+  })
+}
+
+test "a raise that's withdrawn twice makes one version, and its charge stands" with scenarios {
+  with_tool(() => {
+    later: List<Text> = [
+      notice("01-10", "jan", 4000, due: "01-20"),
+      attempt("01-20", "jan-1", 4000, named: "jan"),
+      withdraw("01-21", "up"),
+      event("01-22", "succeeded", "jan-1"),
+      withdraw("01-23", "up"),
+    ]
+    write_bills(raised_to_4000("up") + later, limit: 3000)
+    expect run_command("replay rules bills") == prints(
+      0,
+      signed_at_3000
+        + `,{"number":2,"limit":4000,"since":"2027-01-03T09:00:00.000Z","amendment":"up"},`
+        + `{"number":3,"limit":3000,"since":"2027-01-21T09:00:00.000Z","withdraws":"up"}],`
+        + `"cycles":[{"cycle":1,"first_day":"2027-01-01","collected":4000,"unknown":0}],`
+        + `"attempts":[{"id":"jan-1","at":"2027-01-20T09:00:00.000Z","amount":4000,`
+        + `"outcome":"succeeded","cycle":1,"version":2,"notice":"jan","violations":[]}]}`,
+    )
+  })
+}
+
+test "a merchant can go back only one step" with scenarios {
+  with_tool(() => {
+    later: List<Text> = [
+      amend("01-04", "second", 5000),
+      confirm("01-05", "second"),
+      withdraw("01-06", "first"),
+      withdraw("01-07", "second"),
+      withdraw("01-08", "first"),
+    ]
+    write_bills(raised_to_4000("first") + later, limit: 3000)
+    expect run_command("replay rules bills") == prints(
+      0,
+      signed_at_3000
+        + `,{"number":2,"limit":4000,"since":"2027-01-03T09:00:00.000Z","amendment":"first"},`
+        + `{"number":3,"limit":5000,"since":"2027-01-05T09:00:00.000Z","amendment":"second"},`
+        + `{"number":4,"limit":4000,"since":"2027-01-07T09:00:00.000Z","withdraws":"second"}],`
+        + `"cycles":[],"attempts":[]}`,
+    )
+  })
+}
+
+test "going back drops the raise that's waiting" with scenarios {
+  with_tool(() => {
+    later: List<Text> = [
+      amend("01-04", "second", 5000),
+      withdraw("01-05", "first"),
+      confirm("01-06", "second"),
+    ]
+    write_bills(raised_to_4000("first") + later, limit: 3000)
+    expect run_command("replay rules bills") == prints(
+      0,
+      signed_at_3000
+        + `,{"number":2,"limit":4000,"since":"2027-01-03T09:00:00.000Z","amendment":"first"},`
+        + `{"number":3,"limit":3000,"since":"2027-01-05T09:00:00.000Z","withdraws":"first"}],`
+        + `"cycles":[],"attempts":[]}`,
+    )
+  })
+}
+
+test "withdrawing a raise that was replaced leaves its replacement waiting" with scenarios {
+  with_tool(() => {
+    history: List<Text> = [
+      amend("01-02", "typo", 40_000),
+      amend("01-03", "up", 4000),
+      withdraw("01-04", "typo"),
+      confirm("01-05", "up"),
+      notice("01-10", "jan", 4000, due: "01-20"),
+    ]
+    write_bills(history, limit: 3000)
+    expect decide("01-20", "4000 --notice jan")
+      == prints(0, `{"approved":true,"cycle":1,"version":2,"notice":"jan","refusals":[]}`)
+  })
+}
+
+test "a raise that's withdrawn in February no longer covers January's retry" with scenarios {
+  with_tool(() => {
+    later: List<Text> = [
+      notice("01-10", "jan", 4000, due: "01-29"),
+      attempt("01-29", "jan-1", 4000, named: "jan"),
+      event("01-31", "failed", "jan-1"),
+      withdraw("02-01", "up"),
+    ]
+    write_bills(raised_to_4000("up") + later, limit: 3000)
+    write_file("rules", window_rules)
+    expect decide("02-02", "4000 --notice jan") == prints(
+      1,
+      `{"approved":false,"cycle":1,"version":3,"notice":"jan","refusals":["over_limit"]}`,
+    )
+  })
+}
+
+test "withdrawing an amendment by a notice's id is bad input" with scenarios {
+  with_tool(() => {
+    write_bills([notice("01-10", "jan", 4000, due: "01-20"), withdraw("01-11", "jan")], 3000)
+    expect run_command("replay rules bills")
+      == complains("bills: history[1]: no earlier event of the right kind has this id")
+  })
+}
+
+test "a withdrawn cut shows as a waiting raise, and as a version once confirmed" with scenarios {
+  with_tool(() => {
+    history: List<Text> = [
+      amend("01-02", "cut", 2000),
+      withdraw("01-03", "cut"),
+      withdraw("01-04", "cut"),
+    ]
+    up_to_cut = signed_at_3000
+      + `,{"number":2,"limit":2000,"since":"2027-01-02T09:00:00.000Z","amendment":"cut"}`
+    write_bills(history, limit: 3000)
+    expect run_command("replay rules bills") == prints(
+      0,
+      up_to_cut + `],"unconfirmed_raise":{"id":"cut","limit":3000},"cycles":[],"attempts":[]}`,
+    )
+
+    write_bills(history + [confirm("01-05", "cut")], limit: 3000)
+    expect run_command("replay rules bills") == prints(
+      0,
+      up_to_cut
+        + `,{"number":3,"limit":3000,"since":"2027-01-05T09:00:00.000Z","withdraws":"cut"}],`
+        + `"cycles":[],"attempts":[]}`,
+    )
+  })
+}

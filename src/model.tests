@@ -37,7 +37,7 @@ pub fn Model.problem(self, entry: Entry) -> Problem? {
     :attempt(it) if it.notice is some(id) and not @has_notice(id) => :unknown_id
     :notice(it) if it.replaces is some(id) and not @has_notice(id) => :unknown_id
     :notice(it) if it.replaces is some(id) and @is_replaced(id) => :already_replaced
-    :confirm_amendment(it) if not @has_amendment(it.id) => :unknown_id
+    :confirm_amendment(it) | :withdraw_amendment(it) if not @has_amendment(it.id) => :unknown_id
     :confirm_notice(it) | :withdraw_notice(it) if not @has_notice(it.id) => :unknown_id
     :succeeded(it) => @result_problem(it.id, entry.event)
     :failed(it) => @result_problem(it.id, entry.event)
@@ -171,10 +171,11 @@ pub fn Model.statement(self) -> Statement {
     })
   }
 
+  (versions, waiting) = @versions()
   Statement {
     revoked: @has(event => event is :revoke),
-    versions: @versions(),
-    unconfirmed_raise: @unconfirmed_raise(),
+    versions,
+    unconfirmed_raise: waiting.map(asked => Amendment { id: id_of(asked), limit: asked.limit }),
     cycles,
     attempts,
   }
@@ -212,40 +213,51 @@ fn Model.has(self, matches: fn(Event) -> Bool) -> Bool {
   @entries.any(entry => matches(entry.event))
 }
 
-// A raise counts from its confirmation, if that comes before the next amendment.
-fn Model.versions(self) -> List<Version> {
-  var limit = @signed_limit
+// Returns the versions, and the one that has been asked for and is waiting, if any. A higher limit
+// counts from its confirmation, if that comes before anything else is asked for.
+fn Model.versions(self) -> (List<Version>, Version?) {
   var versions: List<Version> = [
-    Version { number: 1, limit, since: @calendar.starts(), amendment: none },
+    Version { number: 1, limit: @signed_limit, since: @calendar.starts(), amendment: none },
   ]
+  var asked: Version? = none
   for index, entry in @entries {
-    :amend(amendment) = entry.event else continue
-    rest = @entries[index + 1..]
-    until_next = rest[..rest.find_where(later => later.event is :amend(_)) else rest.size]
-    confirmation = until_next.first_where(
-      later => later.event is :confirm_amendment(it) and it.id == amendment.id
-    )
-    since = if amendment.limit <= limit { entry.at } else { confirmation?.at else continue }
-    limit = amendment.limit
-    versions.push(Version { number: versions.size + 1, limit, since, amendment: amendment.id })
+    current = versions[versions.size - 1]
+    if entry.event is :amend(it) {
+      asked = Version { ..current, limit: it.limit, amendment: it.id, withdraws: none }
+    }
+
+    if entry.event is :withdraw_amendment(it)
+        and not @entries[..index].any(earlier => earlier.event == entry.event) {
+      if asked?.amendment == it.id { asked = none }
+      if current.amendment == it.id {
+        asked = Version { ..versions[versions.size - 2], amendment: none, withdraws: it.id }
+      }
+    }
+
+    next = asked else continue
+    is_confirmed = entry.event is :confirm_amendment(it) and it.id == id_of(next)
+    if next.limit <= current.limit or is_confirmed {
+      versions.push(Version { ..next, number: current.number + 1, since: entry.at })
+      asked = none
+    }
   }
 
-  versions
+  (versions, asked)
 }
 
-fn Model.version(self) -> Version { @versions().last() else panic("there's always a version 1") }
+fn id_of(asked: Version) -> Text {
+  asked.amendment else asked.withdraws else panic("only version 1 has no id")
+}
+
+fn Model.version(self) -> Version {
+  @versions().0.last() else panic("there's always a version 1")
+}
 
 // A cycle that's over has the lower of its last limit and the current one.
 fn Model.version_for(self, cycle: Int, at: Moment) -> Version {
   if cycle >= @cycle(at) { return @version() }
   then = Model { ..self, entries: @entries.filter(entry => @cycle(entry.at) <= cycle) }
   if then.version().limit < @version().limit { then.version() } else { @version() }
-}
-
-fn Model.unconfirmed_raise(self) -> Amendment? {
-  amendments = @entries.filter_map(it => if it.event is :amend(made) { made } else { none })
-  latest = try amendments.last()
-  if @version().amendment == latest.id { none } else { latest }
 }
 
 fn Model.faults(

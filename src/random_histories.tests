@@ -4,7 +4,7 @@ import ./calendars { Calendar }
 import ./charge { Charge, Refusal }
 import ./company { Rules }
 import ./events { amend, attempt, confirm_amendment, confirm_notice, failed, notice, pause }
-import ./events { succeeded, withdraw_notice }
+import ./events { succeeded, withdraw_amendment, withdraw_notice }
 import ./helpers { day }
 import ./history { Entry, Event, Problem }
 import ./mandate { BadEntry, Mandate, Terms }
@@ -55,7 +55,7 @@ fn random_event(
   notices = notice_ids(past)
   attempts = past.filter_map(it => if it.event is :attempt(made) { made.id } else { none })
   unsettled = attempts.filter(attempt_id => not past.any(it => is_result_of(it.event, attempt_id)))
-  match rng.below(105) {
+  match rng.below(111) {
     0..=24 => {
       due = now + tick * (rng.below(8) - 1)
       notice(id, 1 + rng.below(5), due, random_replaced(edit rng, past))
@@ -72,6 +72,7 @@ fn random_event(
     94 => pause(none)
     95..=98 => Event.resume
     99 => Event.revoke
+    100..=105 => withdraw_amendment(try rng.choice(amendments.last_items(3)))
     else => Event.account_updated
   }
 }
@@ -244,7 +245,7 @@ fn careless_name(edit rng: Rng) -> Text? {
 // All kinds of event share a few ids, so that many are repeated, unknown or contradictory.
 fn careless_event(edit rng: Rng, now: Moment, tick: Duration) -> Event {
   id = "{rng.below(6)}"
-  match rng.below(13) {
+  match rng.below(14) {
     0..=1 => {
       notice(id, 1 + rng.below(3), now + tick * (rng.below(4) - 1), careless_name(edit rng))
     }
@@ -257,6 +258,7 @@ fn careless_event(edit rng: Rng, now: Moment, tick: Duration) -> Event {
     9 => withdraw_notice(id)
     10 => pause(now + tick * (rng.below(3) - 1))
     11 => Event.resume
+    12 => withdraw_amendment(id)
     else => Event.account_updated
   }
 }
@@ -514,4 +516,55 @@ test "with a window, no approval breaks a bill's retries, a cycle's limit or a f
   set_time_limit(120s)
   late = List.filled_by(1000, seed => seed).sum(seed => check_that_retries_do_no_harm(seed))
   expect late > 100
+}
+
+// Returns the event, or half of the time a change of limit in its place, so that those pile up.
+fn random_change(edit rng: Rng, past: [Entry], event: Event) -> Event? {
+  amendments = past.filter_map(it => if it.event is :amend(made) { made.id } else { none })
+  match rng.below(6) {
+    0 => amend("{past.size}", 1 + rng.below(12))
+    1 => confirm_amendment(try rng.choice(amendments.last_items(2)))
+    2 => withdraw_amendment(try rng.choice(amendments.last_items(3)))
+    else => event
+  }
+}
+
+// Returns how many times the limit rose because a cut was withdrawn. It doesn't use the model.
+fn check_that_withdrawals_do_no_harm(seed: Int, has_window: Bool) -> Int {
+  var rng = random.new(seed)
+  calendar = calendars.utc
+  tick = calendar.tick
+  var real = Mandate(random_rules(edit rng, tick, has_window), terms_of(calendar))
+  var now = calendar.starts() - tick * 2, past = List<Entry>(), restored = 0
+  while now < calendar.expires() {
+    usual = random_event(edit rng, past, now, tick, has_window) else continue
+    event = random_change(edit rng, past, usual) else continue
+    before = report.statement(real)
+    limit = real.permission.version.limit
+    real.record(Entry { at: now, event })
+    after = report.statement(real)
+    if event is :withdraw_amendment(_) {
+      expect after.attempts == before.attempts and after.cycles == before.cycles
+      expect after.versions[..before.versions.size] == before.versions
+      if past.any(earlier => earlier.event == event) { expect after == before }
+    }
+
+    version = real.permission.version
+    if version.limit > limit {
+      expect event is :confirm_amendment(it) and it.id == (version.amendment else version.withdraws)
+      if version.withdraws is not none { restored += 1 }
+    }
+
+    past.push(Entry { at: now, event })
+    if rng.below(2) == 0 { now += tick }
+  }
+
+  restored
+}
+
+test "no withdrawal rejudges an attempt, counts twice, or raises the limit unconfirmed" {
+  set_time_limit(120s)
+  has_window = each(false, true)
+  seeds = List.filled_by(300, seed => seed)
+  expect seeds.sum(seed => check_that_withdrawals_do_no_harm(seed, has_window)) > 100
 }

@@ -1,5 +1,6 @@
 #!/bin/sh
-# Runs the built program on a very long history, a very busy cycle and a long chain of corrections.
+# Runs the built program on a very long history, a very busy cycle, a long chain of corrections,
+# and very many late retries and withdrawals.
 set -eu
 
 echo '{"notice_period": "24h"}' > rules.json
@@ -94,3 +95,30 @@ code=0
 "$PROGRAM" decide window.json late.json 5 --at 9999-12-29T00:00:00Z --notice 95999 > out || code=$?
 [ "$code" = 1 ]
 grep -qF retry_too_soon out
+
+# Each month the limit is cut, and then raised, and both amendments are withdrawn twice.
+awk 'BEGIN {
+  printf "{\"starts\": \"2000-01-01\", \"period\": {\"months\": 1}, \"time_zone\": \"UTC\","
+  printf "\"limit\": 5, \"history\": [{\"at\": \"1999-01-01T00:00:00Z\", \"type\": \"resume\"}"
+  for (m = 0; m < 96000; m++) for (limit = 4; limit <= 6; limit += 2) {
+    at = sprintf("\"%d-%02d-01T09:00:00Z\"", 2000 + int(m / 12), m % 12 + 1)
+    event = ",\n{\"at\": " at ", \"id\": \"" m "-" limit "\", \"type\": "
+    printf event "\"amend\", \"limit\": " limit "}"
+    for (twice = 0; twice < 2; twice++) {
+      if (limit == 6) printf event "\"confirm_amendment\"}"
+      printf event "\"withdraw_amendment\"}"
+    }
+    if (limit == 4) printf event "\"confirm_amendment\"}"
+  }
+  print "]}"
+}' > withdrawn.json
+
+"$PROGRAM" replay window.json withdrawn.json > out
+[ "$(grep -c '"withdraws"' out)" = 192000 ]
+[ "$(grep -c '"limit": 5,' out)" = 192001 ]
+
+code=0
+"$PROGRAM" decide rules.json withdrawn.json 6 --at 9999-12-29T00:00:00Z > out || code=$?
+[ "$code" = 1 ]
+grep -qF '"version": 384001,' out
+grep -qF over_limit out

@@ -145,11 +145,10 @@ pub type Mandate {
   }
 
 pub spec fn Mandate.follows_history(self) -> Bool {
-  limit = meaning.limit(@signed_limit, @history)
   @permission.is_revoked == meaning.is_revoked(@history)
     and @permission.pause == meaning.pause(@history)
-    and @permission.version.limit == limit.in_force
-    and @permission.unconfirmed_raise == limit.unconfirmed_raise
+    and @follows_limit()
+    and @follows_withdrawals()
     and @last_event == @history.last()?.at
     and (every id: Text {
       @amendment_ids.has(id) == meaning.has_amendment(@history, id)
@@ -164,6 +163,32 @@ pub spec fn Mandate.follows_history(self) -> Bool {
     })
     and @follows_past_limits()
     and (if @rules.retry_window is not none { @follows_failures() and @follows_account() })
+}
+
+spec fn Mandate.follows_limit(self) -> Bool {
+  limit = meaning.limit(@signed_limit, @history)
+  Permission { version, earlier_versions, unconfirmed_raise, is_cut_withdrawn, .. } = @permission
+  version.limit == limit.in_force
+    and unconfirmed_raise == limit.unconfirmed_raise
+    and limit.is_going_back == (unconfirmed_raise is some(raise) and version.amendment == raise.id)
+    and (if limit.is_going_back { is_cut_withdrawn })
+    and if version.amendment is some(id) and not is_cut_withdrawn {
+      earlier_versions.last() is some(before)
+        and limit.way_back == Amendment { id, limit: before.limit }
+    } else {
+      limit.way_back is none
+    }
+}
+
+// No id is used twice, so an amendment that has been withdrawn can never be withdrawn again.
+spec fn Mandate.follows_withdrawals(self) -> Bool {
+  (if @permission.version.amendment is some(id) { @amendment_ids.has(id) })
+    and (if @permission.unconfirmed_raise is some(raise) { @amendment_ids.has(raise.id) })
+    and every id: Text {
+      if meaning.has_withdrawal(@history, id) {
+        @amendment_ids.has(id) and not @permission.can_withdraw(id)
+      }
+    }
 }
 
 spec fn Mandate.follows_past_limits(self) -> Bool {
@@ -517,12 +542,26 @@ pub fn Mandate.record(edit self, entry: Entry) fails Problem {
   claim if succeeds { @history == old @history + [entry] }
   claim if succeeds and entry.event is :revoke { @permission.is_revoked }
 
-  // The limit only rises when the customer confirms an amendment that asked for just that limit.
+  // The limit only rises when the customer confirms the raise that's waiting, and just to its
+  // limit.
   claim if @permission.version.limit > old @permission.version.limit {
     entry.event is :confirm_amendment(confirmed)
       and old @permission.unconfirmed_raise is some(raise)
       and raise.id == confirmed.id
       and raise.limit == @permission.version.limit
+  }
+
+  // A withdrawal touches only the permission, and not even that if it has been sent before.
+  claim if succeeds and entry.event is :withdraw_amendment(it) {
+    identical(self, Mandate {
+      ..old self,
+      permission: @permission,
+      last_event: entry.at,
+      history: @history,
+    })
+      and if (old self).follows_history() and meaning.has_withdrawal(old @history, it.id) {
+        identical(@permission, old @permission)
+      }
   }
 
   // An attempt is flagged just if it would have been refused, and nothing changes that later.
@@ -632,6 +671,8 @@ fn Mandate.apply(edit self, entry: Entry) fails Problem {
     }
   }
 
+  prove if followed { @follows_limit() }
+  prove if followed { @follows_withdrawals() }
   prove if followed { @follows_past_limits() }
 
   spec has_window = followed and @rules.retry_window is not none

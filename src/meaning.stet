@@ -14,6 +14,10 @@ pub spec fn has_amendment(history: [Entry], id: Text) -> Bool {
   history.any(entry => entry.event is :amend(it) and it.id == id)
 }
 
+pub spec fn has_withdrawal(history: [Entry], id: Text) -> Bool {
+  history.any(entry => entry.event is :withdraw_amendment(it) and it.id == id)
+}
+
 // A notice keeps its id after it's withdrawn.
 pub spec fn has_notice(history: [Entry], id: Text) -> Bool {
   history.any(entry => entry.event is :notice(it) and it.id == id)
@@ -48,20 +52,45 @@ pub spec fn pause(history: [Entry]) -> Pause {
   }
 }
 
-pub spec data Limit { in_force: Int, unconfirmed_raise: Amendment? }
+pub spec data Limit {
+  in_force: Amount,
+  unconfirmed_raise: Amendment? = none,
+  // The id of the amendment that gave this limit, with the limit before it, until it's withdrawn.
+  way_back: Amendment? = none,
+  // True if the raise that's waiting is the way back from a cut.
+  is_going_back: Bool = false,
+}
 
 pub spec fn limit(signed: Amount, history: [Entry]) -> Limit {
-  last = history.last() else return Limit { in_force: signed, unconfirmed_raise: none }
+  last = history.last() else return Limit { in_force: signed }
   before = limit(signed, history[..history.size - 1])
   match last.event {
-    :amend(raise) if raise.limit > before.in_force => Limit { ..before, unconfirmed_raise: raise }
-    :amend(cut) => Limit { in_force: cut.limit, unconfirmed_raise: none }
+    :amend(raise) if raise.limit > before.in_force => {
+      Limit { ..before, unconfirmed_raise: raise, is_going_back: false }
+    }
+    :amend(cut) => amended(before, cut)
     :confirm_amendment(confirmed) => {
       raise = before.unconfirmed_raise else return before
       if raise.id != confirmed.id { return before }
-      Limit { in_force: raise.limit, unconfirmed_raise: none }
+      if before.is_going_back { Limit { in_force: raise.limit } } else { amended(before, raise) }
     }
+    :withdraw_amendment(it) => withdrawn(before, it.id)
     else => before
+  }
+}
+
+spec fn amended(before: Limit, amendment: Amendment) -> Limit {
+  Limit { in_force: amendment.limit, way_back: Amendment { ..amendment, limit: before.in_force } }
+}
+
+spec fn withdrawn(before: Limit, id: Text) -> Limit {
+  if before.way_back is some(back) and back.id == id {
+    if back.limit <= before.in_force { return Limit { in_force: back.limit } }
+    Limit { in_force: before.in_force, unconfirmed_raise: back, is_going_back: true }
+  } else if before.unconfirmed_raise?.id == id and not before.is_going_back {
+    Limit { ..before, unconfirmed_raise: none }
+  } else {
+    before
   }
 }
 

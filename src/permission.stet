@@ -62,6 +62,9 @@ pub fn Permission.confirm_amendment(edit self, id: Str, at: Moment) {
 // Drops the raise that's waiting, or goes back on the amendment that gave the current version.
 // Going back is an amendment under the same id, so after a cut it waits for confirmation.
 pub fn Permission.withdraw_amendment(edit self, id: Str, at: Moment) {
+  claim if not (old self).can_withdraw(id) { identical(self, old self) }
+  claim not @can_withdraw(id)
+
   if @version.amendment == id {
     if @is_cut_withdrawn { return }
     before = @earlier_versions.last() else panic("an amendment's version follows another")
@@ -70,6 +73,10 @@ pub fn Permission.withdraw_amendment(edit self, id: Str, at: Moment) {
   } else if @unconfirmed_raise is some(raise) and raise.id == id {
     @unconfirmed_raise = none
   }
+}
+
+pub spec fn Permission.can_withdraw(self, id: Text) -> Bool {
+  if @version.amendment == id { not @is_cut_withdrawn } else { @unconfirmed_raise?.id == id }
 }
 
 fn Permission.adopt(edit self, amendment: Amendment, at: Moment) {

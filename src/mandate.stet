@@ -628,6 +628,16 @@ pub fn Mandate.record(edit self, entry: Entry) fails Problem {
 fn Mandate.apply(edit self, entry: Entry) fails Problem {
   claim if succeeds and (old self).follows_history() { @follows_history() }
 
+  // `record` claims this too, and it's quicker to prove here.
+  claim every cycle: Cycle {
+    every id, before in (old self).ledger(cycle).attempts {
+      (entry.event is :failed(decline) and decline.id == id)
+        or (@ledger(cycle).attempts.get(id) is some(after)
+          and after.exposure() == before.exposure()
+          and after.held_notice() == before.held_notice())
+    }
+  }
+
   at = entry.at
   @check_order(at)
   match entry.event {

@@ -701,3 +701,55 @@ test "a withdrawn cut shows as a waiting raise, and as a version once confirmed"
     )
   })
 }
+
+// Writes the same two files, with a retry window and a limit of 3000, and only these events.
+fn write_window_history(history: [Text]) {
+  write_bills(history, limit: 3000)
+  write_file("rules", window_rules)
+}
+
+test "what's taken unlawfully in February uses February's limit" with scenarios {
+  due = each("01-05", "03-05")
+  with_tool(() => {
+    write_window_history([
+      notice("01-01", "other", 3000, due),
+      notice("01-01", "feb", 3000, due: "02-05"),
+      attempt("02-04", "a", 3000, named: "other"),
+      event("02-04", "succeeded", "a"),
+    ])
+    expect decide("02-05", "3000 --notice feb") == prints(
+      1,
+      `{"approved":false,"cycle":2,"version":1,"notice":"feb","refusals":["over_limit"]}`,
+    )
+  })
+}
+
+test "an unlawful attempt counts once where it's made, until it fails" with scenarios {
+  with_tool(() => {
+    write_window_history([
+      notice("01-01", "mar", 2000, due: "03-05"),
+      notice("01-01", "x", 1000, due: "02-05"),
+      notice("01-01", "y", 500, due: "02-05"),
+      notice("01-01", "z", 1500, due: "02-05"),
+      attempt("02-04", "a", 2000, named: "mar"),
+      attempt("02-04", "b", 1000, named: "x"),
+      attempt("02-05", "c", 500, named: "y"),
+      event("02-06", "failed", "a"),
+      attempt("02-06", "d", 1500, named: "z"),
+    ])
+    expect run_command("replay rules bills") == prints(
+      1,
+      signed_at_3000
+        + `],"cycles":[{"cycle":2,"first_day":"2027-02-01","collected":0,"unknown":3000},`
+        + `{"cycle":3,"first_day":"2027-03-01","collected":0,"unknown":0}],`
+        + `"attempts":[{"id":"a","at":"2027-02-04T09:00:00.000Z","amount":2000,"outcome":"failed",`
+        + `"cycle":3,"version":1,"notice":"mar","violations":["notice_not_due"]},`
+        + `{"id":"b","at":"2027-02-04T09:00:00.000Z","amount":1000,"outcome":"unknown",`
+        + `"cycle":2,"version":1,"notice":"x","violations":["notice_not_due"]},`
+        + `{"id":"c","at":"2027-02-05T09:00:00.000Z","amount":500,"outcome":"unknown",`
+        + `"cycle":2,"version":1,"notice":"y","violations":["over_limit"]},`
+        + `{"id":"d","at":"2027-02-06T09:00:00.000Z","amount":1500,"outcome":"unknown",`
+        + `"cycle":2,"version":1,"notice":"z","violations":[]}]}`,
+    )
+  })
+}

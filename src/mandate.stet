@@ -229,6 +229,17 @@ spec fn Mandate.is_flagged(self, id: Text) -> Bool {
   @verdicts.get(id) is some(verdict) and not verdict.refusals.is_empty()
 }
 
+// A stray is an unlawful attempt that was made during one cycle, and belongs to another.
+pub spec fn Mandate.taken_by_strays(self, cycle: Cycle) -> Int {
+  @verdicts.keys().sum(id => @stray_amount(id, cycle))
+}
+
+spec fn Mandate.stray_amount(self, id: Text, cycle: Cycle) -> Int {
+  made = @attempt(id) else return 0
+  is_stray = @is_flagged(id) and @verdicts.get(id)?.cycle != cycle
+  if is_stray and @schedule.cycle_at(made.charge.at) == cycle { made.exposure() } else { 0 }
+}
+
 const empty_ledger = Ledger()
 
 pub fn Mandate.new(rules: Rules, terms: Terms) -> Mandate {
@@ -395,10 +406,12 @@ pub proof fn retries_do_no_harm(mandate: Mandate, charge: Charge, id: Text, wind
 
   claim every failure in failures { charge.at < failure.at + window }
 
-  // Its own cycle stays within what I permit now, and what I permitted when that cycle ended.
+  // Its own cycle stays within what I permit now, and what I permitted when that cycle ended,
+  // counting what was taken unlawfully during it.
   claim meaning.notice(past, id) is some(notice) and {
     cycle = mandate.schedule.cycle_at(notice.due)
-    total = mandate.ledger(cycle).attempts.values().sum(each => each.exposure()) + charge.amount
+    own = mandate.ledger(cycle).attempts.values().sum(each => each.exposure())
+    total = own + mandate.taken_by_strays(cycle) + charge.amount
     total <= meaning.limit(mandate.signed_limit, past).in_force
       and if mandate.schedule.end_of(cycle) is some(end) {
         total <= meaning.limit_before(mandate.signed_limit, past, end)

@@ -81,10 +81,11 @@ pub fn Model.verdict(self, amount: Amount, at: Moment, named: Text?) -> Verdict 
     }
 
     is_in_cycle = @cycle_of_charge(entry.at, attempt.notice) == cycle
+    is_unlawful = not @verdicts[attempt.id].refusals.is_empty()
     if failure is some(found) {
       counts = if @has_window() { @is_one_bill(attempt.notice, named) } else { is_in_cycle }
       if counts { failures.push(found) }
-    } else if is_in_cycle {
+    } else if is_in_cycle or (is_unlawful and @cycle(entry.at) == cycle) {
       total += attempt.amount
     }
   }

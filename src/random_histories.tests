@@ -433,6 +433,8 @@ type Diary {
   notices: Map<Text, (Text, Int)> = Map(),
   // The notice and amount of each attempt that may have taken money.
   charged: Map<Text, (Text, Int)> = Map(),
+  // The cycle during which each unlawful attempt was made.
+  unlawful: Map<Text, Int> = Map(),
   failures: List<(Text, Moment)> = [],
   // The last limit that was seen during each cycle.
   limits: Map<Int, Int> = Map(),
@@ -472,8 +474,11 @@ fn Diary.expect_no_harm(self, rules: Rules, named: Str, amount: Int, at: Moment)
   for index, failure in failures { expect at - failure >= rules.retry_waits[index] }
   if failures.first() is some(first) { expect at - first < (rules.retry_window else 0s) }
 
-  in_cycle = @charged.values().filter(held => @notices[held.0].1 == cycle)
-  total = in_cycle.sum(held => held.1) + amount
+  var total = amount
+  for id, held in @charged {
+    if @notices[held.0].1 == cycle or @unlawful.get(id) == cycle { total += held.1 }
+  }
+
   expect total <= @limits[cycle] and total <= @limits[cycle_in_utc(at)]
   expect not @is_account_closed
 }
@@ -493,6 +498,10 @@ fn check_that_retries_do_no_harm(seed: Int) -> Int {
     real.record(Entry { at: now, event })
     past.push(Entry { at: now, event })
     diary.write(event, now)
+    if event is :attempt(made) and not real.verdicts[made.id].is_approved() {
+      diary.unlawful[made.id] = cycle_in_utc(now)
+    }
+
     diary.limits[cycle_in_utc(now)] = real.permission.version.limit
 
     for named in notice_ids(past) {

@@ -21,6 +21,7 @@ With `retry_window`, a charge's cycle in rule 1 is the one in which its notice i
 11. No retry of my bill is approved sooner, more often or later than the rules allow, however it's corrected.
 12. However late a retry comes, it's never approved if it would take its own cycle past what I permitted for that cycle, counting unknown results.
 13. After a final decline on my current account, nothing is approved until I give new details.
+14. No charge is approved that would take a cycle past my limit, counting what was taken unlawfully during it.
 
 ## Other rules
 - Cycles start at midnight in the mandate's time zone. One that's due to start on a day that the month lacks starts on its last day. Cycle 0 is all the time before the mandate starts.
@@ -44,6 +45,7 @@ With `retry_window`, a charge's cycle in rule 1 is the one in which its notice i
 - Without `retry_window`, retries and final declines go by cycle, and not by bill, so a new notice in that cycle can't reset them. If two bills fail together and the rules allow one retry, neither gets it. Each cycle starts afresh: if January's attempt comes back `account_closed`, February's charge is still approved, even if it's January's bill, corrected into February.
 - With `retry_window`, an attempt or charge that names no notice is an error. As with an unknown notice, `record` then marks the mandate as having missed an event, and `authorize` leaves it usable.
 - With `retry_window`, an attempt or charge belongs to the cycle in which its notice is due, even if it's unlawful or the notice is withdrawn. So a failed bill that's corrected into February uses February's limit, and keeps its failures and its window.
+- With `retry_window`, what was taken unlawfully during a cycle also leaves less room for that cycle's own late retries. It's never a reason to reject a history, even if it adds up to more than 64 bits.
 - With `retry_window`, a cycle that's over has the lower of its last limit and the current one. A change at the very instant that it ends comes after it. A later cut stops applying once a confirmed raise undoes it. Cycle 0's last limit is the signed one, unless it was amended before the start.
 - A bill's window runs from its first `failed` event, lawful or not, and is closed from the instant that it ends. So a window of `0s` allows no retry.
 - With `retry_window`, a notice that a lawful, failed attempt named never lapses, so once the window ends the reason is `retry_window_closed` and not `notice_lapsed`. Its correction lapses as usual, until a lawful attempt on that one fails.

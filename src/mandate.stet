@@ -21,11 +21,17 @@ pub data Verdict { cycle: Cycle, version: Int, notice: Text?, refusals: List<Ref
 
 pub fn Verdict.is_approved(self) -> Bool { @refusals.is_empty() }
 
+// Only each cycle's own attempts have to fit in 64 bits, and strays may belong to many cycles.
+type StrayTotal = i128 where it >= 0
+
 pub type Mandate {
   pub readonly rules: Rules,
   pub readonly schedule: Schedule,
   pub readonly permission: Permission,
   pub readonly ledgers: Map<Cycle, Ledger> = Map(),
+  // What strays may have taken during each cycle. A stray is an unlawful attempt that belongs to
+  // another cycle than the one it was made in, and it uses up the limits of both.
+  strays: Map<Cycle, StrayTotal> = Map(),
   pub readonly bills: Bills = Bills(),
   // This is only told of attempts if there's a retry window.
   pub readonly account: Account = Account(),
@@ -162,6 +168,7 @@ pub spec fn Mandate.follows_history(self) -> Bool {
       @attempt(id) == meaning.attempt(@history, id, @verdicts.get(id)?.notice)
     })
     and @follows_past_limits()
+    and @follows_strays()
     and (if @rules.retry_window is not none { @follows_failures() and @follows_account() })
 }
 
@@ -199,6 +206,11 @@ spec fn Mandate.follows_past_limits(self) -> Bool {
     }
 }
 
+spec fn Mandate.follows_strays(self) -> Bool {
+  opaque
+  every cycle: Cycle { @stray_total(cycle) == @taken_by_strays(cycle) }
+}
+
 spec fn Mandate.follows_failures(self) -> Bool {
   (every id: Text { @awaited_notice(id) == meaning.awaited_notice(@history, id) })
     and every bill: Text { @bills.failures_by(bill) == meaning.failures(@history, bill) }
@@ -229,7 +241,7 @@ spec fn Mandate.is_flagged(self, id: Text) -> Bool {
   @verdicts.get(id) is some(verdict) and not verdict.refusals.is_empty()
 }
 
-// A stray is an unlawful attempt that was made during one cycle, and belongs to another.
+// Adds up the unlawful attempts that were made during this cycle, and belong to another.
 pub spec fn Mandate.taken_by_strays(self, cycle: Cycle) -> Int {
   @verdicts.keys().sum(id => @stray_amount(id, cycle))
 }
@@ -543,6 +555,8 @@ fn Mandate.ledger(self, cycle: Cycle) -> read Ledger {
   @ledgers.get(cycle) else empty_ledger
 }
 
+fn Mandate.stray_total(self, cycle: Cycle) -> StrayTotal { @strays.get(cycle) else 0 }
+
 // Adds the next event. An attempt is recorded even if it broke the rules, since it may have taken
 // money. If the entry is rejected, the mandate decides no more charges, and has to be replayed.
 pub fn Mandate.record(edit self, entry: Entry) fails Problem {
@@ -694,9 +708,13 @@ fn Mandate.apply(edit self, entry: Entry) fails Problem {
     }
   }
 
-  prove if followed { @follows_limit() }
-  prove if followed { @follows_withdrawals() }
-  prove if followed { @follows_past_limits() }
+  prove if followed and not is_about_limit(entry.event) { @follows_amendments() } by {
+    other_events_leave_the_limit(old self, self, entry)
+  }
+
+  prove if followed and is_about_limit(entry.event) { @follows_limit() }
+  prove if followed and is_about_limit(entry.event) { @follows_withdrawals() }
+  prove if followed and is_about_limit(entry.event) { @follows_past_limits() }
 
   spec has_window = followed and @rules.retry_window is not none
   prove every id: Text {
@@ -715,6 +733,70 @@ fn Mandate.apply(edit self, entry: Entry) fails Problem {
 
   prove every bill: Text {
     if has_window { @bills.failures_by(bill) == meaning.failures(@history, bill) }
+  }
+
+  spec changed = match entry.event {
+    :attempt(it) => it.id
+    :succeeded(it) => it.id
+    :failed(it) => it.id
+    else => ""
+  }
+
+  prove if followed { @follows_strays() } by { strays_add_up(old self, self, changed) }
+}
+
+spec fn is_about_limit(event: Event) -> Bool {
+  event is :amend(_) | :confirm_amendment(_) | :withdraw_amendment(_)
+}
+
+spec fn Mandate.follows_amendments(self) -> Bool {
+  @follows_limit() and @follows_withdrawals() and @follows_past_limits()
+}
+
+proof fn other_events_leave_the_limit(before: Mandate, after: Mandate, entry: Entry) {
+  require before.follows_amendments(), not is_about_limit(entry.event)
+  require before.last_event == before.history.last()?.at
+  require after.history == before.history + [entry],
+    after.last_event == entry.at,
+    entry.at >= (before.last_event else entry.at)
+  require after.signed_limit == before.signed_limit,
+    identical(after.amendment_ids, before.amendment_ids)
+  require after.permission.version == before.permission.version,
+    identical(after.permission.earlier_versions, before.permission.earlier_versions)
+  require after.permission.unconfirmed_raise == before.permission.unconfirmed_raise,
+    after.permission.is_cut_withdrawn == before.permission.is_cut_withdrawn
+  claim after.follows_amendments()
+}
+
+// The totals stay right if only one attempt has changed, and they've changed with it.
+proof fn strays_add_up(before: Mandate, after: Mandate, id: Text) {
+  require before.follows_strays()
+  require after.counts_stray(before, id)
+    or (identical(after.strays, before.strays)
+      and after.verdicts.get(id) == before.verdicts.get(id)
+      and after.attempt(id) == before.attempt(id))
+  require identical(after.schedule, before.schedule)
+  require after.verdicts.keys() == before.verdicts.keys()
+    or after.verdicts.keys() == before.verdicts.keys() + [id]
+  require every other: Text { other == id or after.attempt(other) == before.attempt(other) }
+  require every other: Text {
+    other == id or after.verdicts.get(other) == before.verdicts.get(other)
+  }
+
+  claim after.follows_strays()
+
+  prove every cycle: Cycle { after.stray_total(cycle) == after.taken_by_strays(cycle) } by {
+    ids = before.verdicts.keys()
+    if ids.find(id) is some(at) {
+      sum_differs_at(
+        ids,
+        at,
+        it => after.stray_amount(it, cycle),
+        it => before.stray_amount(it, cycle),
+      )
+    } else {
+      sum_same(ids, it => after.stray_amount(it, cycle), it => before.stray_amount(it, cycle))
+    }
   }
 }
 
@@ -832,15 +914,33 @@ fn Mandate.add_attempt(edit self, id: Str, charge: Charge) fails Problem {
   }
 
   claim @keeps_all_but_attempt(old self, id)
+  claim @counts_stray(old self, id)
+  claim every other: Text {
+    other == id or @verdicts.get(other) == (old @verdicts).get(other)
+  }
+
+  claim if succeeds { @verdicts.keys() == (old @verdicts).keys() + [id] }
+  claim if succeeds and charge.notice is not none { @verdicts[id].notice == charge.notice }
 
   if @verdicts.has(id) { fail :duplicate_id }
   @check_named(charge.notice)
   verdict = @assess(charge)
   if charge.amount > Int.max_value() - @ledger(verdict.cycle).committed { fail :total_too_large }
+  if @stray_cycle(charge, verdict) is some(cycle) {
+    @strays[cycle] = @stray_total(cycle) + charge.amount
+  }
+
   @ledgers.get_or_insert(verdict.cycle, Ledger()).add_attempt(id, charge, verdict.notice)
   if verdict.notice is some(notice) { @bills.hold(notice, id) }
   if @rules.retry_window is not none { @account.add_attempt(id) }
   @verdicts[id] = verdict
+}
+
+// Returns the cycle in which the attempt was made, if it's a stray.
+fn Mandate.stray_cycle(self, charge: Charge, verdict: Verdict) -> Cycle? {
+  if verdict.is_approved() or @rules.retry_window is none { return none }
+  made_in = @schedule.cycle_at(charge.at)
+  if made_in == verdict.cycle { none } else { made_in }
 }
 
 // A result goes to its attempt's cycle, however late it comes.
@@ -855,6 +955,7 @@ fn Mandate.succeed(edit self, id: Str) fails Problem {
   }
 
   claim @keeps_all_but_attempt(old self, id)
+  claim @counts_stray(old self, id)
 
   edit ledger = @ledgers[@cycle_of_attempt(id)]
   match ledger.attempts[id].outcome {
@@ -872,6 +973,7 @@ fn Mandate.decline(edit self, decline: Decline, at: Moment) fails Problem {
   }
 
   claim @keeps_all_but_attempt(old self, decline.id)
+  claim @counts_stray(old self, decline.id)
 
   // Only an attempt's first result adds to its bill's failures.
   claim every bill: Text {
@@ -896,6 +998,11 @@ fn Mandate.decline(edit self, decline: Decline, at: Moment) fails Problem {
           if @verdicts[decline.id].is_approved() { ledger.extend_notice(notice) }
         }
       }
+
+      charge = ledger.attempts[decline.id].charge
+      if @stray_cycle(charge, @verdicts[decline.id]) is some(cycle) {
+        @strays[cycle] -= charge.amount
+      }
     }
     :failed(known) if known.code == decline.code => {}
     :failed(_) | :succeeded => fail :conflicting_result
@@ -915,6 +1022,15 @@ spec fn Mandate.keeps_all_but_attempt(self, before: Mandate, id: Text) -> Bool {
   every other: Text {
     @notice(other) == before.notice(other)
       and (other == id or @attempt(other) == before.attempt(other))
+  }
+}
+
+// True if each cycle's total of strays has changed by just what this attempt adds to it.
+spec fn Mandate.counts_stray(self, before: Mandate, id: Text) -> Bool {
+  opaque
+  every cycle: Cycle {
+    @stray_total(cycle) - before.stray_total(cycle)
+      == @stray_amount(id, cycle) - before.stray_amount(id, cycle)
   }
 }
 
@@ -952,7 +1068,8 @@ fn Mandate.assess(self, charge: Charge) -> Verdict {
   support =
     @ledger(notice_cycle).support(@rules, @bills, charge, is_cycle_over: notice_cycle < made_in)
   var refusals = @permission.refusals(charge.at)
-  if charge.amount > version.limit - @ledger(cycle).committed { refusals.push(:over_limit) }
+  taken = @stray_total(cycle) + @ledger(cycle).committed
+  if taken + charge.amount > version.limit { refusals.push(:over_limit) }
   refusals.extend(support.refusals)
   if @retry_refusal(cycle, charge) is some(refusal) { refusals.push(refusal) }
   Verdict { cycle, version: version.number, notice: support.notice, refusals }
@@ -1006,7 +1123,7 @@ pub spec fn Mandate.allows(self, charge: Charge) -> Bool {
   cycle = @cycle_of(charge)
   book = @ledger(cycle)
   @permission.is_active(charge.at)
-    and book.committed + charge.amount <= @limit_for(cycle)
+    and book.committed + @stray_total(cycle) + charge.amount <= @limit_for(cycle)
     and book.has_notice(@rules, @bills, charge, @is_late(charge))
     and @may_try(cycle, charge)
 }

@@ -388,12 +388,39 @@ test "with a window, an attempt counts in its notice's cycle, early, late or wit
   expect mandate.verdicts["early"]
     == Verdict { cycle: 2, version: 1, notice: "feb", refusals: [:notice_not_due] }
   expect mandate.verdicts["late"]
-    == Verdict { cycle: 1, version: 1, notice: "jan", refusals: [:no_notice] }
+    == Verdict { cycle: 1, version: 1, notice: "jan", refusals: [:over_limit, :no_notice] }
   expect mandate.ledger(1).committed == 60 and mandate.ledger(2).committed == 50
   expect mandate.add(
     "02-02 09:00",
     attempt("huge", Int.max_value() - 55, named: "jan"),
   ) fails :total_too_large
+}
+
+test "an unlawful attempt uses the limit of the cycle that it's made in, until it fails" {
+  var mandate = with_window()
+  mandate.add("01-20 09:00", notice("feb", 100, on("02-10 09:00")))
+  mandate.add("02-01 00:00", attempt("lapsed", 60, named: "jan"))
+  expect mandate.judge("02-10 09:00", "feb", 40).is_approved()
+  expect mandate.judge("02-10 09:00", "feb", 41).refusals == [:over_limit]
+  expect mandate.retry_of("02-01 00:00", "feb") is none
+
+  mandate.add("02-02 09:00", failed("lapsed"))
+  mandate.add("02-02 09:00", attempt("again", 30, named: "jan"))
+  mandate.add("02-03 09:00", failed("lapsed"))
+  expect mandate.judge("02-10 09:00", "feb", 70).is_approved()
+  expect mandate.judge("02-10 09:00", "feb", 71).refusals == [:over_limit]
+}
+
+test "unlawful attempts that belong to several cycles may add up to more than 64 bits" {
+  var mandate = with_window()
+  for month in ["02", "03", "04"] {
+    mandate.add("01-20 09:00", notice(month, 1, on("{month}-10 09:00")))
+    mandate.add("01-20 09:00", attempt(month, Int.max_value(), named: month))
+  }
+
+  expect mandate.judge("01-29 09:00", "jan").refusals == [:over_limit]
+  for month in ["02", "03", "04"] { mandate.add("01-21 09:00", failed(month)) }
+  expect mandate.judge("01-29 09:00", "jan").is_approved()
 }
 
 fn Mandate.set_limit(edit self, time: Str, limit: Amount) {

@@ -753,3 +753,48 @@ test "an unlawful attempt counts once where it's made, until it fails" with scen
     )
   })
 }
+
+fn january_bill() -> Text { notice("01-01", "jan", 3000, due: "01-05") }
+
+test "a cut's confirmation that's delivered again doesn't undo the cut" with scenarios {
+  with_tool(() => {
+    history: List<Text> = [
+      january_bill(),
+      amend("01-02", "cut", 1000),
+      confirm("01-02", "cut"),
+      withdraw("01-03", "cut"),
+      confirm("01-04", "cut"),
+    ]
+    write_bills(history, limit: 3000)
+    expect decide("01-05", "3000 --notice jan") == prints(
+      1,
+      `{"approved":false,"cycle":1,"version":2,"notice":"jan","refusals":["over_limit"]}`,
+    )
+  })
+}
+
+test "withdrawing a confirmed cut leaves a raise waiting, and other cuts go back" with scenarios {
+  with_tool(() => {
+    history: List<Text> = [
+      amend("01-02", "cut", 1000),
+      confirm("01-03", "cut"),
+      amend("01-04", "up", 4000),
+      withdraw("01-05", "cut"),
+      confirm("01-06", "cut"),
+      confirm("01-07", "up"),
+      amend("01-08", "slip", 400),
+      withdraw("01-09", "slip"),
+      confirm("01-10", "slip"),
+    ]
+    write_bills(history, limit: 3000)
+    expect run_command("replay rules bills") == prints(
+      0,
+      signed_at_3000
+        + `,{"number":2,"limit":1000,"since":"2027-01-02T09:00:00.000Z","amendment":"cut"},`
+        + `{"number":3,"limit":4000,"since":"2027-01-07T09:00:00.000Z","amendment":"up"},`
+        + `{"number":4,"limit":400,"since":"2027-01-08T09:00:00.000Z","amendment":"slip"},`
+        + `{"number":5,"limit":4000,"since":"2027-01-10T09:00:00.000Z","withdraws":"slip"}],`
+        + `"cycles":[],"attempts":[]}`,
+    )
+  })
+}

@@ -578,6 +578,11 @@ pub fn Mandate.record(edit self, entry: Entry) fails Problem {
       and raise.limit == @permission.version.limit
   }
 
+  // A confirmation that has been given before is consent to nothing, whatever came between.
+  claim if entry.event is :confirm_amendment(it) and (old self).follows_history() {
+    if meaning.has_confirmation(old @history, it.id) { identical(@permission, old @permission) }
+  }
+
   // A withdrawal touches only the permission, and not even that if it has been sent before.
   claim if succeeds and entry.event is :withdraw_amendment(it) {
     identical(self, Mandate {

@@ -14,6 +14,10 @@ pub spec fn has_amendment(history: [Entry], id: Text) -> Bool {
   history.any(entry => entry.event is :amend(it) and it.id == id)
 }
 
+pub spec fn has_confirmation(history: [Entry], id: Text) -> Bool {
+  history.any(entry => entry.event is :confirm_amendment(it) and it.id == id)
+}
+
 pub spec fn has_withdrawal(history: [Entry], id: Text) -> Bool {
   history.any(entry => entry.event is :withdraw_amendment(it) and it.id == id)
 }

@@ -231,7 +231,14 @@ fn Model.versions(self) -> (List<Version>, Version?) {
         and not @entries[..index].any(earlier => earlier.event == entry.event) {
       if asked?.amendment == it.id { asked = none }
       if current.amendment == it.id {
-        asked = Version { ..versions[versions.size - 2], amendment: none, withdraws: it.id }
+        before = versions[versions.size - 2]
+        is_agreed_cut = current.limit < before.limit and @entries[..index].any(earlier => {
+          earlier.event is :confirm_amendment(confirmed) and confirmed.id == it.id
+        })
+
+        if not is_agreed_cut {
+          asked = Version { ..before, amendment: none, withdraws: it.id }
+        }
       }
     }
 

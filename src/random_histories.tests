@@ -558,6 +558,10 @@ fn check_that_withdrawals_do_no_harm(seed: Int, has_window: Bool) -> Int {
       if past.any(earlier => earlier.event == event) { expect after == before }
     }
 
+    if event is :confirm_amendment(_) and past.any(earlier => earlier.event == event) {
+      expect after == before
+    }
+
     version = real.permission.version
     if version.limit > limit {
       expect event is :confirm_amendment(it) and it.id == (version.amendment else version.withdraws)
@@ -571,7 +575,7 @@ fn check_that_withdrawals_do_no_harm(seed: Int, has_window: Bool) -> Int {
   restored
 }
 
-test "no withdrawal rejudges an attempt, counts twice, or raises the limit unconfirmed" {
+test "no withdrawal rejudges an attempt, counts twice, or raises the limit without a new consent" {
   set_time_limit(120s)
   has_window = each(false, true)
   seeds = List.filled_by(300, seed => seed)

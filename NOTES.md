@@ -1,8 +1,7 @@
 # Notes
 
 ## Open questions about the spec
-- **Should withdrawing a cut need the customer's confirmation?** The ticket says that the mandate goes back to the limit of the version before, but after a cut that's a higher limit, and rule 2 outranks the ticket. So for now it waits as a raise, until a `confirm_amendment` with the cut's id comes after the withdrawal.
-- **Should that confirmation have an id of its own?** If the customer had confirmed the cut itself, which is never needed, a copy of that event that's dated after the withdrawal can't be told from consent to go back, and counts as consent.
+None.
 
 ## Rules that must always hold
 1. I'm never charged more in a cycle than I permitted, counting attempts whose results aren't known yet.
@@ -14,7 +13,7 @@
 7. The retry time that a merchant is given is lawful, and no earlier time is.
 8. A mandate that has missed an event approves nothing until its history is replayed.
 9. Withdrawing an amendment never changes how an earlier attempt was judged.
-10. Sending the same withdrawal twice does no more than sending it once.
+10. Sending the same withdrawal or confirmation twice does no more than sending it once.
 
 With `retry_window`, a charge's cycle in rule 1 is the one in which its notice is due, and these hold too:
 
@@ -29,10 +28,10 @@ With `retry_window`, a charge's cycle in rule 1 is the one in which its notice i
 - Events are replayed by time, and those with the same time in the order given. Times are read to the microsecond, and any further digits are dropped.
 - A charge can't be dated before the history's last event. That's an error, and not a refusal.
 - A mandate that has missed an event still records later ones. It judges an attempt among them by the events that it has, so only the replayed mandate's verdicts are to be trusted.
-- Amendments, notices and attempts each have their own ids, and a withdrawn notice or amendment keeps its id. A repeated id, or one that no earlier event has, is an error. A repeated result or confirmation changes nothing, except that a cut's confirmation counts once the cut is withdrawn.
+- Amendments, notices and attempts each have their own ids, and a withdrawn notice or amendment keeps its id. A repeated id, or one that no earlier event has, is an error. A repeated result or confirmation changes nothing.
 - An amendment changes only the limit. It replaces any raise that's still waiting, and confirming the replaced one does nothing. A confirmed raise applies to the current cycle too. Version 1 is always dated from the mandate's start, so a version that took effect before then has an earlier date.
-- Withdrawing a cut replaces any raise that's waiting, at once. A later amendment replaces the wait to go back, as it would any raise, and the cut still counts as withdrawn. So withdrawing it again neither drops that wait nor starts it again.
-- Withdrawing an amendment that left the limit as it was makes a version at once.
+- Withdrawing a cut that the customer hasn't confirmed replaces any raise that's waiting, at once. A later amendment replaces the wait to go back, as it would any raise, and the cut still counts as withdrawn. So withdrawing it again neither drops that wait nor starts it again.
+- Withdrawing an amendment that left the limit as it was makes a version at once, even if it was confirmed.
 - Confirming a raise doesn't confirm a large charge, nor the other way around. `confirm_above` applies to each charge, and not to the cycle's total.
 - A new pause replaces the one in force, even if it ends sooner. A pause that ends no later than it starts is an error. Pauses don't move cycles or cancel notices.
 - A new notice adds a bill, unless it `replaces` another. A withdrawn notice may still be replaced. A replaced one counts as withdrawn, and an attempt that names it still holds its bill.

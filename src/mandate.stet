@@ -155,6 +155,7 @@ pub spec fn Mandate.follows_history(self) -> Bool {
     and @permission.pause == meaning.pause(@history)
     and @follows_limit()
     and @follows_withdrawals()
+    and @follows_confirmations()
     and @last_event == @history.last()?.at
     and (every id: Text {
       @amendment_ids.has(id) == meaning.has_amendment(@history, id)
@@ -174,12 +175,12 @@ pub spec fn Mandate.follows_history(self) -> Bool {
 
 spec fn Mandate.follows_limit(self) -> Bool {
   limit = meaning.limit(@signed_limit, @history)
-  Permission { version, earlier_versions, unconfirmed_raise, is_cut_withdrawn, .. } = @permission
+  Permission { version, earlier_versions, unconfirmed_raise, is_cut_settled, .. } = @permission
   version.limit == limit.in_force
     and unconfirmed_raise == limit.unconfirmed_raise
     and limit.is_going_back == (unconfirmed_raise is some(raise) and version.amendment == raise.id)
-    and (if limit.is_going_back { is_cut_withdrawn })
-    and if version.amendment is some(id) and not is_cut_withdrawn {
+    and (if limit.is_going_back { is_cut_settled })
+    and if version.amendment is some(id) and not is_cut_settled {
       earlier_versions.last() is some(before)
         and limit.way_back == Amendment { id, limit: before.limit }
     } else {
@@ -196,6 +197,15 @@ spec fn Mandate.follows_withdrawals(self) -> Bool {
         @amendment_ids.has(id) and not @permission.can_withdraw(id)
       }
     }
+}
+
+// Nor can one that has been confirmed ever be waiting for a confirmation again.
+spec fn Mandate.follows_confirmations(self) -> Bool {
+  every id: Text {
+    if meaning.has_confirmation(@history, id) {
+      @amendment_ids.has(id) and not @permission.can_confirm(id)
+    }
+  }
 }
 
 spec fn Mandate.follows_past_limits(self) -> Bool {
@@ -719,6 +729,7 @@ fn Mandate.apply(edit self, entry: Entry) fails Problem {
 
   prove if followed and is_about_limit(entry.event) { @follows_limit() }
   prove if followed and is_about_limit(entry.event) { @follows_withdrawals() }
+  prove if followed and is_about_limit(entry.event) { @follows_confirmations() }
   prove if followed and is_about_limit(entry.event) { @follows_past_limits() }
 
   spec has_window = followed and @rules.retry_window is not none
@@ -755,7 +766,10 @@ spec fn is_about_limit(event: Event) -> Bool {
 }
 
 spec fn Mandate.follows_amendments(self) -> Bool {
-  @follows_limit() and @follows_withdrawals() and @follows_past_limits()
+  @follows_limit()
+    and @follows_withdrawals()
+    and @follows_confirmations()
+    and @follows_past_limits()
 }
 
 proof fn other_events_leave_the_limit(before: Mandate, after: Mandate, entry: Entry) {
@@ -769,7 +783,7 @@ proof fn other_events_leave_the_limit(before: Mandate, after: Mandate, entry: En
   require after.permission.version == before.permission.version,
     identical(after.permission.earlier_versions, before.permission.earlier_versions)
   require after.permission.unconfirmed_raise == before.permission.unconfirmed_raise,
-    after.permission.is_cut_withdrawn == before.permission.is_cut_withdrawn
+    after.permission.is_cut_settled == before.permission.is_cut_settled
   claim after.follows_amendments()
 }
 

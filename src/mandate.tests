@@ -183,7 +183,7 @@ test "a withdrawal leaves earlier attempts as they were judged, and still counte
   var mandate = announced(100)
   limit: Amount = each(60, 200)
   mandate.add("01-06 09:00", amend("change", limit))
-  mandate.add("01-06 09:00", confirm_amendment("change"))
+  if limit > 100 { mandate.add("01-06 09:00", confirm_amendment("change")) }
   mandate.add("01-10 09:00", attempt("a", 100))
   mandate.add("01-10 09:00", notice("extra", 1, on("01-12 09:00")))
   mandate.add("01-10 09:00", withdraw_amendment("change"))
@@ -194,15 +194,16 @@ test "a withdrawal leaves earlier attempts as they were judged, and still counte
   expect mandate.ask("01-12 09:00", 1) == [:over_limit]
 }
 
-test "withdrawing a cut approves nothing more until the customer confirms it" {
+test "withdrawing a cut approves nothing more until the customer first confirms it" {
   var mandate = announced(100)
   mandate.add("01-06 09:00", amend("cut", 60))
-  if each(false, true) { mandate.add("01-06 09:00", confirm_amendment("cut")) }
+  is_agreed = each(false, true)
+  if is_agreed { mandate.add("01-06 09:00", confirm_amendment("cut")) }
   mandate.add("01-07 09:00", withdraw_amendment("cut"))
   expect mandate.ask("01-10 09:00", 100) == [:over_limit]
 
   mandate.add("01-10 09:00", confirm_amendment("cut"))
-  expect mandate.ask("01-10 09:00", 100).is_empty()
+  expect mandate.ask("01-10 09:00", 100) == if is_agreed { [:over_limit] } else { [] }
 }
 
 test "a limit that's lowered below what was collected stops the cycle" {

@@ -59,7 +59,8 @@ pub spec fn pause(history: [Entry]) -> Pause {
 pub spec data Limit {
   in_force: Amount,
   unconfirmed_raise: Amendment? = none,
-  // The id of the amendment that gave this limit, with the limit before it, until it's withdrawn.
+  // The id of the amendment that gave this limit, with the limit before it. That's gone once
+  // it's withdrawn, or if it's a cut, confirmed.
   way_back: Amendment? = none,
   // True if the raise that's waiting is the way back from a cut.
   is_going_back: Bool = false,
@@ -73,11 +74,7 @@ pub spec fn limit(signed: Amount, history: [Entry]) -> Limit {
       Limit { ..before, unconfirmed_raise: raise, is_going_back: false }
     }
     :amend(cut) => amended(before, cut)
-    :confirm_amendment(confirmed) => {
-      raise = before.unconfirmed_raise else return before
-      if raise.id != confirmed.id { return before }
-      if before.is_going_back { Limit { in_force: raise.limit } } else { amended(before, raise) }
-    }
+    :confirm_amendment(it) => confirmed(before, it.id)
     :withdraw_amendment(it) => withdrawn(before, it.id)
     else => before
   }
@@ -85,6 +82,16 @@ pub spec fn limit(signed: Amount, history: [Entry]) -> Limit {
 
 spec fn amended(before: Limit, amendment: Amendment) -> Limit {
   Limit { in_force: amendment.limit, way_back: Amendment { ..amendment, limit: before.in_force } }
+}
+
+spec fn confirmed(before: Limit, id: Text) -> Limit {
+  if before.unconfirmed_raise is some(raise) and raise.id == id {
+    if before.is_going_back { Limit { in_force: raise.limit } } else { amended(before, raise) }
+  } else if before.way_back is some(back) and back.id == id and back.limit > before.in_force {
+    Limit { ..before, way_back: none }
+  } else {
+    before
+  }
 }
 
 spec fn withdrawn(before: Limit, id: Text) -> Limit {

@@ -20,11 +20,13 @@ pub type Permission {
   pub readonly version: Version,
   pub readonly earlier_versions: List<Version> = [],
   pub readonly unconfirmed_raise: Amendment? = none,
-  // True if the current version is a cut that has been withdrawn, and still applies.
-  pub readonly is_cut_withdrawn: Bool = false,
+  // True if the current version is a cut that has been confirmed or withdrawn, so that withdrawing
+  // it does nothing more.
+  pub readonly is_cut_settled: Bool = false,
   pub readonly pause: Pause = :not_paused,
   pub readonly is_revoked: Bool = false,
 }
+  claim if @unconfirmed_raise is some(raise) { raise.limit > @version.limit }
   claim every pub method except [confirm_amendment] { @version.limit <= old @version.limit }
   claim every method {
     if old @is_revoked { @is_revoked }
@@ -48,15 +50,32 @@ pub fn Permission.amend(edit self, amendment: Amendment, at: Moment) {
   }
 }
 
-// Does nothing unless this amendment is the raise that's waiting.
+// Applies the raise that's waiting, or settles the cut that's in force. Going back on that cut
+// would wait for a confirmation under the same id, which a copy of this one could pass for.
 pub fn Permission.confirm_amendment(edit self, id: Str, at: Moment) {
   claim if old @unconfirmed_raise is some(raise) and raise.id == id {
     @version.limit == raise.limit and @unconfirmed_raise is none
   } else {
-    identical(self, old self)
+    identical(self, Permission { ..old self, is_cut_settled: @is_cut_settled })
   }
 
-  if @unconfirmed_raise is some(raise) and raise.id == id { @adopt(raise, at) }
+  claim if not (old self).can_confirm(id) { identical(self, old self) }
+  claim not @can_confirm(id)
+
+  if @unconfirmed_raise is some(raise) and raise.id == id {
+    @adopt(raise, at)
+  } else if @version.amendment == id and @is_cut() {
+    @is_cut_settled = true
+  }
+}
+
+pub spec fn Permission.can_confirm(self, id: Text) -> Bool {
+  @unconfirmed_raise?.id == id or (@version.amendment == id and @is_cut() and not @is_cut_settled)
+}
+
+// True if the current version lowered the limit.
+fn Permission.is_cut(self) -> Bool {
+  @earlier_versions.last() is some(before) and before.limit > @version.limit
 }
 
 // Drops the raise that's waiting, or goes back on the amendment that gave the current version.
@@ -66,9 +85,9 @@ pub fn Permission.withdraw_amendment(edit self, id: Str, at: Moment) {
   claim not @can_withdraw(id)
 
   if @version.amendment == id {
-    if @is_cut_withdrawn { return }
+    if @is_cut_settled { return }
     before = @earlier_versions.last() else panic("an amendment's version follows another")
-    @is_cut_withdrawn = before.limit > @version.limit
+    @is_cut_settled = @is_cut()
     @amend(Amendment { id, limit: before.limit }, at)
   } else if @unconfirmed_raise is some(raise) and raise.id == id {
     @unconfirmed_raise = none
@@ -76,7 +95,7 @@ pub fn Permission.withdraw_amendment(edit self, id: Str, at: Moment) {
 }
 
 pub spec fn Permission.can_withdraw(self, id: Text) -> Bool {
-  if @version.amendment == id { not @is_cut_withdrawn } else { @unconfirmed_raise?.id == id }
+  if @version.amendment == id { not @is_cut_settled } else { @unconfirmed_raise?.id == id }
 }
 
 fn Permission.adopt(edit self, amendment: Amendment, at: Moment) {
@@ -92,7 +111,7 @@ fn Permission.adopt(edit self, amendment: Amendment, at: Moment) {
   }
 
   @unconfirmed_raise = none
-  @is_cut_withdrawn = false
+  @is_cut_settled = false
 }
 
 // Returns the last version that took effect before this time, or else the one that was signed.

@@ -36,11 +36,11 @@ test "confirming a raise that was replaced changes nothing" {
   expect permission.version.limit == min(newer_limit, 100)
 }
 
-// Signed at 100, and then amended to this limit under the id "change".
+// Signed at 100, and then amended to this limit under the id "change". A cut isn't confirmed.
 fn changed_to(limit: Amount) -> Permission {
   var permission = limited_to(100)
   permission.amend(Amendment { id: "change", limit }, start + 1h)
-  permission.confirm_amendment("change", start + 1h)
+  if limit >= 100 { permission.confirm_amendment("change", start + 1h) }
   permission
 }
 
@@ -77,8 +77,22 @@ test "a withdrawn cut applies until the customer confirms going back" {
   expect permission.version == back_to_100(start + 5h) and permission.unconfirmed_raise is none
 }
 
+test "withdrawing a confirmed cut changes nothing, even while a raise is waiting" {
+  var permission = changed_to(60)
+  if each(false, true) {
+    permission.amend(Amendment { id: "up", limit: 300 }, start + 2h)
+  }
+
+  permission.confirm_amendment("change", start + 2h)
+  agreed = copy permission
+  permission.withdraw_amendment("change", start + 3h)
+  permission.confirm_amendment("change", start + 4h)
+  expect permission == agreed
+}
+
 test "withdrawing an amendment again changes nothing, whatever came between" {
   var permission = changed_to(each(60, 100, 200))
+  if each(false, true) { permission.confirm_amendment("change", start + 1h) }
   permission.withdraw_amendment("change", start + 2h)
   if each(false, true) {
     permission.amend(Amendment { id: "up", limit: 300 }, start + 3h)

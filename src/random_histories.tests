@@ -578,6 +578,6 @@ fn check_that_withdrawals_do_no_harm(seed: Int, has_window: Bool) -> Int {
 test "no withdrawal rejudges an attempt, counts twice, or raises the limit without a new consent" {
   set_time_limit(120s)
   has_window = each(false, true)
-  seeds = List.filled_by(300, seed => seed)
+  seeds = List.filled_by(500, seed => seed)
   expect seeds.sum(seed => check_that_withdrawals_do_no_harm(seed, has_window)) > 100
 }

@@ -798,3 +798,20 @@ test "withdrawing a confirmed cut leaves a raise waiting, and other cuts go back
     )
   })
 }
+
+fn pause(day: Str, until: Str? = none) -> Text {
+  event_with_no_id(
+    day,
+    "pause",
+    if until is some(end) { optional_field("until", morning(end)) } else { "" },
+  )
+}
+
+const paused = `{"approved":false,"cycle":1,"version":1,"notice":"jan","refusals":["paused"]`
+
+test "a short pause doesn't end one that has no end" with scenarios {
+  with_tool(() => {
+    write_bills([january_bill(), pause("01-02"), pause("01-03", until: "01-04")], limit: 3000)
+    expect decide("01-05", "3000 --notice jan") == prints(1, paused + "}")
+  })
+}

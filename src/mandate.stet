@@ -152,7 +152,7 @@ pub type Mandate {
 
 pub spec fn Mandate.follows_history(self) -> Bool {
   @permission.is_revoked == meaning.is_revoked(@history)
-    and @permission.pause == meaning.pause(@history)
+    and @follows_pauses()
     and @follows_limit()
     and @follows_withdrawals()
     and @follows_confirmations()
@@ -171,6 +171,11 @@ pub spec fn Mandate.follows_history(self) -> Bool {
     and @follows_past_limits()
     and @follows_strays()
     and (if @rules.retry_window is not none { @follows_failures() and @follows_account() })
+}
+
+spec fn Mandate.follows_pauses(self) -> Bool {
+  opaque
+  every at: Moment { @permission.is_paused(at) == meaning.is_paused(@history, at) }
 }
 
 spec fn Mandate.follows_limit(self) -> Bool {
@@ -717,12 +722,23 @@ fn Mandate.apply(edit self, entry: Entry) fails Problem {
     if followed { @notice(id) == meaning.notice(@history, id) }
   }
 
+  prove if followed and entry.event is :attempt(it) {
+    @attempt(it.id) == meaning.attempt(@history, it.id, @verdicts.get(it.id)?.notice)
+  }
+
+  prove every id: Text {
+    if followed and entry.event is :attempt(it) and it.id != id {
+      @attempt(id) == (old self).attempt(id) and @verdicts.get(id) == (old @verdicts).get(id)
+    }
+  }
+
   prove every id: Text {
     if followed {
       @attempt(id) == meaning.attempt(@history, id, @verdicts.get(id)?.notice)
     }
   }
 
+  prove if followed { @follows_pauses() }
   prove if followed and not is_about_limit(entry.event) { @follows_amendments() } by {
     other_events_leave_the_limit(old self, self, entry)
   }

@@ -5,7 +5,7 @@ import ./company { Rules }
 import ./history { Entry }
 import ./ledger { Attempt, Outcome }
 import ./notice { Notice }
-import ./permission { Amendment, Pause }
+import ./permission { Amendment }
 import ./retries { Failure }
 
 pub spec fn is_revoked(history: [Entry]) -> Bool { history.any(entry => entry.event is :revoke) }
@@ -46,13 +46,13 @@ pub spec fn bill(history: [Entry], id: Text) -> Text {
   }
 }
 
-// The latest pause or resumption decides.
-pub spec fn pause(history: [Entry]) -> Pause {
-  last = history.last() else return :not_paused
+// Each pause lasts until its own end, or until I resume. `at` is no earlier than the last entry.
+pub spec fn is_paused(history: [Entry], at: Moment) -> Bool {
+  last = history.last() else return false
   match last.event {
-    :pause(request) => if request.until is some(end) { :until(end) } else { :until_resumed }
-    :resume => :not_paused
-    else => pause(history[..history.size - 1])
+    :pause(it) if it.until is none or (it.until is some(end) and at < end) => true
+    :resume => false
+    else => is_paused(history[..history.size - 1], at)
   }
 }
 

@@ -67,10 +67,7 @@ pub fn Model.verdict(self, amount: Amount, at: Moment, named: Text?) -> Verdict 
   if @has(event => event is :revoke) { refusals.push(:revoked) }
   if @cycle(at) == 0 { refusals.push(:not_started) }
   if at >= @calendar.expires() { refusals.push(:expired) }
-  last_pause = @entries.last_where(entry => entry.event is :pause(_) | :resume)
-  if last_pause is some(entry) and entry.event is :pause(pause) {
-    if at < (pause.until else at + 1h) { refusals.push(:paused) }
-  }
+  if @is_paused(at) { refusals.push(:paused) }
 
   var total: Int = amount, used = Set<Text>(), failures = List<Entry>()
   for entry in @entries {
@@ -115,6 +112,11 @@ pub fn Model.verdict(self, amount: Amount, at: Moment, named: Text?) -> Verdict 
 
   if @retry_fault(failures, at) is some(fault) { refusals.push(fault) }
   Verdict { cycle, version: version.number, notice: named else notices.first()?.0.id, refusals }
+}
+
+fn Model.is_paused(self, at: Moment) -> Bool {
+  since = @entries[@entries.find_last_where(entry => entry.event is :resume) else 0..]
+  since.any(entry => entry.event is :pause(it) and at < (it.until else at + 1h))
 }
 
 fn Model.is_withdrawn(self, id: Str) -> Bool {

@@ -141,7 +141,7 @@ pub fn Permission.ready_at(self) -> Moment {
   if @pause is :until(end) { max(@starts, end) } else { @starts }
 }
 
-fn Permission.is_paused(self, at: Moment) -> Bool {
+pub fn Permission.is_paused(self, at: Moment) -> Bool {
   match @pause {
     :not_paused => false
     :until(end) => at < end

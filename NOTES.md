@@ -7,7 +7,7 @@ None.
 1. I'm never charged more in a cycle than I permitted, counting attempts whose results aren't known yet.
 2. A higher limit applies only after I confirm it, even if it's one that I had before.
 3. Once I revoke, no charge is approved, even if its notice was already sent.
-4. I'm not charged without notice in good time, during a pause, or for a large amount that I haven't confirmed.
+4. I'm not charged without notice in good time, during a pause, or for a large amount that I haven't confirmed. My pause lasts until its own end, or until I resume.
 5. No charge is approved for a bill while another attempt on that bill has succeeded or has no result, however its notice was corrected.
 6. A failed charge isn't retried sooner or more often than the company's rules allow.
 7. The retry time that a merchant is given is lawful, and no earlier time is.
@@ -33,7 +33,7 @@ With `retry_window`, a charge's cycle in rule 1 is the one in which its notice i
 - Withdrawing a cut that the customer hasn't confirmed replaces any raise that's waiting, at once. A later amendment replaces the wait to go back, as it would any raise, and the cut still counts as withdrawn. So withdrawing it again neither drops that wait nor starts it again.
 - Withdrawing an amendment that left the limit as it was makes a version at once, even if it was confirmed.
 - Confirming a raise doesn't confirm a large charge, nor the other way around. `confirm_above` applies to each charge, and not to the cycle's total.
-- A new pause replaces the one in force, even if it ends sooner. A pause that ends no later than it starts is an error. Pauses don't move cycles or cancel notices.
+- A pause that ends no later than it starts is an error. Pauses don't move cycles or cancel notices.
 - A new notice adds a bill, unless it `replaces` another. A withdrawn notice may still be replaced. A replaced one counts as withdrawn, and an attempt that names it still holds its bill.
 - A charge that names no notice takes the unused notice of its cycle that has the fewest faults, then the nearest amount, then the earliest due time, then the first id. An attempt that broke the rules uses up that notice too. If there's none, it holds no bill.
 - If a charge names a withdrawn notice, its only reason about notices is `no_notice`. Otherwise, if the notice is used, it's `notice_used`. Otherwise the usual ones apply, with `notice_not_due` before the notice's cycle and `notice_lapsed` after it, unless a late retry is allowed.

@@ -692,7 +692,7 @@ fn Mandate.apply(edit self, entry: Entry) fails Problem {
     :confirm_amendment(amendment) => @confirm_amendment(amendment.id, at)
     :withdraw_amendment(amendment) => @withdraw_amendment(amendment.id, at)
     :pause(pause) => @pause(pause.until, at)
-    :resume => @permission.set_pause(:not_paused)
+    :resume => @permission.resume()
     :revoke => @permission.revoke()
     :notice(announcement) => @announce(announcement, at)
     :confirm_notice(notice) => @confirm_notice(notice.id)
@@ -882,11 +882,11 @@ fn Mandate.withdraw_amendment(edit self, id: Str, at: Moment) fails Problem {
 }
 
 fn Mandate.pause(edit self, until: Moment?, at: Moment) fails Problem {
-  end = until else return @permission.set_pause(:until_resumed)
+  end = until else return @permission.add_pause(:until_resumed)
 
-  // Otherwise a mistyped date would lift the pause that's already in force.
+  // Otherwise a mistyped date would leave the customer with no pause, and nobody would know.
   if end <= at { fail :empty_pause }
-  @permission.set_pause(:until(end))
+  @permission.add_pause(:until(end))
 }
 
 // A notice belongs to the cycle in which it's due, which may be later than the one it's sent in.

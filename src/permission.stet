@@ -14,6 +14,15 @@ pub data Version {
 pub data Amendment { id: Text, limit: Amount }
 pub type Pause = not_paused | until(Moment) | until_resumed
 
+fn longer(first: Pause, second: Pause) -> Pause {
+  match (first, second) {
+    (:until_resumed, _) | (_, :until_resumed) => :until_resumed
+    (:until(first_end), :until(second_end)) => :until(max(first_end, second_end))
+    (:not_paused, _) => second
+    (_, :not_paused) => first
+  }
+}
+
 pub type Permission {
   pub readonly starts: Moment,
   pub readonly expires: Moment?,
@@ -120,7 +129,9 @@ pub fn Permission.version_before(self, end: Moment) -> read Version {
   @earlier_versions.last_where(version => version.since < end) else @earlier_versions[0]
 }
 
-pub fn Permission.set_pause(edit self, pause: Pause) { @pause = pause }
+pub fn Permission.add_pause(edit self, pause: Pause) { @pause = longer(@pause, pause) }
+
+pub fn Permission.resume(edit self) { @pause = :not_paused }
 
 pub fn Permission.revoke(edit self) { @is_revoked = true }
 

@@ -815,3 +815,28 @@ test "a short pause doesn't end one that has no end" with scenarios {
     expect decide("01-05", "3000 --notice jan") == prints(1, paused + "}")
   })
 }
+
+test "a pause outlasts a resume in the same microsecond, whichever is listed first" with scenarios {
+  (paused_at, resumed_at) = each(("00Z", "00Z"), ("00.000000900Z", "00.000000100Z"))
+  tie: List<Text> = [
+    pause("01-03").replace("00Z", paused_at),
+    event_with_no_id("01-03", "resume").replace("00Z", resumed_at),
+  ]
+  listed = each(tie, tie.reversed())
+  with_tool(() => {
+    write_bills([january_bill()] + listed, limit: 3000)
+    expect decide("01-05", "3000 --notice jan") == prints(1, paused + "}")
+  })
+}
+
+test "a resume and a shorter pause at the same instant leave the shorter pause" with scenarios {
+  tie: List<Text> = [pause("01-03", until: "01-10"), event_with_no_id("01-03", "resume")]
+  listed = each(tie, tie.reversed())
+  with_tool(() => {
+    write_bills([january_bill(), pause("01-02")] + listed + [pause("01-04", until: "01-07")], 3000)
+    expect decide("01-05", "3000 --notice jan") == prints(
+      1,
+      paused + `,"earliest_retry":{"at":"2027-01-10T09:00:00.000Z","cycle":1,"notice":"jan"}}`,
+    )
+  })
+}

@@ -46,14 +46,19 @@ pub spec fn bill(history: [Entry], id: Text) -> Text {
   }
 }
 
-// Each pause lasts until its own end, or until I resume. `at` is no earlier than the last entry.
+// Each pause lasts until its own end, or until I resume at a later time, in whatever order they're
+// listed. `at` is no earlier than the last entry.
 pub spec fn is_paused(history: [Entry], at: Moment) -> Bool {
-  last = history.last() else return false
-  match last.event {
-    :pause(it) if it.until is none or (it.until is some(end) and at < end) => true
-    :resume => false
-    else => is_paused(history[..history.size - 1], at)
-  }
+  history.any(entry => asks_for_pause(entry, at) and not is_resumed_after(history, entry.at))
+}
+
+// True if the entry is a pause whose own end, if any, is after this time.
+pub spec fn asks_for_pause(entry: Entry, at: Moment) -> Bool {
+  entry.event is :pause(it) and if it.until is some(end) { at < end } else { true }
+}
+
+spec fn is_resumed_after(history: [Entry], since: Moment) -> Bool {
+  history.any(entry => entry.event is :resume and entry.at > since)
 }
 
 pub spec data Limit {

@@ -115,8 +115,11 @@ pub fn Model.verdict(self, amount: Amount, at: Moment, named: Text?) -> Verdict 
 }
 
 fn Model.is_paused(self, at: Moment) -> Bool {
-  since = @entries[@entries.find_last_where(entry => entry.event is :resume) else 0..]
-  since.any(entry => entry.event is :pause(it) and at < (it.until else at + 1h))
+  @entries.any(entry => {
+    :pause(it) = entry.event else return false
+    is_resumed = @entries.any(other => other.event is :resume and other.at > entry.at)
+    at < (it.until else at + 1h) and not is_resumed
+  })
 }
 
 fn Model.is_withdrawn(self, id: Str) -> Bool {

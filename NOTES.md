@@ -7,7 +7,7 @@ None.
 1. I'm never charged more in a cycle than I permitted, counting attempts whose results aren't known yet.
 2. A higher limit applies only after I confirm it, even if it's one that I had before.
 3. Once I revoke, no charge is approved, even if its notice was already sent.
-4. I'm not charged without notice in good time, during a pause, or for a large amount that I haven't confirmed. My pause lasts until its own end, or until I resume.
+4. I'm not charged without notice in good time, during a pause, or for a large amount that I haven't confirmed. My pause lasts until its own end, or until I resume at a later time.
 5. No charge is approved for a bill while another attempt on that bill has succeeded or has no result, however its notice was corrected.
 6. A failed charge isn't retried sooner or more often than the company's rules allow.
 7. The retry time that a merchant is given is lawful, and no earlier time is.

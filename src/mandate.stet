@@ -175,7 +175,18 @@ pub spec fn Mandate.follows_history(self) -> Bool {
 
 spec fn Mandate.follows_pauses(self) -> Bool {
   opaque
-  every at: Moment { @permission.is_paused(at) == meaning.is_paused(@history, at) }
+  (every at: Moment {
+    @permission.pause.covers(at) == meaning.is_paused(@history, at)
+  })
+    and (every entry in @history { @last_event is some(last) and entry.at <= last })
+    and every dated: Moment {
+      every at: Moment {
+        if dated >= (@last_event else dated) {
+          @permission.pause_dated(dated).covers(at)
+            == @history.any(entry => entry.at == dated and meaning.asks_for_pause(entry, at))
+        }
+      }
+    }
 }
 
 spec fn Mandate.follows_limit(self) -> Bool {
@@ -692,7 +703,7 @@ fn Mandate.apply(edit self, entry: Entry) fails Problem {
     :confirm_amendment(amendment) => @confirm_amendment(amendment.id, at)
     :withdraw_amendment(amendment) => @withdraw_amendment(amendment.id, at)
     :pause(pause) => @pause(pause.until, at)
-    :resume => @permission.resume()
+    :resume => @permission.resume(at)
     :revoke => @permission.revoke()
     :notice(announcement) => @announce(announcement, at)
     :confirm_notice(notice) => @confirm_notice(notice.id)
@@ -738,7 +749,7 @@ fn Mandate.apply(edit self, entry: Entry) fails Problem {
     }
   }
 
-  prove if followed { @follows_pauses() }
+  prove if followed { @follows_pauses() } by { pauses_follow(old self, self, entry) }
   prove if followed and not is_about_limit(entry.event) { @follows_amendments() } by {
     other_events_leave_the_limit(old self, self, entry)
   }
@@ -791,9 +802,7 @@ spec fn Mandate.follows_amendments(self) -> Bool {
 proof fn other_events_leave_the_limit(before: Mandate, after: Mandate, entry: Entry) {
   require before.follows_amendments(), not is_about_limit(entry.event)
   require before.last_event == before.history.last()?.at
-  require after.history == before.history + [entry],
-    after.last_event == entry.at,
-    entry.at >= (before.last_event else entry.at)
+  require after.comes_after(before, entry)
   require after.signed_limit == before.signed_limit,
     identical(after.amendment_ids, before.amendment_ids)
   require after.permission.version == before.permission.version,
@@ -801,6 +810,36 @@ proof fn other_events_leave_the_limit(before: Mandate, after: Mandate, entry: En
   require after.permission.unconfirmed_raise == before.permission.unconfirmed_raise,
     after.permission.is_cut_settled == before.permission.is_cut_settled
   claim after.follows_amendments()
+}
+
+proof fn pauses_follow(before: Mandate, after: Mandate, entry: Entry) {
+  require before.follows_pauses(), after.comes_after(before, entry)
+  require every at: Moment {
+    after.permission.pause.covers(at)
+      == if entry.event is :resume {
+        before.permission.pause_dated(entry.at).covers(at)
+      } else {
+        before.permission.pause.covers(at) or meaning.asks_for_pause(entry, at)
+      }
+  }
+
+  require every dated: Moment {
+    every at: Moment {
+      if dated >= entry.at {
+        after.permission.pause_dated(dated).covers(at)
+          == (before.permission.pause_dated(dated).covers(at)
+            or (dated == entry.at and meaning.asks_for_pause(entry, at)))
+      }
+    }
+  }
+
+  claim after.follows_pauses()
+}
+
+spec fn Mandate.comes_after(self, before: Mandate, entry: Entry) -> Bool {
+  @history == before.history + [entry]
+    and @last_event == entry.at
+    and entry.at >= (before.last_event else entry.at)
 }
 
 // The totals stay right if only one attempt has changed, and they've changed with it.
@@ -882,11 +921,11 @@ fn Mandate.withdraw_amendment(edit self, id: Str, at: Moment) fails Problem {
 }
 
 fn Mandate.pause(edit self, until: Moment?, at: Moment) fails Problem {
-  end = until else return @permission.add_pause(:until_resumed)
+  end = until else return @permission.add_pause(:until_resumed, at)
 
   // Otherwise a mistyped date would leave the customer with no pause, and nobody would know.
   if end <= at { fail :empty_pause }
-  @permission.add_pause(:until(end))
+  @permission.add_pause(:until(end), at)
 }
 
 // A notice belongs to the cycle in which it's due, which may be later than the one it's sent in.

@@ -14,6 +14,14 @@ pub data Version {
 pub data Amendment { id: Text, limit: Amount }
 pub type Pause = not_paused | until(Moment) | until_resumed
 
+pub fn Pause.covers(self, at: Moment) -> Bool {
+  match self {
+    :not_paused => false
+    :until(end) => at < end
+    :until_resumed => true
+  }
+}
+
 fn longer(first: Pause, second: Pause) -> Pause {
   match (first, second) {
     (:until_resumed, _) | (_, :until_resumed) => :until_resumed
@@ -33,6 +41,8 @@ pub type Permission {
   // it does nothing more.
   pub readonly is_cut_settled: Bool = false,
   pub readonly pause: Pause = :not_paused,
+  // When the customer last paused, and the longest pause that they asked for at that instant.
+  last_paused: (Moment, Pause)? = none,
   pub readonly is_revoked: Bool = false,
 }
   claim if @unconfirmed_raise is some(raise) { raise.limit > @version.limit }
@@ -129,9 +139,18 @@ pub fn Permission.version_before(self, end: Moment) -> read Version {
   @earlier_versions.last_where(version => version.since < end) else @earlier_versions[0]
 }
 
-pub fn Permission.add_pause(edit self, pause: Pause) { @pause = longer(@pause, pause) }
+pub fn Permission.add_pause(edit self, pause: Pause, at: Moment) {
+  @pause = longer(@pause, pause)
+  @last_paused = (at, longer(@pause_dated(at), pause))
+}
 
-pub fn Permission.resume(edit self) { @pause = :not_paused }
+// Ends only earlier pauses, since one at the same instant may really have come afterward.
+pub fn Permission.resume(edit self, at: Moment) { @pause = @pause_dated(at) }
+
+// Returns the longest pause with this date, which can't be before that of the last pause.
+pub fn Permission.pause_dated(self, at: Moment) -> Pause {
+  if @last_paused is some((dated, pause)) and dated == at { pause } else { :not_paused }
+}
 
 pub fn Permission.revoke(edit self) { @is_revoked = true }
 
@@ -143,21 +162,13 @@ pub fn Permission.refusals(self, at: Moment) -> List<Refusal> {
   if @is_revoked { refusals.push(:revoked) }
   if at < @starts { refusals.push(:not_started) }
   if @expires is some(end) and at >= end { refusals.push(:expired) }
-  if @is_paused(at) { refusals.push(:paused) }
+  if @pause.covers(at) { refusals.push(:paused) }
   refusals
 }
 
 // The time at which the term has begun and any timed pause is over.
 pub fn Permission.ready_at(self) -> Moment {
   if @pause is :until(end) { max(@starts, end) } else { @starts }
-}
-
-pub fn Permission.is_paused(self, at: Moment) -> Bool {
-  match @pause {
-    :not_paused => false
-    :until(end) => at < end
-    :until_resumed => true
-  }
 }
 
 pub spec fn Permission.is_active(self, at: Moment) -> Bool {

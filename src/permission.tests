@@ -129,30 +129,33 @@ test "the term includes its start, and not its end" {
 
 test "a pause lasts until its end, or until it's lifted" {
   var permission = limited_to(100)
-  permission.add_pause(:until(start + 5h))
+  permission.add_pause(:until(start + 5h), start)
   expect permission.refusals(start + 5h - 1us) == [:paused]
   expect permission.refusals(start + 5h).is_empty()
 
-  permission.add_pause(:until_resumed)
+  permission.add_pause(:until_resumed, start)
   expect permission.refusals(start + 99h) == [:paused]
 }
 
-test "of two pauses, the longer one holds, whichever comes first" {
+test "of two pauses, the longer one holds until a later resume, whichever comes first" {
   var permission = limited_to(100)
   short = Pause.until(start + 5h)
   long = each(Pause.until(start + 6h), Pause.until_resumed)
-  for pause in each([short, long], [long, short]) { permission.add_pause(pause) }
+  for pause in each([short, long], [long, short]) { permission.add_pause(pause, start) }
   expect permission.pause == long
 
-  permission.resume()
-  expect permission.refusals(start).is_empty()
+  permission.resume(start)
+  expect permission.pause == long
+
+  permission.resume(start + 1us)
+  expect permission.refusals(start + 1us).is_empty()
 }
 
 test "neither resuming nor confirming undoes a revocation" {
   var permission = limited_to(100)
   permission.amend(Amendment { id: "up", limit: 200 }, start)
   permission.revoke()
-  permission.resume()
+  permission.resume(start)
   permission.confirm_amendment("up", start)
   expect permission.refusals(start) == [:revoked]
 }

@@ -840,3 +840,30 @@ test "a resume and a shorter pause at the same instant leave the shorter pause" 
     )
   })
 }
+
+test "an update that's delivered again doesn't reopen a closed account" with scenarios {
+  with_tool(() => {
+    write_window_history([
+      january_bill(),
+      notice("01-01", "fee", 500, due: "01-08"),
+      event("01-03", "account_updated", "u1"),
+      attempt("01-05", "a", 2500, named: "jan"),
+      event("01-06", "failed", "a", optional_field("code", "account_closed")),
+      event("01-07", "account_updated", "u1"),
+      attempt("01-08", "b", 2500, named: "jan"),
+      event("01-09", "account_updated", "u2"),
+      attempt("01-09", "c", 500, named: "fee"),
+    ])
+    expect run_command("replay rules bills") == prints(
+      1,
+      signed_at_3000
+        + `],"cycles":[{"cycle":1,"first_day":"2027-01-01","collected":0,"unknown":3000}],`
+        + `"attempts":[{"id":"a","at":"2027-01-05T09:00:00.000Z","amount":2500,"outcome":"failed",`
+        + `"cycle":1,"version":1,"notice":"jan","violations":[]},`
+        + `{"id":"b","at":"2027-01-08T09:00:00.000Z","amount":2500,"outcome":"unknown",`
+        + `"cycle":1,"version":1,"notice":"jan","violations":["final_decline"]},`
+        + `{"id":"c","at":"2027-01-09T09:00:00.000Z","amount":500,"outcome":"unknown",`
+        + `"cycle":1,"version":1,"notice":"fee","violations":[]}]}`,
+    )
+  })
+}

@@ -1,7 +1,9 @@
 // Short ways to write a history's events.
 import ./charge { Amount }
 import ./helpers { moment }
-import ./history { Announcement, Collection, Decline, Event, PauseRequest, Reference }
+import ./history {
+  AccountUpdate, Announcement, Collection, Decline, Event, PauseRequest, Reference,
+}
 import ./permission { Amendment }
 
 // Reads a time in 2027 such as "02-01 09:00", in UTC.
@@ -25,3 +27,4 @@ pub fn attempt(id: Str, amount: Amount, named: Text? = none) -> Event {
 
 pub fn succeeded(id: Str) -> Event { :succeeded(Reference { id }) }
 pub fn failed(id: Str, code: Text? = none) -> Event { :failed(Decline { id, code }) }
+pub fn account_updated(id: Text? = none) -> Event { :account_updated(AccountUpdate { id }) }

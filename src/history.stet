@@ -18,7 +18,7 @@ pub type Event =
   | attempt(Collection)
   | succeeded(Reference)
   | failed(Decline)
-  | account_updated
+  | account_updated(AccountUpdate)
 
 pub Event is Json { tag = :member("type") }
 
@@ -29,6 +29,7 @@ pub data PauseRequest { until: Moment? = none }
 pub data Announcement { id: Text, amount: Amount, due: Moment, replaces: Text? = none }
 pub data Collection { id: Text, amount: Amount, notice: Text? = none }
 pub data Decline { id: Text, code: Text? = none }
+pub data AccountUpdate { id: Text? = none }
 
 pub table Problem    | message: LogLine {
   out_of_order       | "the history already has a later event"

@@ -1,5 +1,5 @@
 import ./events { amend, attempt, confirm_amendment, confirm_notice, failed, notice, on, pause }
-import ./events { succeeded, withdraw_amendment, withdraw_notice }
+import ./events { account_updated, succeeded, withdraw_amendment, withdraw_notice }
 import ./helpers { day }
 
 test "rules are read, with lengths of time as text" {
@@ -52,7 +52,8 @@ test "the terms and each kind of event are read" {
     (`"type": "pause", "until": "2027-02-01T00:00:00Z"`, pause(on("02-01 00:00"))),
     (`"type": "resume"`, Event.resume),
     (`"type": "revoke"`, Event.revoke),
-    (`"type": "account_updated"`, Event.account_updated),
+    (`"type": "account_updated"`, account_updated()),
+    (`"type": "account_updated", "id": "x"`, account_updated("x")),
     (
       `"type": "notice", "id": "x", "amount": 5, "due": "2027-02-01T00:00:00Z"`,
       notice("x", 5, on("02-01 00:00")),
@@ -110,7 +111,8 @@ test "a bad mandate is refused, with the place of the mistake" {
     (`"amount": 5`, `"amount": 5.5`, "history[0].amount"),
     (`"amount": 5`, `"amount": 5, "cycle": 1`, "history[0].cycle"),
     ("attempt", "revoked", "history[0].type"),
-    ("attempt", "account_updated", "history[0].id"),
+    ("attempt", "resume", "history[0].id"),
+    ("attempt", "account_updated", "history[0].amount"),
     ("+01:00", "", "history[0].at"),
     (`"x"`, `"\ud800"`, "history[0].id"),
   )

@@ -713,7 +713,7 @@ fn Mandate.apply(edit self, entry: Entry) fails Problem {
     }
     :succeeded(attempt) => @succeed(attempt.id)
     :failed(decline) => @decline(decline, at)
-    :account_updated => @account = Account()
+    :account_updated(_) => @account = Account()
   }
 
   @last_event = at
@@ -880,7 +880,7 @@ pub spec fn Mandate.accepts(self, entry: Entry) -> Bool {
     :amend(it) => not @amendment_ids.has(it.id)
     :confirm_amendment(it) | :withdraw_amendment(it) => @amendment_ids.has(it.id)
     :pause(it) => if it.until is some(end) { end > entry.at } else { true }
-    :resume | :revoke | :account_updated => true
+    :resume | :revoke | :account_updated(_) => true
     :notice(it) => {
       not @notice_cycles.has(it.id)
         and @has_sent(it.replaces)

@@ -1,5 +1,5 @@
 import ./events { amend, attempt, confirm_amendment, confirm_notice, failed, notice, on, pause }
-import ./events { succeeded, withdraw_amendment, withdraw_notice }
+import ./events { account_updated, succeeded, withdraw_amendment, withdraw_notice }
 import ./helpers { day, moment }
 import ./history { Event }
 
@@ -564,7 +564,7 @@ test "with a window, a final decline stops every bill until the account is updat
   expect mandate.judge("02-01 09:00", "feb").refusals == [:final_decline]
   expect mandate.retry_of("02-01 09:00", "feb") is none
 
-  mandate.add("01-31 09:00", :account_updated)
+  mandate.add("01-31 09:00", account_updated())
   mandate.add("01-31 09:00", failed("a", "closed"))
   expect mandate.judge("01-31 09:00", "jan").refusals == [:retry_too_soon]
   expect mandate.judge("02-01 09:00", "feb").is_approved()
@@ -573,9 +573,9 @@ test "with a window, a final decline stops every bill until the account is updat
 test "an update clears the declines of earlier attempts alone, whenever they're reported" {
   var mandate = with_window()
   is_updated_first = each(false, true)
-  if is_updated_first { mandate.add("01-29 09:00", :account_updated) }
+  if is_updated_first { mandate.add("01-29 09:00", account_updated()) }
   mandate.add("01-29 09:00", attempt("a", 60, named: "jan"))
-  if not is_updated_first { mandate.add("01-29 09:00", :account_updated) }
+  if not is_updated_first { mandate.add("01-29 09:00", account_updated()) }
   mandate.add("01-31 09:00", failed("a", "closed"))
   expect mandate.judge("02-01 09:00", "jan").refusals
     == [if is_updated_first { Refusal.final_decline } else { Refusal.retry_too_soon }]
@@ -585,6 +585,6 @@ test "without a window, an update clears nothing" {
   var mandate = with_window(Rules { ..window_rules, retry_window: none })
   mandate.add("01-29 09:00", attempt("a", 60))
   mandate.add("01-29 09:00", failed("a", "closed"))
-  mandate.add("01-30 09:00", :account_updated)
+  mandate.add("01-30 09:00", account_updated())
   expect mandate.ask("01-31 09:00", 60) == [:final_decline]
 }

@@ -190,7 +190,7 @@ pub spec fn awaited_notice(history: [Entry], id: Text) -> Text? {
 pub spec fn is_on_account(history: [Entry], id: Text) -> Bool {
   last = history.last() else return false
   match last.event {
-    :account_updated => false
+    :account_updated(_) => false
     :attempt(it) if it.id == id => true
     else => is_on_account(history[..history.size - 1], id)
   }
@@ -201,7 +201,7 @@ pub spec fn has_final_decline(rules: Rules, history: [Entry]) -> Bool {
   last = history.last() else return false
   before = history[..history.size - 1]
   match last.event {
-    :account_updated => false
+    :account_updated(_) => false
     :failed(it)
       if is_on_account(before, it.id)
         and it.code is some(code)
@@ -217,7 +217,7 @@ pub proof fn a_final_decline_holds(
   declined: Entry,
   later: [Entry],
 ) {
-  require not later.any(entry => entry.event is :account_updated)
+  require not later.any(entry => entry.event is :account_updated(_))
   claim if declined.event is :failed(it)
       and it.code is some(code)
       and rules.final_declines.has(code) {

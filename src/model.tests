@@ -302,7 +302,7 @@ fn Model.is_extended(self, id: Str) -> Bool {
 
 // Returns the failures of the attempts that come after the last `account_updated`.
 fn Model.failures_on_account(self) -> List<Entry> {
-  since = @entries[@entries.find_last_where(entry => entry.event is :account_updated) else 0..]
+  since = @entries[@entries.find_last_where(entry => entry.event is :account_updated(_)) else 0..]
   since.filter(entry => {
     :failed(decline) = entry.event else return false
     since.any(other => other.event is :attempt(made) and made.id == decline.id)

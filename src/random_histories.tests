@@ -4,7 +4,7 @@ import ./calendars { Calendar }
 import ./charge { Charge, Refusal }
 import ./company { Rules }
 import ./events { amend, attempt, confirm_amendment, confirm_notice, failed, notice, pause }
-import ./events { succeeded, withdraw_amendment, withdraw_notice }
+import ./events { account_updated, succeeded, withdraw_amendment, withdraw_notice }
 import ./helpers { day }
 import ./history { Entry, Event, Problem }
 import ./mandate { BadEntry, Mandate, Terms }
@@ -73,7 +73,7 @@ fn random_event(
     95..=98 => Event.resume
     99 => Event.revoke
     100..=105 => withdraw_amendment(try rng.choice(amendments.last_items(3)))
-    else => Event.account_updated
+    else => account_updated()
   }
 }
 
@@ -259,7 +259,7 @@ fn careless_event(edit rng: Rng, now: Moment, tick: Duration) -> Event {
     10 => pause(now + tick * (rng.below(3) - 1))
     11 => Event.resume
     12 => withdraw_amendment(id)
-    else => Event.account_updated
+    else => account_updated()
   }
 }
 
@@ -459,7 +459,7 @@ fn Diary.write(edit self, event: Event, at: Moment) {
       @failures.push((@notices[named].0, at))
       if decline.code == "closed" and @on_account.has(decline.id) { @is_account_closed = true }
     }
-    :account_updated => {
+    :account_updated(_) => {
       @on_account.clear()
       @is_account_closed = false
     }

@@ -2,7 +2,7 @@
 // which it's recorded. None of this is built, and it mustn't call the code that it judges.
 import ./charge { Amount, Charge }
 import ./company { Rules }
-import ./history { Entry }
+import ./history { AccountUpdate, Entry }
 import ./ledger { Attempt, Outcome }
 import ./notice { Notice }
 import ./permission { Amendment }
@@ -186,13 +186,23 @@ pub spec fn awaited_notice(history: [Entry], id: Text) -> Text? {
   }
 }
 
-// True if the attempt was made, and the account hasn't been updated since.
+pub spec fn has_update(history: [Entry], id: Text) -> Bool {
+  history.any(entry => entry.event is :account_updated(it) and it.id == id)
+}
+
+// True if this update only repeats one that's in the history.
+spec fn is_copy(history: [Entry], update: AccountUpdate) -> Bool {
+  update.id is some(id) and has_update(history, id)
+}
+
+// True if the attempt was made, and I haven't given new details since.
 pub spec fn is_on_account(history: [Entry], id: Text) -> Bool {
   last = history.last() else return false
+  before = history[..history.size - 1]
   match last.event {
-    :account_updated(_) => false
+    :account_updated(it) if not is_copy(before, it) => false
     :attempt(it) if it.id == id => true
-    else => is_on_account(history[..history.size - 1], id)
+    else => is_on_account(before, id)
   }
 }
 
@@ -201,7 +211,7 @@ pub spec fn has_final_decline(rules: Rules, history: [Entry]) -> Bool {
   last = history.last() else return false
   before = history[..history.size - 1]
   match last.event {
-    :account_updated(_) => false
+    :account_updated(it) if not is_copy(before, it) => false
     :failed(it)
       if is_on_account(before, it.id)
         and it.code is some(code)
@@ -217,7 +227,10 @@ pub proof fn a_final_decline_holds(
   declined: Entry,
   later: [Entry],
 ) {
-  require not later.any(entry => entry.event is :account_updated(_))
+  require every entry in later {
+    if entry.event is :account_updated(it) { is_copy(earlier, it) }
+  }
+
   claim if declined.event is :failed(it)
       and it.code is some(code)
       and rules.final_declines.has(code) {

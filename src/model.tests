@@ -300,9 +300,16 @@ fn Model.is_extended(self, id: Str) -> Bool {
   })
 }
 
-// Returns the failures of the attempts that come after the last `account_updated`.
+// Returns the failures of the attempts that come after the last update that wasn't a copy.
 fn Model.failures_on_account(self) -> List<Entry> {
-  since = @entries[@entries.find_last_where(entry => entry.event is :account_updated(_)) else 0..]
+  var last_update = 0
+  for index, entry in @entries {
+    :account_updated(it) = entry.event else continue
+    is_copy = it.id is not none and @entries[..index].any(earlier => earlier.event == entry.event)
+    if not is_copy { last_update = index }
+  }
+
+  since = @entries[last_update..]
   since.filter(entry => {
     :failed(decline) = entry.event else return false
     since.any(other => other.event is :attempt(made) and made.id == decline.id)

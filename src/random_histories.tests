@@ -73,7 +73,8 @@ fn random_event(
     95..=98 => Event.resume
     99 => Event.revoke
     100..=105 => withdraw_amendment(try rng.choice(amendments.last_items(3)))
-    else => account_updated()
+    106..=107 => account_updated()
+    else => account_updated("{rng.below(2)}")
   }
 }
 
@@ -259,7 +260,7 @@ fn careless_event(edit rng: Rng, now: Moment, tick: Duration) -> Event {
     10 => pause(now + tick * (rng.below(3) - 1))
     11 => Event.resume
     12 => withdraw_amendment(id)
-    else => account_updated()
+    else => account_updated(careless_name(edit rng))
   }
 }
 
@@ -438,6 +439,7 @@ type Diary {
   failures: List<(Text, Moment)> = [],
   // The last limit that was seen during each cycle.
   limits: Map<Int, Int> = Map(),
+  update_ids: List<Text> = [],
   on_account: List<Text> = [],
   is_account_closed: Bool = false,
 }
@@ -459,7 +461,12 @@ fn Diary.write(edit self, event: Event, at: Moment) {
       @failures.push((@notices[named].0, at))
       if decline.code == "closed" and @on_account.has(decline.id) { @is_account_closed = true }
     }
-    :account_updated(_) => {
+    :account_updated(update) => {
+      if update.id is some(id) {
+        if @update_ids.has(id) { return }
+        @update_ids.push(id)
+      }
+
       @on_account.clear()
       @is_account_closed = false
     }

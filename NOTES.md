@@ -19,7 +19,7 @@ With `retry_window`, a charge's cycle in rule 1 is the one in which its notice i
 
 11. No retry of my bill is approved sooner, more often or later than the rules allow, however it's corrected.
 12. However late a retry comes, it's never approved if it would take its own cycle past what I permitted for that cycle, counting unknown results.
-13. After a final decline on my current account, nothing is approved until I give new details.
+13. After a final decline on my current account, nothing is approved until I give new details. An update with a repeated id clears nothing.
 14. No charge is approved that would take a cycle past my limit, counting what was taken unlawfully during it.
 
 ## Other rules
@@ -28,7 +28,7 @@ With `retry_window`, a charge's cycle in rule 1 is the one in which its notice i
 - Events are replayed by time, and those with the same time in the order given. Times are read to the microsecond, and any further digits are dropped.
 - A charge can't be dated before the history's last event. That's an error, and not a refusal.
 - A mandate that has missed an event still records later ones. It judges an attempt among them by the events that it has, so only the replayed mandate's verdicts are to be trusted.
-- Amendments, notices and attempts each have their own ids, and a withdrawn notice or amendment keeps its id. A repeated id, or one that no earlier event has, is an error. A repeated result or confirmation changes nothing.
+- Amendments, notices, attempts and account updates each have their own ids, and a withdrawn notice or amendment keeps its id. A repeated id is an error, except on an update, and so is naming one that no earlier event has. A repeated result or confirmation changes nothing.
 - An amendment changes only the limit. It replaces any raise that's still waiting, and confirming the replaced one does nothing. A confirmed raise applies to the current cycle too. Version 1 is always dated from the mandate's start, so a version that took effect before then has an earlier date.
 - Withdrawing a cut that the customer hasn't confirmed replaces any raise that's waiting, at once. A later amendment replaces the wait to go back, as it would any raise, and the cut still counts as withdrawn. So withdrawing it again neither drops that wait nor starts it again.
 - Withdrawing an amendment that left the limit as it was makes a version at once, even if it was confirmed.

@@ -38,6 +38,7 @@ pub type Mandate {
   // How each attempt stood when it was made, in the order that they were made.
   pub readonly verdicts: Map<Text, Verdict> = Map(),
   amendment_ids: Set<Text> = Set(),
+  update_ids: Set<Text> = Set(),
   notice_cycles: Map<Text, Cycle> = Map(),
   pub readonly last_event: Moment? = none,
   // True once `record` has rejected an entry, which may have been a revocation or a payment.
@@ -160,6 +161,7 @@ pub spec fn Mandate.follows_history(self) -> Bool {
     and (every id: Text {
       @amendment_ids.has(id) == meaning.has_amendment(@history, id)
     })
+    and (every id: Text { @update_ids.has(id) == meaning.has_update(@history, id) })
     and (every id: Text { @notice_cycles.has(id) == meaning.has_notice(@history, id) })
     and (every id: Text { @verdicts.has(id) == meaning.has_attempt(@history, id) })
     and (every id: Text { @bills.replaced.has(id) == meaning.is_replaced(@history, id) })
@@ -713,7 +715,7 @@ fn Mandate.apply(edit self, entry: Entry) fails Problem {
     }
     :succeeded(attempt) => @succeed(attempt.id)
     :failed(decline) => @decline(decline, at)
-    :account_updated(_) => @account = Account()
+    :account_updated(update) => @update_account(update.id)
   }
 
   @last_event = at
@@ -721,6 +723,10 @@ fn Mandate.apply(edit self, entry: Entry) fails Problem {
 
   // These parts of `follows_history` are quicker to prove one at a time.
   spec followed = (old self).follows_history()
+  prove every id: Text {
+    if followed { @update_ids.has(id) == meaning.has_update(@history, id) }
+  }
+
   prove every id: Text {
     if followed { @bills.replaced.has(id) == meaning.is_replaced(@history, id) }
   }
@@ -926,6 +932,16 @@ fn Mandate.pause(edit self, until: Moment?, at: Moment) fails Problem {
   // Otherwise a mistyped date would leave the customer with no pause, and nobody would know.
   if end <= at { fail :empty_pause }
   @permission.add_pause(:until(end), at)
+}
+
+// Without an id, a copy can't be told from new details.
+fn Mandate.update_account(edit self, id: Text?) {
+  if id is some(known) {
+    if @update_ids.has(known) { return }
+    @update_ids.add(known)
+  }
+
+  @account = Account()
 }
 
 // A notice belongs to the cycle in which it's due, which may be later than the one it's sent in.

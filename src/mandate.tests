@@ -581,6 +581,20 @@ test "an update clears the declines of earlier attempts alone, whenever they're 
     == [if is_updated_first { Refusal.final_decline } else { Refusal.retry_too_soon }]
 }
 
+test "an update with a repeated id clears nothing, whatever came between" {
+  var mandate = with_window()
+  mandate.add("01-21 09:00", account_updated("jan"))
+  mandate.add("01-22 09:00", account_updated(each<Text?>(none, "a")))
+  mandate.add("01-29 09:00", attempt("a", 60, named: "jan"))
+  mandate.add("01-29 09:00", account_updated("jan"))
+  mandate.add("01-30 09:00", failed("a", "closed"))
+  mandate.add("01-31 09:00", account_updated("jan"))
+  expect mandate.judge("02-01 09:00", "jan").refusals == [:final_decline]
+
+  mandate.add("02-01 09:00", account_updated(each<Text?>(none, "new")))
+  expect mandate.judge("02-01 09:00", "jan").is_approved()
+}
+
 test "without a window, an update clears nothing" {
   var mandate = with_window(Rules { ..window_rules, retry_window: none })
   mandate.add("01-29 09:00", attempt("a", 60))

@@ -4,7 +4,7 @@ import ./account { Account }
 import ./bills { Bills }
 import ./charge { Amount, Charge, Refusal }
 import ./company { Rules }
-import ./history { Announcement, Collection, Decline, Entry, Event, Problem }
+import ./history { Announcement, Collection, Decline, Entry, Event, Problem, Reference }
 import ./ledger { Attempt, Ledger, Outcome }
 import ./meaning
 import ./notice { Notice }
@@ -154,9 +154,7 @@ pub type Mandate {
 pub spec fn Mandate.follows_history(self) -> Bool {
   @permission.is_revoked == meaning.is_revoked(@history)
     and @follows_pauses()
-    and @follows_limit()
-    and @follows_withdrawals()
-    and @follows_confirmations()
+    and @follows_amendments(@history)
     and @last_event == @history.last()?.at
     and (every id: Text {
       @amendment_ids.has(id) == meaning.has_amendment(@history, id)
@@ -170,7 +168,6 @@ pub spec fn Mandate.follows_history(self) -> Bool {
     and (every id: Text {
       @attempt(id) == meaning.attempt(@history, id, @verdicts.get(id)?.notice)
     })
-    and @follows_past_limits()
     and @follows_strays()
     and (if @rules.retry_window is not none { @follows_failures() and @follows_account() })
 }
@@ -191,8 +188,16 @@ spec fn Mandate.follows_pauses(self) -> Bool {
     }
 }
 
-spec fn Mandate.follows_limit(self) -> Bool {
-  limit = meaning.limit(@signed_limit, @history)
+spec fn Mandate.follows_amendments(self, past: [Entry]) -> Bool {
+  opaque
+  @follows_limit(past)
+    and @follows_withdrawals(past)
+    and @follows_confirmations(past)
+    and @follows_past_limits(past)
+}
+
+spec fn Mandate.follows_limit(self, past: [Entry]) -> Bool {
+  limit = meaning.limit(@signed_limit, past)
   Permission { version, earlier_versions, unconfirmed_raise, is_cut_settled, .. } = @permission
   version.limit == limit.in_force
     and unconfirmed_raise == limit.unconfirmed_raise
@@ -207,30 +212,30 @@ spec fn Mandate.follows_limit(self) -> Bool {
 }
 
 // No id is used twice, so an amendment that has been withdrawn can never be withdrawn again.
-spec fn Mandate.follows_withdrawals(self) -> Bool {
+spec fn Mandate.follows_withdrawals(self, past: [Entry]) -> Bool {
   (if @permission.version.amendment is some(id) { @amendment_ids.has(id) })
     and (if @permission.unconfirmed_raise is some(raise) { @amendment_ids.has(raise.id) })
     and every id: Text {
-      if meaning.has_withdrawal(@history, id) {
+      if meaning.has_withdrawal(past, id) {
         @amendment_ids.has(id) and not @permission.can_withdraw(id)
       }
     }
 }
 
 // Nor can one that has been confirmed ever be waiting for a confirmation again.
-spec fn Mandate.follows_confirmations(self) -> Bool {
+spec fn Mandate.follows_confirmations(self, past: [Entry]) -> Bool {
   every id: Text {
-    if meaning.has_confirmation(@history, id) {
+    if meaning.has_confirmation(past, id) {
       @amendment_ids.has(id) and not @permission.can_confirm(id)
     }
   }
 }
 
-spec fn Mandate.follows_past_limits(self) -> Bool {
+spec fn Mandate.follows_past_limits(self, past: [Entry]) -> Bool {
   (@permission.earlier_versions.is_empty()
-      or (@last_event is some(last) and @permission.version.since <= last))
+      or (past.last() is some(last) and @permission.version.since <= last.at))
     and every end: Moment {
-      @permission.version_before(end).limit == meaning.limit_before(@signed_limit, @history, end)
+      @permission.version_before(end).limit == meaning.limit_before(@signed_limit, past, end)
     }
 }
 
@@ -756,14 +761,11 @@ fn Mandate.apply(edit self, entry: Entry) fails Problem {
   }
 
   prove if followed { @follows_pauses() } by { pauses_follow(old self, self, entry) }
-  prove if followed and not is_about_limit(entry.event) { @follows_amendments() } by {
+  prove if not is_about_limit(entry.event) { @limit_keeps_up(old self, entry) } by {
     other_events_leave_the_limit(old self, self, entry)
   }
 
-  prove if followed and is_about_limit(entry.event) { @follows_limit() }
-  prove if followed and is_about_limit(entry.event) { @follows_withdrawals() }
-  prove if followed and is_about_limit(entry.event) { @follows_confirmations() }
-  prove if followed and is_about_limit(entry.event) { @follows_past_limits() }
+  prove if followed { @follows_amendments(@history) }
 
   spec has_window = followed and @rules.retry_window is not none
   prove every id: Text {
@@ -794,32 +796,31 @@ fn Mandate.apply(edit self, entry: Entry) fails Problem {
   prove if followed { @follows_strays() } by { strays_add_up(old self, self, changed) }
 }
 
+// True if the limit, which followed the history before this entry, now follows the entry too.
+spec fn Mandate.limit_keeps_up(self, before: Mandate, entry: Entry) -> Bool {
+  if before.follows_amendments(before.history)
+      and entry.at >= (before.history.last()?.at else entry.at) {
+    @follows_amendments(before.history + [entry])
+  }
+}
+
 spec fn is_about_limit(event: Event) -> Bool {
   event is :amend(_) | :confirm_amendment(_) | :withdraw_amendment(_)
 }
 
-spec fn Mandate.follows_amendments(self) -> Bool {
-  @follows_limit()
-    and @follows_withdrawals()
-    and @follows_confirmations()
-    and @follows_past_limits()
-}
-
 proof fn other_events_leave_the_limit(before: Mandate, after: Mandate, entry: Entry) {
-  require before.follows_amendments(), not is_about_limit(entry.event)
-  require before.last_event == before.history.last()?.at
-  require after.comes_after(before, entry)
-  require after.signed_limit == before.signed_limit,
-    identical(after.amendment_ids, before.amendment_ids)
-  require after.permission.version == before.permission.version,
-    identical(after.permission.earlier_versions, before.permission.earlier_versions)
-  require after.permission.unconfirmed_raise == before.permission.unconfirmed_raise,
-    after.permission.is_cut_settled == before.permission.is_cut_settled
-  claim after.follows_amendments()
+  require not is_about_limit(entry.event), after.signed_limit == before.signed_limit
+  require identical(after.amendment_ids, before.amendment_ids)
+  require after.permission.version == before.permission.version
+  require identical(after.permission.earlier_versions, before.permission.earlier_versions)
+  require after.permission.unconfirmed_raise == before.permission.unconfirmed_raise
+  require after.permission.is_cut_settled == before.permission.is_cut_settled
+  claim after.limit_keeps_up(before, entry)
 }
 
 proof fn pauses_follow(before: Mandate, after: Mandate, entry: Entry) {
-  require before.follows_pauses(), after.comes_after(before, entry)
+  require before.follows_pauses(), after.history == before.history + [entry]
+  require after.last_event == entry.at, entry.at >= (before.last_event else entry.at)
   require every at: Moment {
     after.permission.pause.covers(at)
       == if entry.event is :resume {
@@ -840,12 +841,6 @@ proof fn pauses_follow(before: Mandate, after: Mandate, entry: Entry) {
   }
 
   claim after.follows_pauses()
-}
-
-spec fn Mandate.comes_after(self, before: Mandate, entry: Entry) -> Bool {
-  @history == before.history + [entry]
-    and @last_event == entry.at
-    and entry.at >= (before.last_event else entry.at)
 }
 
 // The totals stay right if only one attempt has changed, and they've changed with it.
@@ -911,17 +906,27 @@ fn Mandate.check_order(self, at: Moment) fails Problem {
 }
 
 fn Mandate.amend(edit self, amendment: Amendment, at: Moment) fails Problem {
+  claim if succeeds {
+    @limit_keeps_up(old self, Entry { at, event: :amend(amendment) })
+  }
+
   if @amendment_ids.has(amendment.id) { fail :duplicate_id }
   @amendment_ids.add(amendment.id)
   @permission.amend(amendment, at)
 }
 
 fn Mandate.confirm_amendment(edit self, id: Str, at: Moment) fails Problem {
+  spec event = Event.confirm_amendment(Reference { id })
+  claim if succeeds { @limit_keeps_up(old self, Entry { at, event }) }
+
   if not @amendment_ids.has(id) { fail :unknown_id }
   @permission.confirm_amendment(id, at)
 }
 
 fn Mandate.withdraw_amendment(edit self, id: Str, at: Moment) fails Problem {
+  spec event = Event.withdraw_amendment(Reference { id })
+  claim if succeeds { @limit_keeps_up(old self, Entry { at, event }) }
+
   if not @amendment_ids.has(id) { fail :unknown_id }
   @permission.withdraw_amendment(id, at)
 }

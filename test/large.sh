@@ -1,6 +1,6 @@
 #!/bin/sh
 # Runs the built program on a very long history, a very busy cycle, a long chain of corrections,
-# and very many late retries and withdrawals.
+# and very many late retries, withdrawals, pauses and repeated events.
 set -eu
 
 echo '{"notice_period": "24h"}' > rules.json
@@ -121,4 +121,42 @@ code=0
 "$PROGRAM" decide rules.json withdrawn.json 6 --at 9999-12-29T00:00:00Z > out || code=$?
 [ "$code" = 1 ]
 grep -qF '"version": 384001,' out
+grep -qF over_limit out
+
+# Each month the customer agrees to a cut, pauses twice and resumes, and the merchant takes the next
+# month's bill early. The confirmation and an update of the account are each delivered twice.
+awk 'BEGIN {
+  printf "{\"starts\": \"2000-01-01\", \"period\": {\"months\": 1}, \"time_zone\": \"UTC\","
+  printf "\"limit\": 100000, \"history\": [{\"at\": \"1999-01-01T00:00:00Z\", \"type\": \"resume\"}"
+  for (m = 0; m < 95999; m++) {
+    at = sprintf("\"%d-%02d-%%02dT09:00:00Z\"", 2000 + int(m / 12), m % 12 + 1)
+    due = sprintf("\"%d-%02d-05T09:00:00Z\"", 2000 + int((m + 1) / 12), (m + 1) % 12 + 1)
+    unnamed = ",\n{\"at\": " at ", \"type\": "
+    event = ",\n{\"at\": " at ", \"id\": \"" m "\", \"type\": "
+    printf event "\"amend\", \"limit\": " (99999 - m) "}", 1
+    for (day = 1; day <= 2; day++) {
+      printf event "\"confirm_amendment\"}", day
+      printf event "\"withdraw_amendment\"}", day
+      printf event "\"account_updated\"}", day
+    }
+    printf unnamed "\"pause\"}", 3
+    printf unnamed "\"pause\", \"until\": " at "}", 3, 4
+    printf unnamed "\"resume\"}", 3
+    printf event "\"notice\", \"amount\": 3000, \"due\": " due "}", 5
+    printf event "\"attempt\", \"amount\": 3000, \"notice\": \"" m "\"}", 5
+  }
+  print "]}"
+}' > unagreed.json
+
+code=0
+"$PROGRAM" replay window.json unagreed.json > out || code=$?
+[ "$code" = 1 ]
+[ "$(grep -c '"amendment"' out)" = 95999 ]
+[ "$(grep -c '"withdraws"' out)" = 0 ]
+[ "$(grep -c paused out)" = 95999 ]
+
+# November 9999 has a limit of 4001, and two attempts of 3000: its own, and the one for December.
+code=0
+"$PROGRAM" decide window.json unagreed.json 1 --at 9999-11-06T00:00:00Z --notice 95997 > out || code=$?
+[ "$code" = 1 ]
 grep -qF over_limit out

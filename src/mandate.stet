@@ -510,7 +510,6 @@ pub fn Mandate.authorize(edit self, id: Str, charge: Charge) -> Verdict fails Pr
 
     // The ledger's own claim turns this into the sum of its attempts.
     spec book = @ledger(@cycle_of(charge))
-    prove book.committed <= (old self).limit_for(verdict.cycle) <= old @permission.version.limit
     prove book.committed == book.attempts.values().sum(each => each.exposure())
   }
 

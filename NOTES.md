@@ -33,6 +33,7 @@ With `retry_window`, a charge's cycle in rule 1 is the one in which its notice i
 - Withdrawing a cut that the customer hasn't confirmed replaces any raise that's waiting, at once. A later amendment replaces the wait to go back, as it would any raise, and the cut still counts as withdrawn. So withdrawing it again neither drops that wait nor starts it again.
 - Withdrawing an amendment that left the limit as it was makes a version at once, even if it was confirmed.
 - Confirming a raise doesn't confirm a large charge, nor the other way around. `confirm_above` applies to each charge, and not to the cycle's total.
+- A `resume` has no id, so a copy that's dated after a newer pause ends that pause.
 - A pause that ends no later than it starts is an error. Pauses don't move cycles or cancel notices.
 - A new notice adds a bill, unless it `replaces` another. A withdrawn notice may still be replaced. A replaced one counts as withdrawn, and an attempt that names it still holds its bill.
 - A charge that names no notice takes the unused notice of its cycle that has the fewest faults, then the nearest amount, then the earliest due time, then the first id. An attempt that broke the rules uses up that notice too. If there's none, it holds no bill.

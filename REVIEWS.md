@@ -1,5 +1,7 @@
 # Reviews
 
+Gaps 1, 5, 9, 11 and 15 below have since been closed. The others stand.
+
 ## 2027-01-09, at d6f5496
 
 **No bug found.**

@@ -172,6 +172,7 @@ pub spec fn Mandate.follows_history(self) -> Bool {
     and (if @rules.retry_window is not none { @follows_failures() and @follows_account() })
 }
 
+// The pauses of the latest instant have to be right too, since a `resume` would leave just those.
 spec fn Mandate.follows_pauses(self) -> Bool {
   opaque
   (every at: Moment {

@@ -1,0 +1,439 @@
+// Adds one event to a mandate.
+part of mandate
+
+// Adds the next event. An attempt is recorded even if it broke the rules, since it may have taken
+// money. If the entry is rejected, the mandate decides no more charges, and has to be replayed.
+pub fn Mandate.record(edit self, entry: Entry) fails Problem {
+  claim succeeds == (old self).accepts(entry)
+  claim @has_missed_event == (fails or old @has_missed_event)
+  claim if fails {
+    identical(self, Mandate { ..old self, has_missed_event: true })
+  }
+
+  claim if succeeds { @history == old @history + [entry] }
+  claim if succeeds and entry.event is :revoke { @permission.is_revoked }
+
+  // The limit only rises when the customer confirms the raise that's waiting, and just to its
+  // limit.
+  claim if @permission.version.limit > old @permission.version.limit {
+    entry.event is :confirm_amendment(confirmed)
+      and old @permission.unconfirmed_raise is some(raise)
+      and raise.id == confirmed.id
+      and raise.limit == @permission.version.limit
+  }
+
+  // A confirmation that has been given before is consent to nothing, whatever came between.
+  claim if entry.event is :confirm_amendment(it) and (old self).follows_history() {
+    if meaning.has_confirmation(old @history, it.id) { identical(@permission, old @permission) }
+  }
+
+  // A withdrawal touches only the permission, and not even that if it has been sent before.
+  claim if succeeds and entry.event is :withdraw_amendment(it) {
+    identical(self, Mandate {
+      ..old self,
+      permission: @permission,
+      last_event: entry.at,
+      history: @history,
+    })
+      and if (old self).follows_history() and meaning.has_withdrawal(old @history, it.id) {
+        identical(@permission, old @permission)
+      }
+  }
+
+  // An attempt is flagged just if it would have been refused, and nothing changes that later.
+  claim if succeeds and entry.event is :attempt(attempt) {
+    charge = Charge { amount: attempt.amount, at: entry.at, notice: attempt.notice }
+    @verdicts.get(attempt.id) is some(verdict)
+      and verdict == (old self).assess(charge)
+      and verdict.is_approved() == (old self).allows(charge)
+      and (charge.notice is none or verdict.notice == charge.notice)
+      and @ledger(verdict.cycle).attempts.get(attempt.id)
+        == Attempt { charge, notice: verdict.notice }
+  }
+
+  // An attempt only takes a bill that's already charged if it names it, and then it's flagged.
+  claim if succeeds and entry.event is :attempt(attempt) {
+    if @verdicts.get(attempt.id)?.notice is some(id) and (old self).is_charged(id) {
+      attempt.notice == id and @is_flagged(attempt.id)
+    }
+  }
+
+  claim every id, verdict in old @verdicts { @verdicts.get(id) == verdict }
+
+  // A correction joins the bill of the notice that it replaces, and no notice ever leaves its bill.
+  claim if succeeds and entry.event is :notice(sent) and sent.replaces is some(earlier) {
+    @bills.bill_of(sent.id) == @bills.bill_of(earlier)
+  }
+
+  claim every id, _ in old @notice_cycles { @bills.bill_of(id) == (old @bills).bill_of(id) }
+
+  // A notice stays in the cycle in which it was due, even once it's withdrawn.
+  claim every id, cycle in old @notice_cycles { @notice_cycles.get(id) == cycle }
+
+  // An attempt is counted in its cycle at once, and only a failure takes anything off a cycle.
+  claim if succeeds and entry.event is :attempt(attempt) {
+    cycle = @cycle_of(Charge { amount: attempt.amount, at: entry.at, notice: attempt.notice })
+    @ledger(cycle).committed == (old self).ledger(cycle).committed + attempt.amount
+  }
+
+  claim every cycle: Cycle {
+    entry.event is :failed(_) or @ledger(cycle).committed >= (old self).ledger(cycle).committed
+  }
+
+  // An attempt keeps its amount and its notice until that very attempt is reported to have failed.
+  claim every cycle: Cycle {
+    every id, before in (old self).ledger(cycle).attempts {
+      (entry.event is :failed(decline) and decline.id == id)
+        or (@ledger(cycle).attempts.get(id) is some(after)
+          and after.exposure() == before.exposure()
+          and after.held_notice() == before.held_notice())
+    }
+  }
+
+  prove every id: Text {
+    if @is_charged(id) { @bills.is_used(id) }
+  }
+
+  @apply(entry) catch problem {
+    @has_missed_event = true
+    fail problem
+  }
+}
+
+// True if this could be the next entry, whether or not it's lawful.
+pub spec fn Mandate.accepts(self, entry: Entry) -> Bool {
+  entry.at >= (@last_event else entry.at) and match entry.event {
+    :amend(it) => not @amendment_ids.has(it.id)
+    :confirm_amendment(it) | :withdraw_amendment(it) => @amendment_ids.has(it.id)
+    :pause(it) => if it.until is some(end) { end > entry.at } else { true }
+    :resume | :revoke | :account_updated(_) => true
+    :notice(it) => {
+      not @notice_cycles.has(it.id)
+        and @has_sent(it.replaces)
+        and not (it.replaces is some(earlier) and @bills.replaced.has(earlier))
+    }
+    :confirm_notice(it) | :withdraw_notice(it) => @notice_cycles.has(it.id)
+    :attempt(it) => {
+      cycle = @cycle_of(Charge { amount: it.amount, at: entry.at, notice: it.notice })
+      total = @ledger(cycle).committed + it.amount
+      not @verdicts.has(it.id) and @is_well_named(it.notice) and total <= Int.max_value()
+    }
+    :succeeded(it) => @attempt(it.id) is some(made) and made.outcome is not :failed(_)
+    :failed(it) => {
+      @attempt(it.id) is some(made)
+        and (made.outcome is :unknown or (made.outcome is :failed(known) and known.code == it.code))
+    }
+  }
+}
+
+// Changes nothing if it fails.
+fn Mandate.apply(edit self, entry: Entry) fails Problem {
+  claim if succeeds and (old self).follows_history() { @follows_history() }
+
+  // `record` claims this too, and it's quicker to prove here.
+  claim every cycle: Cycle {
+    every id, before in (old self).ledger(cycle).attempts {
+      (entry.event is :failed(decline) and decline.id == id)
+        or (@ledger(cycle).attempts.get(id) is some(after)
+          and after.exposure() == before.exposure()
+          and after.held_notice() == before.held_notice())
+    }
+  }
+
+  at = entry.at
+  @check_order(at)
+  match entry.event {
+    :amend(amendment) => @amend(amendment, at)
+    :confirm_amendment(amendment) => @confirm_amendment(amendment.id, at)
+    :withdraw_amendment(amendment) => @withdraw_amendment(amendment.id, at)
+    :pause(pause) => @pause(pause.until, at)
+    :resume => @permission.resume(at)
+    :revoke => @permission.revoke()
+    :notice(announcement) => @announce(announcement, at)
+    :confirm_notice(notice) => @confirm_notice(notice.id)
+    :withdraw_notice(notice) => @withdraw_notice(notice.id)
+    :attempt(attempt) => {
+      @add_attempt(attempt.id, Charge { amount: attempt.amount, at, notice: attempt.notice })
+    }
+    :succeeded(attempt) => @succeed(attempt.id)
+    :failed(decline) => @decline(decline, at)
+    :account_updated(update) => @update_account(update.id)
+  }
+
+  @last_event = at
+  @history = proof_only(@history + [entry])
+
+  // These parts of `follows_history` are quicker to prove one at a time.
+  spec followed = (old self).follows_history()
+  prove every id: Text {
+    if followed { @update_ids.has(id) == meaning.has_update(@history, id) }
+  }
+
+  prove every id: Text {
+    if followed { @bills.replaced.has(id) == meaning.is_replaced(@history, id) }
+  }
+
+  prove every id: Text {
+    if followed { @bills.bill_of(id) == meaning.bill(@history, id) }
+  }
+
+  prove every id: Text {
+    if followed { @notice(id) == meaning.notice(@history, id) }
+  }
+
+  prove if followed and entry.event is :attempt(it) {
+    @attempt(it.id) == meaning.attempt(@history, it.id, @verdicts.get(it.id)?.notice)
+  }
+
+  prove every id: Text {
+    if followed and entry.event is :attempt(it) and it.id != id {
+      @attempt(id) == (old self).attempt(id) and @verdicts.get(id) == (old @verdicts).get(id)
+    }
+  }
+
+  prove every id: Text {
+    if followed {
+      @attempt(id) == meaning.attempt(@history, id, @verdicts.get(id)?.notice)
+    }
+  }
+
+  prove if followed { @follows_pauses() } by { pauses_follow(old self, self, entry) }
+  prove if not is_about_limit(entry.event) { @limit_keeps_up(old self, entry) } by {
+    other_events_leave_the_limit(old self, self, entry)
+  }
+
+  prove if followed { @follows_amendments(@history) }
+
+  spec has_window = followed and @rules.retry_window is not none
+  prove every id: Text {
+    if has_window {
+      @account.attempts.has(id) == meaning.is_on_account(@history, id)
+    }
+  }
+
+  prove if has_window {
+    @account.has_final_decline == meaning.has_final_decline(@rules, @history)
+  }
+
+  prove every id: Text {
+    if has_window { @awaited_notice(id) == meaning.awaited_notice(@history, id) }
+  }
+
+  prove every bill: Text {
+    if has_window { @bills.failures_by(bill) == meaning.failures(@history, bill) }
+  }
+
+  spec changed = match entry.event {
+    :attempt(it) => it.id
+    :succeeded(it) => it.id
+    :failed(it) => it.id
+    else => ""
+  }
+
+  prove if followed { @follows_strays() } by { strays_add_up(old self, self, changed) }
+}
+
+fn Mandate.check_order(self, at: Moment) fails Problem {
+  if @last_event is some(last) and at < last { fail :out_of_order }
+}
+
+fn Mandate.amend(edit self, amendment: Amendment, at: Moment) fails Problem {
+  claim if succeeds {
+    @limit_keeps_up(old self, Entry { at, event: :amend(amendment) })
+  }
+
+  if @amendment_ids.has(amendment.id) { fail :duplicate_id }
+  @amendment_ids.add(amendment.id)
+  @permission.amend(amendment, at)
+}
+
+fn Mandate.confirm_amendment(edit self, id: Str, at: Moment) fails Problem {
+  spec event = Event.confirm_amendment(Reference { id })
+  claim if succeeds { @limit_keeps_up(old self, Entry { at, event }) }
+
+  if not @amendment_ids.has(id) { fail :unknown_id }
+  @permission.confirm_amendment(id, at)
+}
+
+fn Mandate.withdraw_amendment(edit self, id: Str, at: Moment) fails Problem {
+  spec event = Event.withdraw_amendment(Reference { id })
+  claim if succeeds { @limit_keeps_up(old self, Entry { at, event }) }
+
+  if not @amendment_ids.has(id) { fail :unknown_id }
+  @permission.withdraw_amendment(id, at)
+}
+
+fn Mandate.pause(edit self, until: Moment?, at: Moment) fails Problem {
+  end = until else return @permission.add_pause(:until_resumed, at)
+
+  // Otherwise a mistyped date would leave the customer with no pause, and nobody would know.
+  if end <= at { fail :empty_pause }
+  @permission.add_pause(:until(end), at)
+}
+
+// Without an id, a copy can't be told from new details.
+fn Mandate.update_account(edit self, id: Text?) {
+  if id is some(known) {
+    if @update_ids.has(known) { return }
+    @update_ids.add(known)
+  }
+
+  @account = Account()
+}
+
+// A notice belongs to the cycle in which it's due, which may be later than the one it's sent in.
+fn Mandate.announce(edit self, announcement: Announcement, sent: Moment) fails Problem {
+  claim if succeeds {
+    @notice(announcement.id) == Notice { amount: announcement.amount, sent, due: announcement.due }
+  }
+
+  claim if succeeds and announcement.replaces is some(earlier) { @notice(earlier) is none }
+  claim every other: Text {
+    @attempt(other) == (old self).attempt(other)
+      and (other == announcement.id
+        or other == announcement.replaces
+        or @notice(other) == (old self).notice(other))
+  }
+
+  Announcement { id, amount, due, replaces } = announcement
+  if @notice_cycles.has(id) { fail :duplicate_id }
+  if replaces is some(earlier) {
+    if @bills.replaced.has(earlier) { fail :already_replaced }
+    @withdraw_notice(earlier)
+    @bills.correct(earlier, id)
+  }
+
+  cycle = @schedule.cycle_at(due)
+  @notice_cycles[id] = cycle
+  @ledgers.get_or_insert(cycle, Ledger()).add_notice(id, Notice { amount, sent, due })
+}
+
+fn Mandate.confirm_notice(edit self, id: Str) fails Problem {
+  claim @notice(id) == (old self).notice(id).map(sent => Notice { ..sent, is_confirmed: true })
+  claim @keeps_all_but_notice(old self, id)
+
+  @ledgers[@cycle_of_notice(id)].confirm_notice(id)
+}
+
+fn Mandate.withdraw_notice(edit self, id: Str) fails Problem {
+  claim @notice(id) is none
+  claim @keeps_all_but_notice(old self, id)
+
+  @ledgers[@cycle_of_notice(id)].withdraw_notice(id)
+}
+
+fn Mandate.cycle_of_notice(self, id: Str) -> Cycle fails Problem {
+  @notice_cycles.get(id) else fail :unknown_id
+}
+
+fn Mandate.add_attempt(edit self, id: Str, charge: Charge) fails Problem {
+  claim if succeeds {
+    not (old @verdicts).has(id) and @attempt(id) == Attempt { charge, notice: @verdicts[id].notice }
+  }
+
+  claim if succeeds and @verdicts[id].notice is some(notice) and (old @bills).is_used(notice) {
+    charge.notice == notice and @is_flagged(id)
+  }
+
+  claim every cycle: Cycle {
+    added = if succeeds and cycle == @cycle_of(charge) { charge.amount } else { 0 }
+    @ledger(cycle).committed == (old self).ledger(cycle).committed + added
+  }
+
+  claim @keeps_all_but_attempt(old self, id)
+  claim @counts_stray(old self, id)
+  claim every other: Text {
+    other == id or @verdicts.get(other) == (old @verdicts).get(other)
+  }
+
+  claim if succeeds { @verdicts.keys() == (old @verdicts).keys() + [id] }
+  claim if succeeds and charge.notice is not none { @verdicts[id].notice == charge.notice }
+
+  if @verdicts.has(id) { fail :duplicate_id }
+  @check_named(charge.notice)
+  verdict = @assess(charge)
+  if charge.amount > Int.max_value() - @ledger(verdict.cycle).committed { fail :total_too_large }
+  if @stray_cycle(charge, verdict) is some(cycle) {
+    @strays[cycle] = @stray_total(cycle) + charge.amount
+  }
+
+  @ledgers.get_or_insert(verdict.cycle, Ledger()).add_attempt(id, charge, verdict.notice)
+  if verdict.notice is some(notice) { @bills.hold(notice, id) }
+  if @rules.retry_window is not none { @account.add_attempt(id) }
+  @verdicts[id] = verdict
+}
+
+// Returns the cycle in which the attempt was made, if it's a stray.
+fn Mandate.stray_cycle(self, charge: Charge, verdict: Verdict) -> Cycle? {
+  if verdict.is_approved() or @rules.retry_window is none { return none }
+  made_in = @schedule.cycle_at(charge.at)
+  if made_in == verdict.cycle { none } else { made_in }
+}
+
+// A result goes to its attempt's cycle, however late it comes.
+fn Mandate.cycle_of_attempt(self, id: Str) -> Cycle fails Problem {
+  verdict = @verdicts.get(id) else fail :unknown_id
+  verdict.cycle
+}
+
+fn Mandate.succeed(edit self, id: Str) fails Problem {
+  claim if succeeds {
+    @attempt(id) == meaning.settled((old self).attempt(id), :succeeded)
+  }
+
+  claim @keeps_all_but_attempt(old self, id)
+  claim @counts_stray(old self, id)
+
+  edit ledger = @ledgers[@cycle_of_attempt(id)]
+  match ledger.attempts[id].outcome {
+    :unknown => ledger.succeed(id)
+    :succeeded => {}  // Banks may send a result more than once.
+    :failed(_) => fail :conflicting_result
+  }
+}
+
+fn Mandate.decline(edit self, decline: Decline, at: Moment) fails Problem {
+  spec outcome = Outcome.failed(Failure { at, code: decline.code })
+
+  claim if succeeds {
+    @attempt(decline.id) == meaning.settled((old self).attempt(decline.id), outcome)
+  }
+
+  claim @keeps_all_but_attempt(old self, decline.id)
+  claim @counts_stray(old self, decline.id)
+
+  // Only an attempt's first result adds to its bill's failures.
+  claim every bill: Text {
+    if succeeds and @rules.retry_window is not none {
+      before = (old @bills).failures_by(bill)
+      is_added =
+        (old self).awaited_notice(decline.id) is some(id) and (old @bills).bill_of(id) == bill
+      @bills.failures_by(bill)
+        == if is_added { before + [Failure { at, code: decline.code }] } else { before }
+    }
+  }
+
+  edit ledger = @ledgers[@cycle_of_attempt(decline.id)]
+  match ledger.attempts[decline.id].outcome {
+    :unknown => {
+      failure = Failure { at, code: decline.code }
+      ledger.decline(decline.id, failure)
+      if ledger.attempts[decline.id].notice is some(notice) {
+        @bills.release(notice, decline.id)
+        if @rules.retry_window is not none {
+          @bills.add_failure(notice, failure)
+          if @verdicts[decline.id].is_approved() { ledger.extend_notice(notice) }
+        }
+      }
+
+      charge = ledger.attempts[decline.id].charge
+      if @stray_cycle(charge, @verdicts[decline.id]) is some(cycle) {
+        @strays[cycle] -= charge.amount
+      }
+    }
+    :failed(known) if known.code == decline.code => {}
+    :failed(_) | :succeeded => fail :conflicting_result
+  }
+
+  if @rules.is_final(decline.code) { @account.decline_finally(decline.id) }
+}

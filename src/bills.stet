@@ -41,11 +41,11 @@ pub fn Bills.release(edit self, notice: Str, attempt: Str) {
 
 pub fn Bills.add_failure(edit self, notice: Str, failure: Failure) {
   claim every bill: Text {
-    @failures_by(bill)
+    @failures_of_bill(bill)
       == if bill == @bill_of(notice) {
-        (old self).failures_by(bill) + [failure]
+        (old self).failures_of_bill(bill) + [failure]
       } else {
-        (old self).failures_by(bill)
+        (old self).failures_of_bill(bill)
       }
   }
 
@@ -54,14 +54,16 @@ pub fn Bills.add_failure(edit self, notice: Str, failure: Failure) {
 }
 
 // Returns the failures of this notice's bill, through all of its corrections.
-pub fn Bills.failures_of(self, notice: Str) -> [Failure] { @failures.get(@bill_of(notice)) else [] }
+pub fn Bills.failures_for_notice(self, notice: Str) -> [Failure] {
+  @failures.get(@bill_of(notice)) else []
+}
 
 // True if an attempt holds any notice of this notice's bill.
 pub fn Bills.is_used(self, notice: Str) -> Bool {
   @holders.get(@bill_of(notice)) is some(attempts) and not attempts.is_empty()
 }
 
-pub spec fn Bills.failures_by(self, bill: Str) -> [Failure] { @failures.get(bill) else [] }
+pub spec fn Bills.failures_of_bill(self, bill: Str) -> [Failure] { @failures.get(bill) else [] }
 
 pub spec fn Bills.is_held_by(self, bill: Str, attempt: Str) -> Bool {
   @holders.get(bill) is some(attempts) and attempts.has(attempt)

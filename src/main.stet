@@ -24,7 +24,9 @@ Command is cli.Cli
 DecideOptions is cli.Cli { at as "--at TIME", notice as "--notice ID" }
 
 type BadInput { message: Text }
-type Answer { json: Text, is_lawful: Bool }
+
+// It's all clear if the charge is approved, or if every attempt in the replay was lawful.
+type Answer { json: Text, is_all_clear: Bool }
 
 fn load(rules_file: cli.File, mandate_file: cli.File) -> Mandate fails BadInput {
   rules = input.read_rules(read(rules_file)) catch json.Error(e) {
@@ -51,13 +53,13 @@ fn answer(command: Command) -> Answer fails BadInput {
         asked.amount == amount
           and asked.at == (options.at else asked.at)
           and asked.notice == options.notice
-          and result.is_lawful == loaded.allows(asked)
+          and result.is_all_clear == loaded.allows(asked)
       }
     }
   }
 
   claim if succeeds and command is :replay(_, _) {
-    any load returned loaded { result.is_lawful == report.is_all_lawful(loaded) }
+    any load returned loaded { result.is_all_clear == report.is_all_lawful(loaded) }
   }
 
   match command {
@@ -69,11 +71,11 @@ fn answer(command: Command) -> Answer fails BadInput {
         fail BadInput { message: "can't decide a charge at {at}: {problem.message}" }
       }
 
-      Answer { json: json.encode(decision), is_lawful: decision.approved }
+      Answer { json: json.encode(decision), is_all_clear: decision.approved }
     }
     :replay(rules_file, mandate_file) => {
       statement = report.statement(load(rules_file, mandate_file))
-      Answer { json: json.encode(statement), is_lawful: statement.is_lawful() }
+      Answer { json: json.encode(statement), is_all_clear: statement.is_lawful() }
     }
   }
 }
@@ -84,7 +86,7 @@ fn main() -> u8 {
   claim every answer returned found {
     result
       == if io.write_stdout returned _ {
-        if found.is_lawful { 0 } else { 1 }
+        if found.is_all_clear { 0 } else { 1 }
       } else {
         3
       }
@@ -101,5 +103,5 @@ fn main() -> u8 {
     return io.report(3, "mandate: the answer was lost: {e}")
   }
 
-  if found.is_lawful { 0 } else { 1 }
+  if found.is_all_clear { 0 } else { 1 }
 }

@@ -40,7 +40,6 @@ pub type Mandate {
   // How each attempt stood when it was made, in the order that they were made.
   pub readonly verdicts: Map<Text, Verdict> = Map(),
   amendment_ids: Set<Text> = Set(),
-  update_ids: Set<Text> = Set(),
   notice_cycles: Map<Text, Cycle> = Map(),
   pub readonly last_event: Moment? = none,
   // True once `record` has rejected an entry, which may have been a revocation or a payment.

@@ -43,7 +43,8 @@ pub spec fn Mandate.allows(self, charge: Charge) -> Bool {
 
 pub spec fn Mandate.may_try(self, cycle: Cycle, charge: Charge) -> Bool {
   if @rules.retry_window is not none and charge.notice is some(id) {
-    not @account.has_final_decline and retries.may_try(@rules, @bills.failures_of(id), charge.at)
+    not @account.has_final_decline
+      and retries.may_try(@rules, @bills.failures_for_notice(id), charge.at)
   } else {
     retries.may_try(@rules, @ledger(cycle).failures(), charge.at)
   }
@@ -142,7 +143,7 @@ fn Mandate.version_for(self, cycle: Cycle) -> read Version {
 fn Mandate.retry_refusal(self, cycle: Cycle, charge: Charge) -> Refusal? {
   if @rules.retry_window is not none and charge.notice is some(id) {
     if @account.has_final_decline { return :final_decline }
-    retries.refusal(@rules, @bills.failures_of(id), charge.at)
+    retries.refusal(@rules, @bills.failures_for_notice(id), charge.at)
   } else {
     retries.refusal(@rules, @ledger(cycle).failures(), charge.at)
   }
@@ -150,7 +151,7 @@ fn Mandate.retry_refusal(self, cycle: Cycle, charge: Charge) -> Refusal? {
 
 fn Mandate.wait_ends(self, cycle: Cycle, charge: Charge) -> Moment? {
   if @rules.retry_window is not none and charge.notice is some(id) {
-    retries.wait_ends(@rules, @bills.failures_of(id))
+    retries.wait_ends(@rules, @bills.failures_for_notice(id))
   } else {
     retries.wait_ends(@rules, @ledger(cycle).failures())
   }

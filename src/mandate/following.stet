@@ -10,7 +10,9 @@ pub spec fn Mandate.follows_history(self) -> Bool {
     and (every id: Text {
       @amendment_ids.has(id) == meaning.has_amendment(@history, id)
     })
-    and (every id: Text { @update_ids.has(id) == meaning.has_update(@history, id) })
+    and (every id: Text {
+      @account.update_ids.has(id) == meaning.has_update(@history, id)
+    })
     and (every id: Text { @notice_cycles.has(id) == meaning.has_notice(@history, id) })
     and (every id: Text { @verdicts.has(id) == meaning.has_attempt(@history, id) })
     and (every id: Text { @bills.replaced.has(id) == meaning.is_replaced(@history, id) })
@@ -98,7 +100,9 @@ spec fn Mandate.follows_strays(self) -> Bool {
 
 spec fn Mandate.follows_failures(self) -> Bool {
   (every id: Text { @awaited_notice(id) == meaning.awaited_notice(@history, id) })
-    and every bill: Text { @bills.failures_by(bill) == meaning.failures(@history, bill) }
+    and every bill: Text {
+      @bills.failures_of_bill(bill) == meaning.failures(@history, bill)
+    }
 }
 
 spec fn Mandate.follows_account(self) -> Bool {

@@ -157,7 +157,7 @@ fn Mandate.apply(edit self, entry: Entry) fails Problem {
     }
     :succeeded(attempt) => @succeed(attempt.id)
     :failed(decline) => @decline(decline, at)
-    :account_updated(update) => @update_account(update.id)
+    :account_updated(update) => @account.update(update.id)
   }
 
   @last_event = at
@@ -166,7 +166,9 @@ fn Mandate.apply(edit self, entry: Entry) fails Problem {
   // These parts of `follows_history` are quicker to prove one at a time.
   spec followed = (old self).follows_history()
   prove every id: Text {
-    if followed { @update_ids.has(id) == meaning.has_update(@history, id) }
+    if followed {
+      @account.update_ids.has(id) == meaning.has_update(@history, id)
+    }
   }
 
   prove every id: Text {
@@ -220,7 +222,9 @@ fn Mandate.apply(edit self, entry: Entry) fails Problem {
   }
 
   prove every bill: Text {
-    if has_window { @bills.failures_by(bill) == meaning.failures(@history, bill) }
+    if has_window {
+      @bills.failures_of_bill(bill) == meaning.failures(@history, bill)
+    }
   }
 
   spec changed = match entry.event {
@@ -269,16 +273,6 @@ fn Mandate.pause(edit self, until: Moment?, at: Moment) fails Problem {
   // Otherwise a mistyped date would leave the customer with no pause, and nobody would know.
   if end <= at { fail :empty_pause }
   @permission.add_pause(:until(end), at)
-}
-
-// Without an id, a copy can't be told from new details.
-fn Mandate.update_account(edit self, id: Text?) {
-  if id is some(known) {
-    if @update_ids.has(known) { return }
-    @update_ids.add(known)
-  }
-
-  @account = Account()
 }
 
 // A notice belongs to the cycle in which it's due, which may be later than the one it's sent in.
@@ -405,10 +399,10 @@ fn Mandate.decline(edit self, decline: Decline, at: Moment) fails Problem {
   // Only an attempt's first result adds to its bill's failures.
   claim every bill: Text {
     if succeeds and @rules.retry_window is not none {
-      before = (old @bills).failures_by(bill)
+      before = (old @bills).failures_of_bill(bill)
       is_added =
         (old self).awaited_notice(decline.id) is some(id) and (old @bills).bill_of(id) == bill
-      @bills.failures_by(bill)
+      @bills.failures_of_bill(bill)
         == if is_added { before + [Failure { at, code: decline.code }] } else { before }
     }
   }

@@ -12,6 +12,21 @@ pub data Version {
 }
 
 pub data Amendment { id: Text, limit: Amount }
+
+// A new limit that the merchant has asked for. Going back has the id of the amendment that's
+// withdrawn, and the limit from before it.
+pub type Change = amending(Amendment) | going_back(Amendment)
+
+// The state of the amendment that gave the current version. A raise only gets here once it's
+// confirmed, and until then it's `waiting`. An amendment that's in neither place is over, and
+// confirming or withdrawing it does nothing.
+pub type Standing =
+  | no_amendment             // this version was signed, or was made by going back
+  | in_force(Amount)         // it isn't a cut, so a withdrawal goes back to this limit at once
+  | unconfirmed_cut(Amount)  // a withdrawal asks the customer to go back to this limit
+  | confirmed_cut            // the customer agreed to it, so it can't be withdrawn
+  | withdrawn_cut            // it applies until going back is confirmed, or another version follows
+
 pub type Pause = not_paused | until(Moment) | until_resumed
 
 pub fn Pause.covers(self, at: Moment) -> Bool {
@@ -36,16 +51,28 @@ pub type Permission {
   pub readonly expires: Moment?,
   pub readonly version: Version,
   pub readonly earlier_versions: List<Version> = [],
-  pub readonly unconfirmed_raise: Amendment? = none,
-  // True if the current version is a cut that has been confirmed or withdrawn, so that withdrawing
-  // it does nothing more.
-  pub readonly is_cut_settled: Bool = false,
+  pub readonly standing: Standing = :no_amendment,
+  // A higher limit, which applies once the customer confirms it.
+  pub readonly waiting: Change? = none,
   pub readonly pause: Pause = :not_paused,
   // When the customer last paused, and the longest pause that they asked for at that instant.
   last_paused: (Moment, Pause)? = none,
   pub readonly is_revoked: Bool = false,
 }
-  claim if @unconfirmed_raise is some(raise) { raise.limit > @version.limit }
+  claim if @unconfirmed_raise() is some(raise) { raise.limit > @version.limit }
+  claim if @waiting is some(:going_back(back)) {
+    @version.amendment == back.id and @standing is :withdrawn_cut
+  }
+
+  // The way back leads to the limit of the version before.
+  claim (@standing is :no_amendment) == (@version.amendment is none)
+  claim match @standing {
+    :in_force(before) => @earlier_versions.last()?.limit == before and before <= @version.limit
+    :unconfirmed_cut(before) =>
+      @earlier_versions.last()?.limit == before and before > @version.limit
+    :no_amendment | :confirmed_cut | :withdrawn_cut => true
+  }
+
   claim every pub method except [confirm_amendment] { @version.limit <= old @version.limit }
   claim every method {
     if old @is_revoked { @is_revoked }
@@ -56,81 +83,93 @@ pub fn Permission.new(limit: Amount, starts: Moment, expires: Moment?) -> Permis
   Permission { starts, expires, version }
 }
 
+// Returns the higher limit that's waiting, with the id that would confirm it.
+pub fn Permission.unconfirmed_raise(self) -> Amendment? {
+  match try @waiting {
+    :amending(raise) | :going_back(raise) => raise
+  }
+}
+
 // Any amendment replaces a raise that's still waiting, so that a late confirmation of an old offer
 // can't undo a newer choice.
 pub fn Permission.amend(edit self, amendment: Amendment, at: Moment) {
   claim @version.limit == min(old @version.limit, amendment.limit)
-  claim @unconfirmed_raise == if amendment.limit > old @version.limit { amendment } else { none }
+  claim @unconfirmed_raise() == if amendment.limit > old @version.limit { amendment } else { none }
 
   if amendment.limit > @version.limit {
-    @unconfirmed_raise = amendment
+    @waiting = :amending(amendment)
   } else {
-    @adopt(amendment, at)
+    @adopt(:amending(amendment), at)
   }
 }
 
-// Applies the raise that's waiting, or settles the cut that's in force. Going back on that cut
+// Applies the change that's waiting, or agrees to the cut that's in force. Going back on that cut
 // would wait for a confirmation under the same id, which a copy of this one could pass for.
 pub fn Permission.confirm_amendment(edit self, id: Str, at: Moment) {
-  claim if old @unconfirmed_raise is some(raise) and raise.id == id {
-    @version.limit == raise.limit and @unconfirmed_raise is none
+  claim if (old self).unconfirmed_raise() is some(raise) and raise.id == id {
+    @version.limit == raise.limit and @unconfirmed_raise() is none
   } else {
-    identical(self, Permission { ..old self, is_cut_settled: @is_cut_settled })
+    identical(self, Permission { ..old self, standing: @standing })
   }
 
   claim if not (old self).can_confirm(id) { identical(self, old self) }
   claim not @can_confirm(id)
 
-  if @unconfirmed_raise is some(raise) and raise.id == id {
-    @adopt(raise, at)
-  } else if @version.amendment == id and @is_cut() {
-    @is_cut_settled = true
+  if @waiting is some(change) and @unconfirmed_raise()?.id == id {
+    @adopt(change, at)
+  } else if @version.amendment == id and @standing is :unconfirmed_cut(_) {
+    @standing = :confirmed_cut
   }
 }
 
 pub spec fn Permission.can_confirm(self, id: Text) -> Bool {
-  @unconfirmed_raise?.id == id or (@version.amendment == id and @is_cut() and not @is_cut_settled)
+  @unconfirmed_raise()?.id == id or (@version.amendment == id and @standing is :unconfirmed_cut(_))
 }
 
-// True if the current version lowered the limit.
-fn Permission.is_cut(self) -> Bool {
-  @earlier_versions.last() is some(before) and before.limit > @version.limit
-}
-
-// Drops the raise that's waiting, or goes back on the amendment that gave the current version.
-// Going back is an amendment under the same id, so after a cut it waits for confirmation.
+// Goes back on the amendment that gave the current version, or drops the raise that's waiting.
 pub fn Permission.withdraw_amendment(edit self, id: Str, at: Moment) {
   claim if not (old self).can_withdraw(id) { identical(self, old self) }
   claim not @can_withdraw(id)
 
   if @version.amendment == id {
-    if @is_cut_settled { return }
-    before = @earlier_versions.last() else panic("an amendment's version follows another")
-    @is_cut_settled = @is_cut()
-    @amend(Amendment { id, limit: before.limit }, at)
-  } else if @unconfirmed_raise is some(raise) and raise.id == id {
-    @unconfirmed_raise = none
+    match @standing {
+      :in_force(limit) => @adopt(:going_back(Amendment { id, limit }), at)
+      :unconfirmed_cut(limit) => {
+        @standing = :withdrawn_cut
+        @waiting = :going_back(Amendment { id, limit })
+      }
+      :no_amendment | :confirmed_cut | :withdrawn_cut => {}
+    }
+  } else if @waiting is some(:amending(raise)) and raise.id == id {
+    @waiting = none
   }
 }
 
 pub spec fn Permission.can_withdraw(self, id: Text) -> Bool {
-  if @version.amendment == id { not @is_cut_settled } else { @unconfirmed_raise?.id == id }
+  if @version.amendment == id {
+    @standing is :in_force(_) | :unconfirmed_cut(_)
+  } else {
+    @unconfirmed_raise()?.id == id
+  }
 }
 
-fn Permission.adopt(edit self, amendment: Amendment, at: Moment) {
-  // The mandate rejects a repeated id, so only a withdrawal has that of the current version.
-  is_withdrawal = @version.amendment == amendment.id
+// Makes the next version, and drops whatever was waiting.
+fn Permission.adopt(edit self, change: Change, since: Moment) {
+  before = @version.limit
   @earlier_versions.push(@version)
-  @version = Version {
-    number: @earlier_versions.size + 1,
-    limit: amendment.limit,
-    since: at,
-    amendment: if is_withdrawal { none } else { amendment.id },
-    withdraws: if is_withdrawal { amendment.id } else { none },
+  number = @earlier_versions.size + 1
+  match change {
+    :amending(Amendment { id, limit }) => {
+      @version = Version { number, limit, since, amendment: id }
+      @standing = if limit < before { :unconfirmed_cut(before) } else { :in_force(before) }
+    }
+    :going_back(Amendment { id, limit }) => {
+      @version = Version { number, limit, since, amendment: none, withdraws: id }
+      @standing = :no_amendment
+    }
   }
 
-  @unconfirmed_raise = none
-  @is_cut_settled = false
+  @waiting = none
 }
 
 // Returns the last version that took effect before this time, or else the one that was signed.

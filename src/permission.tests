@@ -48,6 +48,18 @@ fn back_to_100(since: Moment) -> Version {
   Version { number: 3, limit: 100, since, amendment: none, withdraws: "change" }
 }
 
+test "a cut is unconfirmed until it's confirmed or withdrawn, and going back ends it" {
+  var agreed = changed_to(60), withdrawn = changed_to(60)
+  expect agreed.standing == :unconfirmed_cut(100)
+
+  agreed.confirm_amendment("change", start + 2h)
+  withdrawn.withdraw_amendment("change", start + 2h)
+  expect agreed.standing == :confirmed_cut and withdrawn.standing == :withdrawn_cut
+
+  withdrawn.confirm_amendment("change", start + 3h)
+  expect withdrawn.standing == :no_amendment
+}
+
 test "withdrawing the raise that's waiting leaves no trace of it" {
   var permission = changed_to(60)
   permission.amend(Amendment { id: "up", limit: 200 }, start + 2h)
@@ -62,7 +74,7 @@ test "going back to a limit that's no higher applies at once, and drops a waitin
   permission.amend(Amendment { id: "up", limit: 300 }, start + 2h)
   permission.withdraw_amendment("change", start + 3h)
   expect permission.version == back_to_100(start + 3h)
-  expect permission.earlier_versions == versions and permission.unconfirmed_raise is none
+  expect permission.earlier_versions == versions and permission.unconfirmed_raise() is none
 }
 
 test "a withdrawn cut applies until the customer confirms going back" {
@@ -71,10 +83,10 @@ test "a withdrawn cut applies until the customer confirms going back" {
   permission.withdraw_amendment("change", start + 3h)
   permission.confirm_amendment("up", start + 4h)
   expect permission.version == changed_to(60).version
-  expect permission.unconfirmed_raise == Amendment { id: "change", limit: 100 }
+  expect permission.unconfirmed_raise() == Amendment { id: "change", limit: 100 }
 
   permission.confirm_amendment("change", start + 5h)
-  expect permission.version == back_to_100(start + 5h) and permission.unconfirmed_raise is none
+  expect permission.version == back_to_100(start + 5h) and permission.unconfirmed_raise() is none
 }
 
 test "withdrawing a confirmed cut changes nothing, even while a raise is waiting" {

@@ -109,7 +109,7 @@ pub fn statement(mandate: Mandate) -> Statement {
   Statement {
     revoked: permission.is_revoked,
     versions: permission.earlier_versions + [permission.version],
-    unconfirmed_raise: permission.unconfirmed_raise,
+    unconfirmed_raise: permission.unconfirmed_raise(),
     cycles: mandate.ledgers.keys().sorted().map(cycle => cycle_total(mandate, cycle)),
     attempts: mandate.verdicts.map((id, verdict) => attempt_line(mandate, id, verdict)),
   }

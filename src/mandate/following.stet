@@ -52,23 +52,23 @@ spec fn Mandate.follows_amendments(self, past: [Entry]) -> Bool {
 
 spec fn Mandate.follows_limit(self, past: [Entry]) -> Bool {
   limit = meaning.limit(@signed_limit, past)
-  Permission { version, earlier_versions, unconfirmed_raise, is_cut_settled, .. } = @permission
+  Permission { version, standing, waiting, .. } = @permission
   version.limit == limit.in_force
-    and unconfirmed_raise == limit.unconfirmed_raise
-    and limit.is_going_back == (unconfirmed_raise is some(raise) and version.amendment == raise.id)
-    and (if limit.is_going_back { is_cut_settled })
-    and if version.amendment is some(id) and not is_cut_settled {
-      earlier_versions.last() is some(before)
-        and limit.way_back == Amendment { id, limit: before.limit }
-    } else {
-      limit.way_back is none
-    }
+    and @permission.unconfirmed_raise() == limit.unconfirmed_raise
+    and limit.is_going_back == (waiting is some(:going_back(_)))
+    and (if waiting is some(:amending(raise)) { version.amendment != raise.id })
+    and if version.amendment is some(id)
+        and standing is :in_force(before) | :unconfirmed_cut(before) {
+          limit.way_back == Amendment { id, limit: before }
+        } else {
+          limit.way_back is none
+        }
 }
 
 // No id is used twice, so an amendment that has been withdrawn can never be withdrawn again.
 spec fn Mandate.follows_withdrawals(self, past: [Entry]) -> Bool {
   (if @permission.version.amendment is some(id) { @amendment_ids.has(id) })
-    and (if @permission.unconfirmed_raise is some(raise) { @amendment_ids.has(raise.id) })
+    and (if @permission.unconfirmed_raise() is some(raise) { @amendment_ids.has(raise.id) })
     and every id: Text {
       if meaning.has_withdrawal(past, id) {
         @amendment_ids.has(id) and not @permission.can_withdraw(id)

@@ -53,8 +53,8 @@ proof fn other_events_leave_the_limit(before: Mandate, after: Mandate, entry: En
   require identical(after.amendment_ids, before.amendment_ids)
   require after.permission.version == before.permission.version
   require identical(after.permission.earlier_versions, before.permission.earlier_versions)
-  require after.permission.unconfirmed_raise == before.permission.unconfirmed_raise
-  require after.permission.is_cut_settled == before.permission.is_cut_settled
+  require after.permission.waiting == before.permission.waiting
+  require after.permission.standing == before.permission.standing
   claim after.limit_keeps_up(before, entry)
 }
 

@@ -17,7 +17,7 @@ pub fn Mandate.record(edit self, entry: Entry) fails Problem {
   // limit.
   claim if @permission.version.limit > old @permission.version.limit {
     entry.event is :confirm_amendment(confirmed)
-      and old @permission.unconfirmed_raise is some(raise)
+      and (old @permission).unconfirmed_raise() is some(raise)
       and raise.id == confirmed.id
       and raise.limit == @permission.version.limit
   }

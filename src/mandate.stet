@@ -1,5 +1,6 @@
 // A mandate's state, and what's always true of it. Each of its jobs has a part of its own.
-part mandate/replaying, mandate/recording, mandate/deciding, mandate/following, mandate/lemmas
+part mandate/replaying, mandate/recording, mandate/deciding, mandate/counting
+part mandate/following, mandate/lemmas
 
 import time
 import ./account { Account }
@@ -11,7 +12,7 @@ import ./ledger { Attempt, Ledger, Outcome }
 import ./meaning
 import ./notice { Notice }
 import ./permission { Amendment, Permission, Version }
-import ./retries { Failure }
+import ./retries { Failure, Outlook }
 import ./schedule { Cycle, Schedule }
 
 // The mandate as it was signed. `expires` is the first day on which nothing may be charged.
@@ -31,11 +32,10 @@ pub type Mandate {
   pub readonly schedule: Schedule,
   pub readonly permission: Permission,
   pub readonly ledgers: Map<Cycle, Ledger> = Map(),
-  // What strays may have taken during each cycle. A stray is an unlawful attempt that belongs to
-  // another cycle than the one it was made in, and it uses up the limits of both.
-  strays: Map<Cycle, StrayTotal> = Map(),
   pub readonly bills: Bills = Bills(),
-  // This is only told of attempts if there's a retry window.
+  // What strays may have taken during each cycle. Only counting by bill has strays, or tells the
+  // account of attempts.
+  strays: Map<Cycle, StrayTotal> = Map(),
   pub readonly account: Account = Account(),
   // How each attempt stood when it was made, in the order that they were made.
   pub readonly verdicts: Map<Text, Verdict> = Map(),
@@ -82,6 +82,8 @@ pub type Mandate {
       }
     }
   }
+
+  claim if @rules.retry_window is none { @strays.is_empty() }
 
   // An id leads to the one cycle that has its notice or its attempt.
   claim every cycle, book in @ledgers {
@@ -187,8 +189,6 @@ fn Mandate.ledger(self, cycle: Cycle) -> read Ledger {
 
   @ledgers.get(cycle) else empty_ledger
 }
-
-fn Mandate.stray_total(self, cycle: Cycle) -> StrayTotal { @strays.get(cycle) else 0 }
 
 // Leaves out whether it's extended, since a history doesn't say which attempts were lawful.
 pub spec fn Mandate.notice(self, id: Text) -> Notice? {

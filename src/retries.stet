@@ -6,27 +6,44 @@ import ./company { Rules }
 // `at` is when the failure became known, which may be days after the attempt.
 pub data Failure { at: Moment, code: Text? }
 
-// Returns the reason, if any, that these failures rule out a charge at this time.
-pub fn refusal(rules: Rules, failures: [Failure], at: Moment) -> Refusal? {
-  claim (result is none) == may_try(rules, failures, at)
+// When the retry rules allow another attempt, if nothing else happens. A first attempt has neither
+// a wait nor a window.
+pub type Outlook = barred(Refusal) | open(wait_ends: Moment?, window_ends: Moment?)
 
-  // With a window, a final decline goes by the account, and here it's a failure like any other.
-  if rules.retry_window is none and failures.any(failure => rules.is_final(failure.code)) {
-    return :final_decline
+pub fn outlook(rules: Rules, failures: [Failure], has_final_decline: Bool) -> Outlook {
+  claim every at: Moment {
+    (result.refusal(at) is none) == (not has_final_decline and is_in_time(rules, failures, at))
   }
 
-  if failures.size > rules.retry_waits.size { return :retries_exhausted }
-  if rules.retry_window is some(window) and failures.any(failure => at >= failure.at + window) {
-    return :retry_window_closed
-  }
+  if has_final_decline { return :barred(:final_decline) }
+  if failures.size > rules.retry_waits.size { return :barred(:retries_exhausted) }
+  :open(wait_ends(rules, failures), window_ends(rules, failures))
+}
 
-  if wait_ends(rules, failures) is some(end) and at < end { return :retry_too_soon }
-  none
+// Returns the reason, if any, that the retry rules refuse a charge at this time.
+pub fn Outlook.refusal(self, at: Moment) -> Refusal? {
+  match self {
+    :barred(reason) => reason
+    :open(_, some(end)) if at >= end => :retry_window_closed
+    :open(some(end), _) if at < end => :retry_too_soon
+    :open(_, _) => none
+  }
+}
+
+pub fn any_is_final(rules: Rules, failures: [Failure]) -> Bool {
+  failures.any(failure => rules.is_final(failure.code))
+}
+
+// The window runs from the first failure.
+fn window_ends(rules: Rules, failures: [Failure]) -> Moment? {
+  window = try rules.retry_window
+  first = try failures.min_by(failure => failure.at)
+  first.at + window
 }
 
 // The first failure starts the first wait, the second starts the second, and each runs in full.
 // Returns none if nothing has failed, or if no retry is left to wait for.
-pub fn wait_ends(rules: Rules, failures: [Failure]) -> Moment? {
+fn wait_ends(rules: Rules, failures: [Failure]) -> Moment? {
   claim (result is none) == (failures.is_empty() or failures.size > rules.retry_waits.size)
   claim every at: Moment {
     if result is some(end) { (end <= at) == has_waited(rules, failures, at) }
@@ -77,12 +94,18 @@ spec fn has_waited(rules: Rules, failures: [Failure], at: Moment) -> Bool {
   }
 }
 
-pub spec fn may_try(rules: Rules, failures: [Failure], at: Moment) -> Bool {
+// True if each wait is over, and no failure, and so not the first, is as old as the window.
+pub spec fn is_in_time(rules: Rules, failures: [Failure], at: Moment) -> Bool {
   has_waited(rules, failures, at) and every failure in failures {
-    match rules.retry_window {
-      // No failure, and so not the first, is as old as the window.
-      some(window) => at < failure.at + window
-      none => every code in rules.final_declines { failure.code != code }
+    if rules.retry_window is some(window) { at < failure.at + window }
+  }
+}
+
+// With a window, a final decline goes by the account, and here it's a failure like any other.
+pub spec fn may_try(rules: Rules, failures: [Failure], at: Moment) -> Bool {
+  is_in_time(rules, failures, at) and every failure in failures {
+    if rules.retry_window is none {
+      every code in rules.final_declines { failure.code != code }
     }
   }
 }

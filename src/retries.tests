@@ -4,6 +4,10 @@ const rules = Rules { notice_period: 24h, retry_waits: [24h, 72h], final_decline
 
 fn failure(time: Str, code: Text? = none) -> Failure { Failure { at: on(time), code } }
 
+fn refusal(company_rules: Rules, failures: [Failure], at: Moment) -> Refusal? {
+  outlook(company_rules, failures, any_is_final(company_rules, failures)).refusal(at)
+}
+
 test "each failure has its own wait, in the order that they became known" {
   once = [failure("01-10 09:00", "no_funds")]
   expect refusal(rules, once, on("01-11 08:59")) == :retry_too_soon

@@ -83,13 +83,8 @@ fn Mandate.check_charge(self, charge: Charge) fails Problem {
   @check_named(charge.notice)
 }
 
-fn Mandate.check_named(self, notice: Text?) fails Problem {
-  if notice is none and @rules.retry_window is not none { fail :unnamed_notice }
-  if notice is some(id) and not @notice_cycles.has(id) { fail :unknown_id }
-}
-
 fn Mandate.assess(self, charge: Charge) -> Verdict {
-  require if charge.notice is some(id) { @notice_cycles.has(id) }
+  proved require @is_well_named(charge.notice)
   claim result.is_approved() == @allows(charge)
   claim result.cycle == @cycle_of(charge)
   claim if charge.notice is not none {
@@ -107,8 +102,7 @@ fn Mandate.assess(self, charge: Charge) -> Verdict {
 
   made_in = @schedule.cycle_at(charge.at)
   notice_cycle = if charge.notice is some(id) { @notice_cycles[id] } else { made_in }
-  cycle = if @rules.retry_window is none { made_in } else { notice_cycle }
-  version = @version_for(cycle)
+  tally = @tally(charge, made_in)
 
   // A notice of a later cycle isn't due yet.
   prove every _, notice in @ledger(notice_cycle).notices {
@@ -122,39 +116,10 @@ fn Mandate.assess(self, charge: Charge) -> Verdict {
   support =
     @ledger(notice_cycle).support(@rules, @bills, charge, is_cycle_over: notice_cycle < made_in)
   var refusals = @permission.refusals(charge.at)
-  taken = @stray_total(cycle) + @ledger(cycle).committed
-  if taken + charge.amount > version.limit { refusals.push(:over_limit) }
+  if tally.taken + charge.amount > tally.version.limit { refusals.push(:over_limit) }
   refusals.extend(support.refusals)
-  if @retry_refusal(cycle, charge) is some(refusal) { refusals.push(refusal) }
-  Verdict { cycle, version: version.number, notice: support.notice, refusals }
-}
-
-// Returns the version that gives the cycle its limit. Only with a retry window can a charge belong
-// to a cycle that's over. A raise since then gives it no room, and a cut still applies.
-fn Mandate.version_for(self, cycle: Cycle) -> read Version {
-  claim result.limit == @limit_for(cycle)
-
-  current = @permission.version
-  if @rules.retry_window is none { return current }
-  last = @permission.version_before(@schedule.end_of(cycle) else return current)
-  if last.limit < current.limit { last } else { current }
-}
-
-fn Mandate.retry_refusal(self, cycle: Cycle, charge: Charge) -> Refusal? {
-  if @rules.retry_window is not none and charge.notice is some(id) {
-    if @account.has_final_decline { return :final_decline }
-    retries.refusal(@rules, @bills.failures_for_notice(id), charge.at)
-  } else {
-    retries.refusal(@rules, @ledger(cycle).failures(), charge.at)
-  }
-}
-
-fn Mandate.wait_ends(self, cycle: Cycle, charge: Charge) -> Moment? {
-  if @rules.retry_window is not none and charge.notice is some(id) {
-    retries.wait_ends(@rules, @bills.failures_for_notice(id))
-  } else {
-    retries.wait_ends(@rules, @ledger(cycle).failures())
-  }
+  if tally.retries.refusal(charge.at) is some(refusal) { refusals.push(refusal) }
+  Verdict { cycle: tally.cycle, version: tally.version.number, notice: support.notice, refusals }
 }
 
 // Decides, and records the charge as an attempt if it's approved, so that the next one counts it.
@@ -212,6 +177,8 @@ pub fn Mandate.earliest_retry(self, charge: Charge) -> Moment? fails Problem {
   @check_charge(charge)
 
   from = charge.made_at(max(charge.at, @permission.ready_at()))
+  if charge.notice is some(id) { return @earliest_in(@notice_cycles[id], from) }
+
   var first: Moment? = none
   for cycle, _ in @ledgers {
     invariant every at: Moment {
@@ -230,7 +197,7 @@ pub fn Mandate.earliest_retry(self, charge: Charge) -> Moment? fails Problem {
 
 fn Mandate.earliest_in(self, cycle: Cycle, charge: Charge) -> Moment? {
   require charge.at >= @permission.ready_at()
-  require if charge.notice is some(id) { @notice_cycles.has(id) }
+  proved require @is_well_named(charge.notice)
   claim if result is some(at) { at >= charge.at and @allows(charge.made_at(at)) }
   claim every at: Moment {
     if at >= charge.at and @cycle_of(charge.made_at(at)) == cycle and @allows(charge.made_at(at)) {
@@ -238,7 +205,8 @@ fn Mandate.earliest_in(self, cycle: Cycle, charge: Charge) -> Moment? {
     }
   }
 
-  from = max(charge.at, @wait_ends(cycle, charge) else charge.at)
+  :open(wait_ends, _) = @tally(charge, cycle).retries else return none
+  from = max(charge.at, wait_ends else charge.at)
   first = try @ledger(cycle).first_notice_time(@rules, @bills, charge.made_at(from))
 
   // By then the cycle may be over. If so, it's over at every later time too.

@@ -347,21 +347,11 @@ fn Mandate.add_attempt(edit self, id: Str, charge: Charge) fails Problem {
   @check_named(charge.notice)
   verdict = @assess(charge)
   if charge.amount > Int.max_value() - @ledger(verdict.cycle).committed { fail :total_too_large }
-  if @stray_cycle(charge, verdict) is some(cycle) {
-    @strays[cycle] = @stray_total(cycle) + charge.amount
-  }
 
+  @count_attempt(id, charge, verdict)
   @ledgers.get_or_insert(verdict.cycle, Ledger()).add_attempt(id, charge, verdict.notice)
   if verdict.notice is some(notice) { @bills.hold(notice, id) }
-  if @rules.retry_window is not none { @account.add_attempt(id) }
   @verdicts[id] = verdict
-}
-
-// Returns the cycle in which the attempt was made, if it's a stray.
-fn Mandate.stray_cycle(self, charge: Charge, verdict: Verdict) -> Cycle? {
-  if verdict.is_approved() or @rules.retry_window is none { return none }
-  made_in = @schedule.cycle_at(charge.at)
-  if made_in == verdict.cycle { none } else { made_in }
 }
 
 // A result goes to its attempt's cycle, however late it comes.
@@ -407,27 +397,17 @@ fn Mandate.decline(edit self, decline: Decline, at: Moment) fails Problem {
     }
   }
 
-  edit ledger = @ledgers[@cycle_of_attempt(decline.id)]
-  match ledger.attempts[decline.id].outcome {
-    :unknown => {
-      failure = Failure { at, code: decline.code }
-      ledger.decline(decline.id, failure)
-      if ledger.attempts[decline.id].notice is some(notice) {
-        @bills.release(notice, decline.id)
-        if @rules.retry_window is not none {
-          @bills.add_failure(notice, failure)
-          if @verdicts[decline.id].is_approved() { ledger.extend_notice(notice) }
-        }
-      }
-
-      charge = ledger.attempts[decline.id].charge
-      if @stray_cycle(charge, @verdicts[decline.id]) is some(cycle) {
-        @strays[cycle] -= charge.amount
-      }
-    }
+  match @ledgers[@cycle_of_attempt(decline.id)].attempts[decline.id].outcome {
+    :unknown => @count_failure(decline.id, Failure { at, code: decline.code })
     :failed(known) if known.code == decline.code => {}
     :failed(_) | :succeeded => fail :conflicting_result
   }
 
   if @rules.is_final(decline.code) { @account.decline_finally(decline.id) }
+}
+
+// Marks the attempt as failed, which frees its amount and its bill for a retry.
+fn free_attempt(edit ledger: Ledger, edit bills: Bills, id: Str, failure: Failure) {
+  ledger.decline(id, failure)
+  if ledger.attempts[id].notice is some(notice) { bills.release(notice, id) }
 }

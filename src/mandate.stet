@@ -1,13 +1,15 @@
 // A mandate's state, and what's always true of it. Each of its jobs has a part of its own.
 part mandate/replaying, mandate/recording, mandate/deciding, mandate/counting
-part mandate/following, mandate/lemmas
+part mandate/following, mandate/promises, mandate/lemmas
 
 import time
 import ./account { Account }
 import ./bills { Bills }
 import ./charge { Amount, Charge, Refusal }
 import ./company { Rules }
-import ./history { Announcement, Collection, Decline, Entry, Event, Problem, Reference }
+import ./history {
+  AccountUpdate, Announcement, Collection, Decline, Entry, Event, PauseRequest, Problem, Reference,
+}
 import ./ledger { Attempt, Ledger, Outcome }
 import ./meaning
 import ./notice { Notice }

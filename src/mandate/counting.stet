@@ -38,11 +38,18 @@ fn Mandate.tally(self, charge: Charge, made_in: Cycle) -> Tally {
 
 // Counting by cycle needs only the ledger, where `add_attempt` puts every attempt.
 fn Mandate.count_attempt(edit self, id: Str, charge: Charge, verdict: Verdict) {
+  claim every other: Text {
+    @account.attempts.has(other)
+      == ((old @account).attempts.has(other) or (@rules.retry_window is not none and other == id))
+  }
+
   if @counts_by_bill() { @count_attempt_by_bill(id, charge, verdict) }
 }
 
 // Counts the failure of an attempt that had no result.
 fn Mandate.count_failure(edit self, id: Str, failure: Failure) {
+  proved require @is_awaited(id)
+
   if @counts_by_bill() {
     @count_failure_by_bill(id, failure)
   } else {
@@ -64,6 +71,9 @@ fn Mandate.tally_by_cycle(self, cycle: Cycle) -> Tally {
 }
 
 fn Mandate.count_failure_by_cycle(edit self, id: Str, failure: Failure) {
+  proved require not @counts_by_bill(), @is_awaited(id)
+  claim @has_counted_failure(old self, id, failure)
+
   free_attempt(edit @ledgers[@verdicts[id].cycle], edit @bills, id, failure)
 }
 
@@ -89,6 +99,8 @@ fn Mandate.version_for(self, cycle: Cycle) -> read Version {
 }
 
 fn Mandate.count_attempt_by_bill(edit self, id: Str, charge: Charge, verdict: Verdict) {
+  proved require @counts_by_bill()
+
   @account.add_attempt(id)
   if stray_cycle(@schedule, charge, verdict) is some(cycle) {
     @strays[cycle] = @stray_total(cycle) + charge.amount
@@ -96,6 +108,9 @@ fn Mandate.count_attempt_by_bill(edit self, id: Str, charge: Charge, verdict: Ve
 }
 
 fn Mandate.count_failure_by_bill(edit self, id: Str, failure: Failure) {
+  proved require @counts_by_bill(), @is_awaited(id)
+  claim @has_counted_failure(old self, id, failure)
+
   verdict = @verdicts[id]
   edit ledger = @ledgers[verdict.cycle]
   free_attempt(edit ledger, edit @bills, id, failure)

@@ -3,26 +3,15 @@
 part of mandate
 
 pub spec fn Mandate.follows_history(self) -> Bool {
-  @permission.is_revoked == meaning.is_revoked(@history)
+  @last_event == @history.last()?.at
+    and @permission.is_revoked == meaning.is_revoked(@history)
     and @follows_pauses()
     and @follows_amendments(@history)
-    and @last_event == @history.last()?.at
-    and (every id: Text {
-      @amendment_ids.has(id) == meaning.has_amendment(@history, id)
-    })
-    and (every id: Text {
-      @account.update_ids.has(id) == meaning.has_update(@history, id)
-    })
-    and (every id: Text { @notice_cycles.has(id) == meaning.has_notice(@history, id) })
-    and (every id: Text { @verdicts.has(id) == meaning.has_attempt(@history, id) })
-    and (every id: Text { @bills.replaced.has(id) == meaning.is_replaced(@history, id) })
-    and (every id: Text { @bills.bill_of(id) == meaning.bill(@history, id) })
-    and (every id: Text { @notice(id) == meaning.notice(@history, id) })
-    and (every id: Text {
-      @attempt(id) == meaning.attempt(@history, id, @verdicts.get(id)?.notice)
-    })
+    and @follows_notices(@history)
+    and @follows_attempts(@history)
     and @follows_strays()
-    and (if @rules.retry_window is not none { @follows_failures() and @follows_account() })
+    and @follows_failures(@history)
+    and @follows_account(@history)
 }
 
 // The pauses of the latest instant have to be right too, since a `resume` would leave just those.
@@ -44,7 +33,8 @@ spec fn Mandate.follows_pauses(self) -> Bool {
 
 spec fn Mandate.follows_amendments(self, past: [Entry]) -> Bool {
   opaque
-  @follows_limit(past)
+  (every id: Text { @amendment_ids.has(id) == meaning.has_amendment(past, id) })
+    and @follows_limit(past)
     and @follows_withdrawals(past)
     and @follows_confirmations(past)
     and @follows_past_limits(past)
@@ -93,22 +83,43 @@ spec fn Mandate.follows_past_limits(self, past: [Entry]) -> Bool {
     }
 }
 
+spec fn Mandate.follows_notices(self, past: [Entry]) -> Bool {
+  opaque
+  (every id: Text { @notice_cycles.has(id) == meaning.has_notice(past, id) })
+    and (every id: Text { @bills.replaced.has(id) == meaning.is_replaced(past, id) })
+    and (every id: Text { @bills.bill_of(id) == meaning.bill(past, id) })
+    and every id: Text { @notice(id) == meaning.notice(past, id) }
+}
+
+spec fn Mandate.follows_attempts(self, past: [Entry]) -> Bool {
+  opaque
+  (every id: Text { @verdicts.has(id) == meaning.has_attempt(past, id) }) and every id: Text {
+    @attempt(id) == meaning.attempt(past, id, @verdicts.get(id)?.notice)
+  }
+}
+
 spec fn Mandate.follows_strays(self) -> Bool {
   opaque
   every cycle: Cycle { @stray_total(cycle) == @taken_by_strays(cycle) }
 }
 
-spec fn Mandate.follows_failures(self) -> Bool {
-  (every id: Text { @awaited_notice(id) == meaning.awaited_notice(@history, id) })
-    and every bill: Text {
-      @bills.failures_of_bill(bill) == meaning.failures(@history, bill)
-    }
+spec fn Mandate.follows_failures(self, past: [Entry]) -> Bool {
+  opaque
+  if @rules.retry_window is not none {
+    (every id: Text { @awaited_notice(id) == meaning.awaited_notice(past, id) })
+      and every bill: Text {
+        @bills.failures_of_bill(bill) == meaning.failures(past, bill)
+      }
+  }
 }
 
-spec fn Mandate.follows_account(self) -> Bool {
-  @account.has_final_decline == meaning.has_final_decline(@rules, @history) and every id: Text {
-    @account.attempts.has(id) == meaning.is_on_account(@history, id)
-  }
+spec fn Mandate.follows_account(self, past: [Entry]) -> Bool {
+  opaque
+  (every id: Text { @account.update_ids.has(id) == meaning.has_update(past, id) })
+    and if @rules.retry_window is not none {
+      @account.has_final_decline == meaning.has_final_decline(@rules, past)
+        and every id: Text { @account.attempts.has(id) == meaning.is_on_account(past, id) }
+    }
 }
 
 spec fn Mandate.awaited_notice(self, id: Text) -> Text? {

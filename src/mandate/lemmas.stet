@@ -1,102 +1,294 @@
-// The lemmas that the other parts' proofs use. None of this is built.
+// Why a mandate still follows its history after each entry. None of this is built.
+//
+// Each event's handler claims `keeps_up`, so it only has to prove the subjects that its event is
+// about, and that it leaves the rest alone. `history_follows` then covers those.
 part of mandate
 
-pub proof fn only_a_charged_bill_is_used(mandate: Mandate, notice: Text) {
-  claim mandate.bills.is_used(notice) == mandate.is_charged(notice)
-}
-
-// What the customer is promised with a retry window, in the history's own terms.
-pub proof fn retries_do_no_harm(mandate: Mandate, charge: Charge, id: Text, window: Duration) {
-  require mandate.follows_history() and mandate.allows(charge)
-  require mandate.rules.retry_window == window and charge.notice == id
-
-  spec past = mandate.history
-  spec failures = meaning.failures(past, meaning.bill(past, id))
-
-  // No retry of my bill comes sooner, more often or later than the rules allow.
-  claim failures.size <= mandate.rules.retry_waits.size
-  claim every index in 0..failures.size {
-    failures.count(failure => failure.at + mandate.rules.retry_waits[index] <= charge.at) > index
-  }
-
-  claim every failure in failures { charge.at < failure.at + window }
-
-  // Its own cycle stays within what I permit now, and what I permitted when that cycle ended,
-  // counting what was taken unlawfully during it.
-  claim meaning.notice(past, id) is some(notice) and {
-    cycle = mandate.schedule.cycle_at(notice.due)
-    own = mandate.ledger(cycle).attempts.values().sum(each => each.exposure())
-    total = own + mandate.taken_by_strays(cycle) + charge.amount
-    total <= meaning.limit(mandate.signed_limit, past).in_force
-      and if mandate.schedule.end_of(cycle) is some(end) {
-        total <= meaning.limit_before(mandate.signed_limit, past, end)
+// True if the mandate has gone from `before` to what this event calls for, in every subject.
+spec fn Mandate.keeps_up(self, before: Mandate, event: Event, at: Moment) -> Bool {
+  opaque
+  entry = Entry { at, event }
+  past = before.history + [entry]
+  if before.follows_history() and at >= (before.last_event else at) {
+    @permission.is_revoked == (before.permission.is_revoked or event is :revoke)
+      and @pauses_keep_up(before, entry)
+      and (if is_about_limit(event) { @follows_amendments(past) } else { @has_same_limit(before) })
+      and (if is_about_notices(event) { @follows_notices(past) } else { @has_same_notices(before) })
+      and (if is_about_account(event) {
+        @follows_account(past)
+      } else {
+        identical(@account, before.account)
+      })
+      and if is_about_attempts(event) {
+        @follows_attempts(past) and @follows_strays() and @follows_failures(past)
+      } else {
+        @has_same_attempts(before)
       }
   }
-
-  claim not meaning.has_final_decline(mandate.rules, past)
 }
 
-// True if the limit, which followed the history before this entry, now follows the entry too.
-spec fn Mandate.limit_keeps_up(self, before: Mandate, entry: Entry) -> Bool {
-  if before.follows_amendments(before.history)
-      and entry.at >= (before.history.last()?.at else entry.at) {
-    @follows_amendments(before.history + [entry])
+// `applied` is the mandate as the entry's handler left it, before the entry joined its history.
+proof fn history_follows(before: Mandate, applied: Mandate, after: Mandate, entry: Entry) {
+  require applied.keeps_up(before, entry.event, entry.at)
+  require entry.at >= (before.last_event else entry.at)
+  require identical(after, Mandate { ..applied, last_event: entry.at, history: after.history })
+  require after.history == before.history + [entry]
+  require identical(after.rules, before.rules), identical(after.schedule, before.schedule)
+  require after.signed_limit == before.signed_limit
+  claim if before.follows_history() { after.follows_history() }
+
+  if before.follows_history() {
+    unfold applied.keeps_up(before, entry.event, entry.at)
+    pauses_follow(before, after, entry)
+    if not is_about_limit(entry.event) { same_limit_follows(before, after, entry) }
+    if not is_about_notices(entry.event) { same_notices_follow(before, after, entry) }
+    if not is_about_account(entry.event) { same_account_follows(before, after, entry) }
+    if not is_about_attempts(entry.event) {
+      same_attempts_follow(before, after, entry)
+      same_strays_add_up(before, after)
+    } else {
+      same_strays_add_up(applied, after)
+    }
   }
 }
 
-spec fn is_about_limit(event: Event) -> Bool {
-  event is :amend(_) | :confirm_amendment(_) | :withdraw_amendment(_)
-}
+// Pauses
 
-proof fn other_events_leave_the_limit(before: Mandate, after: Mandate, entry: Entry) {
-  require not is_about_limit(entry.event), after.signed_limit == before.signed_limit
-  require identical(after.amendment_ids, before.amendment_ids)
-  require after.permission.version == before.permission.version
-  require identical(after.permission.earlier_versions, before.permission.earlier_versions)
-  require after.permission.waiting == before.permission.waiting
-  require after.permission.standing == before.permission.standing
-  claim after.limit_keeps_up(before, entry)
-}
-
-proof fn pauses_follow(before: Mandate, after: Mandate, entry: Entry) {
-  require before.follows_pauses(), after.history == before.history + [entry]
-  require after.last_event == entry.at, entry.at >= (before.last_event else entry.at)
-  require every at: Moment {
-    after.permission.pause.covers(at)
+spec fn Mandate.pauses_keep_up(self, before: Mandate, entry: Entry) -> Bool {
+  (every at: Moment {
+    @permission.pause.covers(at)
       == if entry.event is :resume {
         before.permission.pause_dated(entry.at).covers(at)
       } else {
         before.permission.pause.covers(at) or meaning.asks_for_pause(entry, at)
       }
-  }
-
-  require every dated: Moment {
-    every at: Moment {
-      if dated >= entry.at {
-        after.permission.pause_dated(dated).covers(at)
-          == (before.permission.pause_dated(dated).covers(at)
-            or (dated == entry.at and meaning.asks_for_pause(entry, at)))
+  })
+    and every dated: Moment {
+      every at: Moment {
+        if dated >= entry.at {
+          @permission.pause_dated(dated).covers(at)
+            == (before.permission.pause_dated(dated).covers(at)
+              or (dated == entry.at and meaning.asks_for_pause(entry, at)))
+        }
       }
     }
+}
+
+proof fn pauses_follow(before: Mandate, after: Mandate, entry: Entry) {
+  require before.follows_pauses(), after.history == before.history + [entry]
+  require after.last_event == entry.at, entry.at >= (before.last_event else entry.at)
+  require after.pauses_keep_up(before, entry)
+  claim after.follows_pauses()
+}
+
+// The limit
+
+spec fn is_about_limit(event: Event) -> Bool {
+  event is :amend(_) | :confirm_amendment(_) | :withdraw_amendment(_)
+}
+
+spec fn Mandate.has_same_limit(self, before: Mandate) -> Bool {
+  identical(@amendment_ids, before.amendment_ids)
+    and @permission.version == before.permission.version
+    and identical(@permission.earlier_versions, before.permission.earlier_versions)
+    and @permission.standing == before.permission.standing
+    and @permission.waiting == before.permission.waiting
+}
+
+proof fn same_limit_follows(before: Mandate, after: Mandate, entry: Entry) {
+  require before.follows_amendments(before.history), not is_about_limit(entry.event)
+  require after.has_same_limit(before), after.signed_limit == before.signed_limit
+  require entry.at >= (before.history.last()?.at else entry.at)
+  claim after.follows_amendments(before.history + [entry])
+}
+
+// Notices
+
+spec fn is_about_notices(event: Event) -> Bool {
+  event is :notice(_) | :confirm_notice(_) | :withdraw_notice(_)
+}
+
+spec fn Mandate.has_same_notices(self, before: Mandate) -> Bool {
+  identical(@notice_cycles, before.notice_cycles)
+    and identical(@bills.replaced, before.bills.replaced)
+    and identical(@bills.corrections, before.bills.corrections)
+    and every id: Text { @notice(id) == before.notice(id) }
+}
+
+proof fn same_notices_follow(before: Mandate, after: Mandate, entry: Entry) {
+  require before.follows_notices(before.history), not is_about_notices(entry.event)
+  require after.has_same_notices(before)
+  claim after.follows_notices(before.history + [entry])
+}
+
+// The account
+
+spec fn is_about_account(event: Event) -> Bool {
+  event is :attempt(_) | :failed(_) | :account_updated(_)
+}
+
+proof fn same_account_follows(before: Mandate, after: Mandate, entry: Entry) {
+  require before.follows_account(before.history), not is_about_account(entry.event)
+  require identical(after.account, before.account), identical(after.rules, before.rules)
+  claim after.follows_account(before.history + [entry])
+}
+
+// Attempts
+
+spec fn is_about_attempts(event: Event) -> Bool {
+  event is :attempt(_) | :succeeded(_) | :failed(_)
+}
+
+spec fn Mandate.has_same_attempts(self, before: Mandate) -> Bool {
+  identical(@verdicts, before.verdicts)
+    and identical(@strays, before.strays)
+    and identical(@bills.failures, before.bills.failures)
+    and every id: Text { @attempt(id) == before.attempt(id) }
+}
+
+proof fn same_attempts_follow(before: Mandate, after: Mandate, entry: Entry) {
+  require before.follows_attempts(before.history), before.follows_failures(before.history)
+  require not is_about_attempts(entry.event)
+  require after.has_same_attempts(before), identical(after.rules, before.rules)
+  claim after.follows_attempts(before.history + [entry])
+  claim after.follows_failures(before.history + [entry])
+}
+
+proof fn same_strays_add_up(before: Mandate, after: Mandate) {
+  require before.follows_strays()
+  require after.has_same_attempts(before), identical(after.schedule, before.schedule)
+  claim after.follows_strays()
+
+  prove every cycle: Cycle { after.stray_total(cycle) == after.taken_by_strays(cycle) } by {
+    ids = before.verdicts.keys()
+    sum_same(ids, id => after.stray_amount(id, cycle), id => before.stray_amount(id, cycle))
+  }
+}
+
+proof fn an_attempt_keeps_up(before: Mandate, after: Mandate, id: Text, charge: Charge) {
+  require after.changes_just_attempt(before, id), not before.verdicts.has(id)
+  require after.verdicts.keys() == before.verdicts.keys() + [id]
+  require after.verdicts.get(id) is some(verdict)
+    and after.attempt(id) == Attempt { charge, notice: verdict.notice }
+    and (charge.notice is none or verdict.notice == charge.notice)
+
+  require identical(after.bills.failures, before.bills.failures)
+  require after.account.has_final_decline == before.account.has_final_decline
+  require every other: Text {
+    after.account.attempts.has(other)
+      == (before.account.attempts.has(other)
+        or (before.rules.retry_window is not none and other == id))
   }
 
-  claim after.follows_pauses()
+  spec event = Event.attempt(Collection { id, amount: charge.amount, notice: charge.notice })
+  claim after.keeps_up(before, event, charge.at)
+
+  if before.follows_history() {
+    attempts_follow(before, after, Entry { at: charge.at, event }, id)
+    strays_add_up(before, after, id)
+  }
+}
+
+proof fn a_success_keeps_up(before: Mandate, after: Mandate, id: Text, at: Moment) {
+  require after.changes_just_attempt(before, id), after.settles(before, id, :succeeded)
+  require identical(after.bills.failures, before.bills.failures)
+  require identical(after.account, before.account)
+
+  spec event = Event.succeeded(Reference { id })
+  claim after.keeps_up(before, event, at)
+
+  if before.follows_history() {
+    attempts_follow(before, after, Entry { at, event }, id)
+    strays_add_up(before, after, id)
+  }
+}
+
+proof fn a_failure_keeps_up(before: Mandate, after: Mandate, decline: Decline, at: Moment) {
+  spec failure = Failure { at, code: decline.code }
+
+  require after.changes_just_attempt(before, decline.id)
+  require after.settles(before, decline.id, :failed(failure))
+  require after.adds_to_failures(before, decline.id, failure)
+  require identical(after.account.attempts, before.account.attempts)
+  require after.account.has_final_decline
+    == (before.account.has_final_decline
+      or (before.account.attempts.has(decline.id) and before.rules.is_final(decline.code)))
+
+  claim after.keeps_up(before, :failed(decline), at)
+
+  if before.follows_history() {
+    attempts_follow(before, after, Entry { at, event: :failed(decline) }, decline.id)
+    strays_add_up(before, after, decline.id)
+  }
+}
+
+proof fn attempts_follow(before: Mandate, after: Mandate, entry: Entry, id: Text) {
+  require before.follows_attempts(before.history), after.keeps_other_attempts(before, id)
+  require match entry.event {
+    :attempt(it) => {
+      charge = Charge { amount: it.amount, at: entry.at, notice: it.notice }
+      it.id == id
+        and after.verdicts.get(id) is some(verdict)
+        and after.attempt(id) == Attempt { charge, notice: it.notice else verdict.notice }
+    }
+    :succeeded(it) => it.id == id and after.settles(before, id, :succeeded)
+    :failed(it) =>
+      it.id == id and after.settles(before, id, :failed(Failure { at: entry.at, code: it.code }))
+    else => false
+  }
+
+  spec past = before.history + [entry]
+  claim after.follows_attempts(past)
+
+  prove after.attempt(id) == meaning.attempt(past, id, after.verdicts.get(id)?.notice)
+  prove every other: Text {
+    other == id
+      or after.attempt(other) == meaning.attempt(past, other, after.verdicts.get(other)?.notice)
+  }
+}
+
+// True if the attempt now has this result, unless it already had one.
+spec fn Mandate.settles(self, before: Mandate, id: Text, outcome: Outcome) -> Bool {
+  identical(@verdicts, before.verdicts)
+    and @attempt(id) == meaning.settled(before.attempt(id), outcome)
+}
+
+// What every event that's about an attempt leaves alone.
+spec fn Mandate.changes_just_attempt(self, before: Mandate, id: Text) -> Bool {
+  identical(@rules, before.rules)
+    and identical(@schedule, before.schedule)
+    and identical(@permission, before.permission)
+    and identical(@amendment_ids, before.amendment_ids)
+    and identical(@account.update_ids, before.account.update_ids)
+    and @has_same_notices(before)
+    and @counts_stray(before, id)
+    and @keeps_other_attempts(before, id)
+}
+
+spec fn Mandate.keeps_other_attempts(self, before: Mandate, id: Text) -> Bool {
+  every other: Text {
+    other == id
+      or (@attempt(other) == before.attempt(other)
+        and @verdicts.get(other) == before.verdicts.get(other))
+  }
+}
+
+// Only an attempt's first result adds to its bill's failures.
+spec fn Mandate.adds_to_failures(self, before: Mandate, id: Text, failure: Failure) -> Bool {
+  every bill: Text {
+    if @rules.retry_window is not none {
+      earlier = before.bills.failures_of_bill(bill)
+      is_added = before.awaited_notice(id) is some(notice) and before.bills.bill_of(notice) == bill
+      @bills.failures_of_bill(bill) == if is_added { earlier + [failure] } else { earlier }
+    }
+  }
 }
 
 // The totals stay right if only one attempt has changed, and they've changed with it.
 proof fn strays_add_up(before: Mandate, after: Mandate, id: Text) {
-  require before.follows_strays()
-  require after.counts_stray(before, id)
-    or (identical(after.strays, before.strays)
-      and after.verdicts.get(id) == before.verdicts.get(id)
-      and after.attempt(id) == before.attempt(id))
-  require identical(after.schedule, before.schedule)
+  require before.follows_strays(), after.changes_just_attempt(before, id)
   require after.verdicts.keys() == before.verdicts.keys()
     or after.verdicts.keys() == before.verdicts.keys() + [id]
-  require every other: Text { other == id or after.attempt(other) == before.attempt(other) }
-  require every other: Text {
-    other == id or after.verdicts.get(other) == before.verdicts.get(other)
-  }
 
   claim after.follows_strays()
 
@@ -136,4 +328,16 @@ spec fn Mandate.counts_stray(self, before: Mandate, id: Text) -> Bool {
     @stray_total(cycle) - before.stray_total(cycle)
       == @stray_amount(id, cycle) - before.stray_amount(id, cycle)
   }
+}
+
+// True if the attempt has been made, and has no result yet.
+spec fn Mandate.is_awaited(self, id: Text) -> Bool {
+  @attempt(id) is some(made) and made.outcome is :unknown
+}
+
+spec fn Mandate.has_counted_failure(self, before: Mandate, id: Text, failure: Failure) -> Bool {
+  @settles(before, id, :failed(failure))
+    and @keeps_all_but_attempt(before, id)
+    and @counts_stray(before, id)
+    and @adds_to_failures(before, id, failure)
 }

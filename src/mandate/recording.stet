@@ -126,7 +126,8 @@ pub spec fn Mandate.accepts(self, entry: Entry) -> Bool {
   }
 }
 
-// Changes nothing if it fails.
+// Changes nothing if it fails. Each handler claims `keeps_up` for its own event, and that's all
+// that the proof here needs to know about the history.
 fn Mandate.apply(edit self, entry: Entry) fails Problem {
   claim if succeeds and (old self).follows_history() { @follows_history() }
 
@@ -146,9 +147,9 @@ fn Mandate.apply(edit self, entry: Entry) fails Problem {
     :amend(amendment) => @amend(amendment, at)
     :confirm_amendment(amendment) => @confirm_amendment(amendment.id, at)
     :withdraw_amendment(amendment) => @withdraw_amendment(amendment.id, at)
-    :pause(pause) => @pause(pause.until, at)
-    :resume => @permission.resume(at)
-    :revoke => @permission.revoke()
+    :pause(pause) => @pause(pause, at)
+    :resume => @resume(at)
+    :revoke => @revoke()
     :notice(announcement) => @announce(announcement, at)
     :confirm_notice(notice) => @confirm_notice(notice.id)
     :withdraw_notice(notice) => @withdraw_notice(notice.id)
@@ -157,84 +158,13 @@ fn Mandate.apply(edit self, entry: Entry) fails Problem {
     }
     :succeeded(attempt) => @succeed(attempt.id)
     :failed(decline) => @decline(decline, at)
-    :account_updated(update) => @account.update(update.id)
+    :account_updated(update) => @update_account(update)
   }
 
+  spec applied = self
   @last_event = at
   @history = proof_only(@history + [entry])
-
-  // These parts of `follows_history` are quicker to prove one at a time.
-  spec followed = (old self).follows_history()
-  prove every id: Text {
-    if followed {
-      @account.update_ids.has(id) == meaning.has_update(@history, id)
-    }
-  }
-
-  prove every id: Text {
-    if followed { @bills.replaced.has(id) == meaning.is_replaced(@history, id) }
-  }
-
-  prove every id: Text {
-    if followed { @bills.bill_of(id) == meaning.bill(@history, id) }
-  }
-
-  prove every id: Text {
-    if followed { @notice(id) == meaning.notice(@history, id) }
-  }
-
-  prove if followed and entry.event is :attempt(it) {
-    @attempt(it.id) == meaning.attempt(@history, it.id, @verdicts.get(it.id)?.notice)
-  }
-
-  prove every id: Text {
-    if followed and entry.event is :attempt(it) and it.id != id {
-      @attempt(id) == (old self).attempt(id) and @verdicts.get(id) == (old @verdicts).get(id)
-    }
-  }
-
-  prove every id: Text {
-    if followed {
-      @attempt(id) == meaning.attempt(@history, id, @verdicts.get(id)?.notice)
-    }
-  }
-
-  prove if followed { @follows_pauses() } by { pauses_follow(old self, self, entry) }
-  prove if not is_about_limit(entry.event) { @limit_keeps_up(old self, entry) } by {
-    other_events_leave_the_limit(old self, self, entry)
-  }
-
-  prove if followed { @follows_amendments(@history) }
-
-  spec has_window = followed and @rules.retry_window is not none
-  prove every id: Text {
-    if has_window {
-      @account.attempts.has(id) == meaning.is_on_account(@history, id)
-    }
-  }
-
-  prove if has_window {
-    @account.has_final_decline == meaning.has_final_decline(@rules, @history)
-  }
-
-  prove every id: Text {
-    if has_window { @awaited_notice(id) == meaning.awaited_notice(@history, id) }
-  }
-
-  prove every bill: Text {
-    if has_window {
-      @bills.failures_of_bill(bill) == meaning.failures(@history, bill)
-    }
-  }
-
-  spec changed = match entry.event {
-    :attempt(it) => it.id
-    :succeeded(it) => it.id
-    :failed(it) => it.id
-    else => ""
-  }
-
-  prove if followed { @follows_strays() } by { strays_add_up(old self, self, changed) }
+  proof history_follows(old self, applied, self, entry)
 }
 
 fn Mandate.check_order(self, at: Moment) fails Problem {
@@ -242,9 +172,7 @@ fn Mandate.check_order(self, at: Moment) fails Problem {
 }
 
 fn Mandate.amend(edit self, amendment: Amendment, at: Moment) fails Problem {
-  claim if succeeds {
-    @limit_keeps_up(old self, Entry { at, event: :amend(amendment) })
-  }
+  claim if succeeds { @keeps_up(old self, :amend(amendment), at) }
 
   if @amendment_ids.has(amendment.id) { fail :duplicate_id }
   @amendment_ids.add(amendment.id)
@@ -252,27 +180,49 @@ fn Mandate.amend(edit self, amendment: Amendment, at: Moment) fails Problem {
 }
 
 fn Mandate.confirm_amendment(edit self, id: Str, at: Moment) fails Problem {
-  spec event = Event.confirm_amendment(Reference { id })
-  claim if succeeds { @limit_keeps_up(old self, Entry { at, event }) }
+  claim if succeeds {
+    @keeps_up(old self, :confirm_amendment(Reference { id }), at)
+  }
 
   if not @amendment_ids.has(id) { fail :unknown_id }
   @permission.confirm_amendment(id, at)
 }
 
 fn Mandate.withdraw_amendment(edit self, id: Str, at: Moment) fails Problem {
-  spec event = Event.withdraw_amendment(Reference { id })
-  claim if succeeds { @limit_keeps_up(old self, Entry { at, event }) }
+  claim if succeeds {
+    @keeps_up(old self, :withdraw_amendment(Reference { id }), at)
+  }
 
   if not @amendment_ids.has(id) { fail :unknown_id }
   @permission.withdraw_amendment(id, at)
 }
 
-fn Mandate.pause(edit self, until: Moment?, at: Moment) fails Problem {
-  end = until else return @permission.add_pause(:until_resumed, at)
+fn Mandate.pause(edit self, request: PauseRequest, at: Moment) fails Problem {
+  claim if succeeds { @keeps_up(old self, :pause(request), at) }
+
+  end = request.until else return @permission.add_pause(:until_resumed, at)
 
   // Otherwise a mistyped date would leave the customer with no pause, and nobody would know.
   if end <= at { fail :empty_pause }
   @permission.add_pause(:until(end), at)
+}
+
+fn Mandate.resume(edit self, at: Moment) {
+  claim @keeps_up(old self, :resume, at)
+
+  @permission.resume(at)
+}
+
+fn Mandate.revoke(edit self) {
+  claim every at: Moment { @keeps_up(old self, :revoke, at) }
+
+  @permission.revoke()
+}
+
+fn Mandate.update_account(edit self, update: AccountUpdate) {
+  claim every at: Moment { @keeps_up(old self, :account_updated(update), at) }
+
+  @account.update(update.id)
 }
 
 // A notice belongs to the cycle in which it's due, which may be later than the one it's sent in.
@@ -288,6 +238,8 @@ fn Mandate.announce(edit self, announcement: Announcement, sent: Moment) fails P
         or other == announcement.replaces
         or @notice(other) == (old self).notice(other))
   }
+
+  claim if succeeds { @keeps_up(old self, :notice(announcement), sent) }
 
   Announcement { id, amount, due, replaces } = announcement
   if @notice_cycles.has(id) { fail :duplicate_id }
@@ -305,6 +257,9 @@ fn Mandate.announce(edit self, announcement: Announcement, sent: Moment) fails P
 fn Mandate.confirm_notice(edit self, id: Str) fails Problem {
   claim @notice(id) == (old self).notice(id).map(sent => Notice { ..sent, is_confirmed: true })
   claim @keeps_all_but_notice(old self, id)
+  claim every at: Moment {
+    if succeeds { @keeps_up(old self, :confirm_notice(Reference { id }), at) }
+  }
 
   @ledgers[@cycle_of_notice(id)].confirm_notice(id)
 }
@@ -312,6 +267,9 @@ fn Mandate.confirm_notice(edit self, id: Str) fails Problem {
 fn Mandate.withdraw_notice(edit self, id: Str) fails Problem {
   claim @notice(id) is none
   claim @keeps_all_but_notice(old self, id)
+  claim every at: Moment {
+    if succeeds { @keeps_up(old self, :withdraw_notice(Reference { id }), at) }
+  }
 
   @ledgers[@cycle_of_notice(id)].withdraw_notice(id)
 }
@@ -342,6 +300,10 @@ fn Mandate.add_attempt(edit self, id: Str, charge: Charge) fails Problem {
 
   claim if succeeds { @verdicts.keys() == (old @verdicts).keys() + [id] }
   claim if succeeds and charge.notice is not none { @verdicts[id].notice == charge.notice }
+  claim if succeeds {
+    made = Collection { id, amount: charge.amount, notice: charge.notice }
+    @keeps_up(old self, :attempt(made), charge.at)
+  }
 
   if @verdicts.has(id) { fail :duplicate_id }
   @check_named(charge.notice)
@@ -349,6 +311,31 @@ fn Mandate.add_attempt(edit self, id: Str, charge: Charge) fails Problem {
   if charge.amount > Int.max_value() - @ledger(verdict.cycle).committed { fail :total_too_large }
 
   @count_attempt(id, charge, verdict)
+  @enter_attempt(id, charge, verdict)
+  proof an_attempt_keeps_up(old self, self, id, charge)
+}
+
+// Puts the attempt in its cycle's ledger, has it hold its bill, and keeps its verdict.
+fn Mandate.enter_attempt(edit self, id: Str, charge: Charge, take verdict: Verdict) {
+  proved require not @verdicts.has(id), @is_well_named(charge.notice)
+  proved require verdict.cycle == @cycle_of(charge)
+  proved require if charge.notice is not none {
+    verdict.notice == charge.notice
+  } else if verdict.notice is some(notice) {
+    @notice_cycles.get(notice) == verdict.cycle
+  }
+
+  proved require if verdict.is_approved() and verdict.notice is some(notice) {
+    not @bills.is_used(notice)
+  }
+
+  claim @attempt(id) == Attempt { charge, notice: (old verdict).notice }
+  claim @keeps_all_but_attempt(old self, id)
+  claim every cycle: Cycle {
+    added = if cycle == (old verdict).cycle { charge.amount } else { 0 }
+    @ledger(cycle).committed == (old self).ledger(cycle).committed + added
+  }
+
   @ledgers.get_or_insert(verdict.cycle, Ledger()).add_attempt(id, charge, verdict.notice)
   if verdict.notice is some(notice) { @bills.hold(notice, id) }
   @verdicts[id] = verdict
@@ -367,6 +354,11 @@ fn Mandate.succeed(edit self, id: Str) fails Problem {
 
   claim @keeps_all_but_attempt(old self, id)
   claim @counts_stray(old self, id)
+  claim every at: Moment {
+    if succeeds { @keeps_up(old self, :succeeded(Reference { id }), at) }
+  } by {
+    if succeeds { a_success_keeps_up(old self, self, id, at) }
+  }
 
   edit ledger = @ledgers[@cycle_of_attempt(id)]
   match ledger.attempts[id].outcome {
@@ -377,25 +369,12 @@ fn Mandate.succeed(edit self, id: Str) fails Problem {
 }
 
 fn Mandate.decline(edit self, decline: Decline, at: Moment) fails Problem {
-  spec outcome = Outcome.failed(Failure { at, code: decline.code })
-
   claim if succeeds {
-    @attempt(decline.id) == meaning.settled((old self).attempt(decline.id), outcome)
+    @has_counted_failure(old self, decline.id, Failure { at, code: decline.code })
   }
 
-  claim @keeps_all_but_attempt(old self, decline.id)
-  claim @counts_stray(old self, decline.id)
-
-  // Only an attempt's first result adds to its bill's failures.
-  claim every bill: Text {
-    if succeeds and @rules.retry_window is not none {
-      before = (old @bills).failures_of_bill(bill)
-      is_added =
-        (old self).awaited_notice(decline.id) is some(id) and (old @bills).bill_of(id) == bill
-      @bills.failures_of_bill(bill)
-        == if is_added { before + [Failure { at, code: decline.code }] } else { before }
-    }
-  }
+  claim if succeeds { @keeps_up(old self, :failed(decline), at) }
+  claim if fails { identical(self, old self) }
 
   match @ledgers[@cycle_of_attempt(decline.id)].attempts[decline.id].outcome {
     :unknown => @count_failure(decline.id, Failure { at, code: decline.code })
@@ -404,6 +383,7 @@ fn Mandate.decline(edit self, decline: Decline, at: Moment) fails Problem {
   }
 
   if @rules.is_final(decline.code) { @account.decline_finally(decline.id) }
+  proof a_failure_keeps_up(old self, self, decline, at)
 }
 
 // Marks the attempt as failed, which frees its amount and its bill for a retry.

@@ -1,9 +1,27 @@
 // These tests run the real main on a simulated machine.
 import server/scenarios { CommandResult, run_command, start_command, write_file }
+import ./json_events { amend, attempt, confirm, event, failed, notice, pause, timestamp, withdraw }
 
 const rules_json: Str = embed "../examples/rules.json"
 const gym_json: Str = embed "../examples/gym.json"
+const window_rules_json: Str = embed "../examples/window_rules.json"
+const late_json: Str = embed "../examples/late.json"
 
+const cycle_rules = `{"notice_period": "24h", "retry_waits": ["2d"]}`
+
+const window_rules = `{"notice_period": "24h", "retry_waits": ["2d", "4d"], `
+  + `"final_declines": ["account_closed"], "retry_window": "14d"}`
+
+const monthly = `"starts": "2027-01-01", "period": {"months": 1}, "time_zone": "UTC"`
+
+// How `replay` begins, up to the end of version 1, for a monthly mandate that was signed at 3000.
+const signed_at_3000 =
+  `{"revoked":false,"versions":[{"number":1,"limit":3000,"since":"2027-01-01T00:00:00.000Z"}`
+
+// How `decide` begins, up to any retry, when January's bill is refused for a pause.
+const paused = `{"approved":false,"cycle":1,"version":1,"notice":"jan","refusals":["paused"]`
+
+// The machine starts with two of the examples, in the files "rules" and "gym".
 fn with_tool(scene: fn()) {
   scenarios.run(main, autostart: false, files: [("rules", rules_json), ("gym", gym_json)], scene)
 }
@@ -13,6 +31,16 @@ fn add_to_gym(events: Str) {
   write_file("gym", gym_json.replace(`"history": [`, `"history": [` + events + ","))
 }
 
+// Writes the company's rules to the file "rules", and a mandate to the file "bills".
+fn write_bills(rules: Str, limit: Int, history: [Text], terms: Str = monthly) {
+  write_file("rules", rules)
+  write_file("bills", "\{{terms}, \"limit\": {limit}, \"history\": [{history.join(", ")}]}")
+}
+
+fn decide(time: Str, arguments: Str) -> CommandResult {
+  run_command("decide rules bills {arguments} --at {timestamp(time)}")
+}
+
 fn prints(exit_code: u8, answer: Str) -> CommandResult {
   CommandResult { exit_code, stdout: "{json.pretty(answer)}\n" }
 }
@@ -20,6 +48,19 @@ fn prints(exit_code: u8, answer: Str) -> CommandResult {
 fn complains(message: Str) -> CommandResult {
   CommandResult { exit_code: 2, stderr: "mandate: {message}\n" }
 }
+
+// A bill "jan" is announced and attempted, and fails too late to be retried in January.
+fn january_bill_fails() -> List<Text> {
+  [
+    notice("01-20", "jan", 3000, due: "01-29"),
+    attempt("01-29", "a", 3000, named: "jan"),
+    failed("01-31", "a"),
+  ]
+}
+
+fn raised_to_4000(id: Str) -> List<Text> { [amend("01-02", id, 4000), confirm("01-03", id)] }
+
+// The command
 
 test "a retry is refused until the time that the refusal gives" with scenarios {
   with_tool(() => {
@@ -191,43 +232,11 @@ test "a stop that comes after every attempt refuses the next, but isn't a violat
   })
 }
 
-// Writes the files "rules" and "bills", for a monthly mandate from January 2027.
-fn write_bills(history: [Text], limit: Int = 10_000) {
-  write_file("rules", `{"notice_period": "24h", "retry_waits": ["2d"]}`)
-  write_file(
-    "bills",
-    `{"starts": "2027-01-01", "period": {"months": 1}, "time_zone": "UTC", `
-      + "\"limit\": {limit}, \"history\": [{history.join(", ")}]}",
-  )
-}
-
-// Returns 09:00 on a day of 2027, such as "02-01".
-fn morning(day: Str) -> Text { "2027-{day}T09:00:00Z" }
-
-fn event(day: Str, kind: Str, id: Str, fields: Str = "") -> Text {
-  "\{\"at\": \"{morning(day)}\", \"type\": \"{kind}\", \"id\": \"{id}\"{fields}}"
-}
-
-fn optional_field(name: Str, value: Str?) -> Text {
-  if value is some(text) { ", \"{name}\": \"{text}\"" } else { "" }
-}
-
-fn notice(day: Str, id: Str, amount: Int, due: Str, replaces: Str? = none) -> Text {
-  fields = ", \"amount\": {amount}, \"due\": \"{morning(due)}\""
-  event(day, "notice", id, fields + optional_field("replaces", replaces))
-}
-
-fn attempt(day: Str, id: Str, amount: Int, named: Str? = none) -> Text {
-  event(day, "attempt", id, ", \"amount\": {amount}" + optional_field("notice", named))
-}
-
-fn decide(day: Str, arguments: Str) -> CommandResult {
-  run_command("decide rules bills {arguments} --at {morning(day)}")
-}
+// Notices and bills
 
 test "a bill that was taken before its cycle began isn't approved again" with scenarios {
   with_tool(() => {
-    write_bills([
+    write_bills(cycle_rules, 10_000, [
       notice("01-20", "feb", 3000, due: "02-01"),
       attempt("01-31", "a", 3000, named: "feb"),
       event("02-01", "succeeded", "a"),
@@ -239,7 +248,7 @@ test "a bill that was taken before its cycle began isn't approved again" with sc
 
 test "a bill that's taken early doesn't use up another bill's notice" with scenarios {
   with_tool(() => {
-    write_bills([
+    write_bills(cycle_rules, 10_000, [
       notice("01-02", "big", 3000, due: "01-05"),
       notice("01-02", "small", 500, due: "01-10"),
       attempt("01-06", "a", 500, named: "small"),
@@ -259,7 +268,7 @@ test "a bill that's taken early doesn't use up another bill's notice" with scena
 
 test "a named charge waits for its own notice, though another would do" with scenarios {
   with_tool(() => {
-    write_bills([
+    write_bills(cycle_rules, 10_000, [
       notice("01-02", "big", 3000, due: "01-05"),
       notice("01-02", "small", 500, due: "01-10"),
     ])
@@ -279,15 +288,15 @@ test "a notice that attempts share stays used until all of them have failed" wit
       notice("01-02", "jan", 3000, due: "01-05"),
       attempt("01-05", "a", 3000, named: "jan"),
       attempt("01-06", "b", 3000, named: "jan"),
-      event("01-07", "failed", "a"),
+      failed("01-07", "a"),
     ]
-    write_bills(shared_notice)
+    write_bills(cycle_rules, 10_000, shared_notice)
     expect decide("01-12", "3000 --notice jan") == prints(
       1,
       `{"approved":false,"cycle":1,"version":1,"notice":"jan","refusals":["notice_used"]}`,
     )
 
-    write_bills(shared_notice + [event("01-08", "failed", "b")])
+    write_bills(cycle_rules, 10_000, shared_notice + [failed("01-08", "b")])
     expect decide("01-12", "3000 --notice jan") == prints(
       1,
       `{"approved":false,"cycle":1,"version":1,"notice":"jan","refusals":["retries_exhausted"]}`,
@@ -297,7 +306,7 @@ test "a notice that attempts share stays used until all of them have failed" wit
 
 test "a named notice lapses with its cycle, and no other is offered" with scenarios {
   with_tool(() => {
-    write_bills([
+    write_bills(cycle_rules, 10_000, [
       notice("01-02", "jan", 3000, due: "01-05"),
       notice("01-20", "feb", 3000, due: "02-05"),
     ])
@@ -311,18 +320,21 @@ test "a named notice lapses with its cycle, and no other is offered" with scenar
 test "naming a notice that hasn't been sent is bad input" with scenarios {
   with_tool(() => {
     unknown = "no earlier event of the right kind has this id"
-    write_bills([notice("01-02", "jan", 3000, due: "01-05")])
+    write_bills(cycle_rules, 10_000, [notice("01-02", "jan", 3000, due: "01-05")])
     expect decide("01-05", "3000 --notice feb")
       == complains("can't decide a charge at 2027-01-05T09:00:00.000Z: {unknown}")
 
-    write_bills([notice("01-06", "jan", 3000, due: "01-07"), attempt("01-05", "a", 3000, "jan")])
+    write_bills(cycle_rules, 10_000, [
+      notice("01-06", "jan", 3000, due: "01-07"),
+      attempt("01-05", "a", 3000, "jan"),
+    ])
     expect run_command("replay rules bills") == complains("bills: history[1]: {unknown}")
   })
 }
 
 test "a paid bill isn't approved again, however its notice is corrected" with scenarios {
   with_tool(() => {
-    write_bills([
+    write_bills(cycle_rules, 10_000, [
       notice("01-02", "jan", 3000, due: "01-05"),
       attempt("01-05", "a", 3000),
       event("01-06", "succeeded", "a"),
@@ -341,11 +353,11 @@ test "a paid bill isn't approved again, however its notice is corrected" with sc
 
 test "a bill whose attempt fails is retried under its correction" with scenarios {
   with_tool(() => {
-    write_bills([
+    write_bills(cycle_rules, 10_000, [
       notice("01-02", "jan", 3000, due: "01-05"),
       attempt("01-05", "a", 3000, named: "jan"),
       notice("01-06", "jan-2", 2800, due: "01-08", replaces: "jan"),
-      event("01-07", "failed", "a"),
+      failed("01-07", "a"),
     ])
     expect decide("01-08", "2800") == prints(
       1,
@@ -362,7 +374,7 @@ test "replacing a notice that's unknown or already replaced is bad input" with s
     ("jan-3", "no earlier event of the right kind has this id"),
   )
   with_tool(() => {
-    write_bills([
+    write_bills(cycle_rules, 10_000, [
       notice("01-02", "jan", 3000, due: "01-05"),
       notice("01-03", "jan-2", 2800, due: "01-08", replaces: "jan"),
       notice("01-04", "jan-3", 2900, due: "01-08", replaces),
@@ -371,195 +383,15 @@ test "replacing a notice that's unknown or already replaced is bad input" with s
   })
 }
 
-const window_rules = `{"notice_period": "24h", "retry_waits": ["2d", "4d"], `
-  + `"final_declines": ["account_closed"], "retry_window": "14d"}`
-
-// Writes the same two files, with a retry window, and a bill "jan" that's due on January 29.
-fn write_window_bills(history: [Text], limit: Int = 3000) {
-  write_bills([notice("01-20", "jan", 3000, due: "01-29")] + history, limit)
-  write_file("rules", window_rules)
-}
-
-fn january_fails() -> List<Text> {
-  [attempt("01-29", "a", 3000, named: "jan"), event("01-31", "failed", "a")]
-}
-
-fn event_with_no_id(day: Str, kind: Str, fields: Str = "") -> Text {
-  "\{\"at\": \"{morning(day)}\", \"type\": \"{kind}\"{fields}}"
-}
-
-test "a retry is offered after its notice and its cycle have ended" with scenarios {
-  with_tool(() => {
-    write_window_bills(january_fails())
-    write_file("rules", window_rules.replace("}", `, "notice_valid_for": "3d"}`))
-    expect decide("02-01", "3000 --notice jan") == prints(
-      1,
-      `{"approved":false,"cycle":1,"version":1,"notice":"jan","refusals":["retry_too_soon"],`
-        + `"earliest_retry":{"at":"2027-02-02T09:00:00.000Z","cycle":1,"notice":"jan"}}`,
-    )
-  })
-}
-
-test "January's retries count in January, beside February's charge" with scenarios {
-  with_tool(() => {
-    write_window_bills(
-      january_fails() + [
-        notice("01-31", "feb", 3000, due: "02-01"),
-        attempt("02-01", "b", 3000, named: "feb"),
-        attempt("02-02", "c", 3000, named: "jan"),
-        event("02-03", "succeeded", "b"),
-        event("02-04", "failed", "c"),
-        attempt("02-08", "d", 3000, named: "jan"),
-      ]
-    )
-    expect run_command("replay rules bills") == prints(
-      0,
-      `{"revoked":false,"versions":[{"number":1,"limit":3000,"since":"2027-01-01T00:00:00.000Z"}],`
-        + `"cycles":[{"cycle":1,"first_day":"2027-01-01","collected":0,"unknown":3000},`
-        + `{"cycle":2,"first_day":"2027-02-01","collected":3000,"unknown":0}],`
-        + `"attempts":[{"id":"a","at":"2027-01-29T09:00:00.000Z","amount":3000,"outcome":"failed",`
-        + `"cycle":1,"version":1,"notice":"jan","violations":[]},`
-        + `{"id":"b","at":"2027-02-01T09:00:00.000Z","amount":3000,"outcome":"succeeded",`
-        + `"cycle":2,"version":1,"notice":"feb","violations":[]},`
-        + `{"id":"c","at":"2027-02-02T09:00:00.000Z","amount":3000,"outcome":"failed",`
-        + `"cycle":1,"version":1,"notice":"jan","violations":[]},`
-        + `{"id":"d","at":"2027-02-08T09:00:00.000Z","amount":3000,"outcome":"unknown",`
-        + `"cycle":1,"version":1,"notice":"jan","violations":[]}]}`,
-    )
-  })
-}
-
-test "a raise in February gives January's retry no room" with scenarios {
-  with_tool(() => {
-    write_window_bills(
-      january_fails() + [
-        notice("01-30", "extra", 1000, due: "01-31"),
-        attempt("01-31", "b", 1000, named: "extra"),
-        event("02-01", "amend", "up", `, "limit": 6000`),
-        event("02-01", "confirm_amendment", "up"),
-      ]
-    )
-    expect decide("02-02", "3000 --notice jan") == prints(
-      1,
-      `{"approved":false,"cycle":1,"version":1,"notice":"jan","refusals":["over_limit"]}`,
-    )
-  })
-}
-
-test "a cut and a pause in February apply to January's retry" with scenarios {
-  with_tool(() => {
-    write_window_bills(
-      january_fails() + [
-        event("02-01", "amend", "down", `, "limit": 2000`),
-        event_with_no_id("02-01", "pause", optional_field("until", morning("02-06"))),
-      ]
-    )
-    expect decide("02-03", "2000 --notice jan") == prints(
-      1,
-      `{"approved":false,"cycle":1,"version":2,"notice":"jan","refusals":["paused"],`
-        + `"earliest_retry":{"at":"2027-02-06T09:00:00.000Z","cycle":1,"notice":"jan"}}`,
-    )
-  })
-}
-
-test "neither a correction nor another failure extends the window" with scenarios {
-  with_tool(() => {
-    write_window_bills(
-      january_fails() + [
-        notice("02-01", "jan2", 3000, due: "02-10", replaces: "jan"),
-        attempt("02-10", "b", 3000, named: "jan2"),
-        event("02-11", "failed", "b"),
-      ]
-    )
-    expect decide("02-14", "3000 --notice jan2") == prints(
-      1,
-      `{"approved":false,"cycle":2,"version":1,"notice":"jan2","refusals":["retry_window_closed"]}`,
-    )
-  })
-}
-
-test "new bank details clear a final decline, which still counts as a failure" with scenarios {
-  closed = optional_field("code", "account_closed")
-  with_tool(() => {
-    history: List<Text> = [
-      notice("01-20", "fee", 500, due: "01-29"),
-      notice("01-20", "feb", 3000, due: "02-01"),
-      attempt("01-29", "a", 3000, named: "jan"),
-      attempt("01-29", "b", 500, named: "fee"),
-      event("01-31", "failed", "a", closed),
-      attempt("02-01", "c", 3000, named: "feb"),
-      event_with_no_id("02-02", "account_updated"),
-      event("02-03", "failed", "b", closed),
-      attempt("02-03", "d", 3000, named: "jan"),
-      attempt("02-04", "e", 500, named: "fee"),
-    ]
-    write_window_bills(history, limit: 3500)
-    expect run_command("replay rules bills") == prints(
-      1,
-      `{"revoked":false,"versions":[{"number":1,"limit":3500,"since":"2027-01-01T00:00:00.000Z"}],`
-        + `"cycles":[{"cycle":1,"first_day":"2027-01-01","collected":0,"unknown":3500},`
-        + `{"cycle":2,"first_day":"2027-02-01","collected":0,"unknown":3000}],`
-        + `"attempts":[{"id":"a","at":"2027-01-29T09:00:00.000Z","amount":3000,"outcome":"failed",`
-        + `"cycle":1,"version":1,"notice":"jan","violations":[]},`
-        + `{"id":"b","at":"2027-01-29T09:00:00.000Z","amount":500,"outcome":"failed",`
-        + `"cycle":1,"version":1,"notice":"fee","violations":[]},`
-        + `{"id":"c","at":"2027-02-01T09:00:00.000Z","amount":3000,"outcome":"unknown",`
-        + `"cycle":2,"version":1,"notice":"feb","violations":["final_decline"]},`
-        + `{"id":"d","at":"2027-02-03T09:00:00.000Z","amount":3000,"outcome":"unknown",`
-        + `"cycle":1,"version":1,"notice":"jan","violations":[]},`
-        + `{"id":"e","at":"2027-02-04T09:00:00.000Z","amount":500,"outcome":"unknown",`
-        + `"cycle":1,"version":1,"notice":"fee","violations":["retry_too_soon"]}]}`,
-    )
-  })
-}
-
-test "an attempt that came too late earns no late retry" with scenarios {
-  with_tool(() => {
-    write_window_bills([attempt("02-01", "a", 3000, named: "jan"), event("02-02", "failed", "a")])
-    expect decide("02-05", "3000 --notice jan") == prints(
-      1,
-      `{"approved":false,"cycle":1,"version":1,"notice":"jan","refusals":["notice_lapsed"]}`,
-    )
-  })
-}
-
-test "with a window, naming no notice is bad input" with scenarios {
-  with_tool(() => {
-    unnamed = "with a retry_window, each attempt and charge has to name its notice"
-    write_window_bills(january_fails())
-    expect decide("02-02", "3000")
-      == complains("can't decide a charge at 2027-02-02T09:00:00.000Z: {unnamed}")
-
-    write_window_bills([attempt("01-29", "a", 3000)])
-    expect run_command("replay rules bills") == complains("bills: history[1]: {unnamed}")
-  })
-}
-
-const example_window_rules: Str = embed "../examples/window_rules.json"
-const example_late: Str = embed "../examples/late.json"
-
-test "README.md's late retry is approved in February, and belongs to January" with scenarios {
-  with_tool(() => {
-    write_file("rules", example_window_rules)
-    write_file("bills", example_late)
-    expect decide("02-02", "3000 --notice jan")
-      == prints(0, `{"approved":true,"cycle":1,"version":1,"notice":"jan","refusals":[]}`)
-  })
-}
-
-fn amend(day: Str, id: Str, limit: Int) -> Text { event(day, "amend", id, ", \"limit\": {limit}") }
-fn confirm(day: Str, id: Str) -> Text { event(day, "confirm_amendment", id) }
-fn withdraw(day: Str, id: Str) -> Text { event(day, "withdraw_amendment", id) }
-
-fn raised_to_4000(id: Str) -> List<Text> { [amend("01-02", id, 4000), confirm("01-03", id)] }
-
-// How `replay` begins, up to the end of version 1, for a mandate that was signed at 3000.
-const signed_at_3000 =
-  `{"revoked":false,"versions":[{"number":1,"limit":3000,"since":"2027-01-01T00:00:00.000Z"}`
+// Amendments
 
 test "a waiting raise that's withdrawn makes no version, and can't be confirmed" with scenarios {
   with_tool(() => {
-    write_bills([amend("01-02", "up", 4000), withdraw("01-03", "up"), confirm("01-04", "up")], 3000)
+    write_bills(cycle_rules, 3000, [
+      amend("01-02", "up", 4000),
+      withdraw("01-03", "up"),
+      confirm("01-04", "up"),
+    ])
     expect run_command("replay rules bills")
       == prints(0, signed_at_3000 + `],"cycles":[],"attempts":[]}`)
   })
@@ -568,7 +400,7 @@ test "a waiting raise that's withdrawn makes no version, and can't be confirmed"
 test "a raise that's withdrawn no longer covers the charge that was announced" with scenarios {
   with_tool(() => {
     later: List<Text> = [notice("01-10", "jan", 4000, due: "01-20"), withdraw("01-12", "up")]
-    write_bills(raised_to_4000("up") + later, limit: 3000)
+    write_bills(cycle_rules, 3000, raised_to_4000("up") + later)
     expect decide("01-20", "4000 --notice jan") == prints(
       1,
       `{"approved":false,"cycle":1,"version":3,"notice":"jan","refusals":["over_limit"]}`,
@@ -585,7 +417,7 @@ test "a raise that's withdrawn twice makes one version, and its charge stands" w
       event("01-22", "succeeded", "jan-1"),
       withdraw("01-23", "up"),
     ]
-    write_bills(raised_to_4000("up") + later, limit: 3000)
+    write_bills(cycle_rules, 3000, raised_to_4000("up") + later)
     expect run_command("replay rules bills") == prints(
       0,
       signed_at_3000
@@ -607,7 +439,7 @@ test "a merchant can go back only one step" with scenarios {
       withdraw("01-07", "second"),
       withdraw("01-08", "first"),
     ]
-    write_bills(raised_to_4000("first") + later, limit: 3000)
+    write_bills(cycle_rules, 3000, raised_to_4000("first") + later)
     expect run_command("replay rules bills") == prints(
       0,
       signed_at_3000
@@ -626,7 +458,7 @@ test "going back drops the raise that's waiting" with scenarios {
       withdraw("01-05", "first"),
       confirm("01-06", "second"),
     ]
-    write_bills(raised_to_4000("first") + later, limit: 3000)
+    write_bills(cycle_rules, 3000, raised_to_4000("first") + later)
     expect run_command("replay rules bills") == prints(
       0,
       signed_at_3000
@@ -646,7 +478,7 @@ test "withdrawing a raise that was replaced leaves its replacement waiting" with
       confirm("01-05", "up"),
       notice("01-10", "jan", 4000, due: "01-20"),
     ]
-    write_bills(history, limit: 3000)
+    write_bills(cycle_rules, 3000, history)
     expect decide("01-20", "4000 --notice jan")
       == prints(0, `{"approved":true,"cycle":1,"version":2,"notice":"jan","refusals":[]}`)
   })
@@ -657,11 +489,10 @@ test "a raise that's withdrawn in February no longer covers January's retry" wit
     later: List<Text> = [
       notice("01-10", "jan", 4000, due: "01-29"),
       attempt("01-29", "jan-1", 4000, named: "jan"),
-      event("01-31", "failed", "jan-1"),
+      failed("01-31", "jan-1"),
       withdraw("02-01", "up"),
     ]
-    write_bills(raised_to_4000("up") + later, limit: 3000)
-    write_file("rules", window_rules)
+    write_bills(window_rules, 3000, raised_to_4000("up") + later)
     expect decide("02-02", "4000 --notice jan") == prints(
       1,
       `{"approved":false,"cycle":1,"version":3,"notice":"jan","refusals":["over_limit"]}`,
@@ -671,7 +502,10 @@ test "a raise that's withdrawn in February no longer covers January's retry" wit
 
 test "withdrawing an amendment by a notice's id is bad input" with scenarios {
   with_tool(() => {
-    write_bills([notice("01-10", "jan", 4000, due: "01-20"), withdraw("01-11", "jan")], 3000)
+    write_bills(cycle_rules, 3000, [
+      notice("01-10", "jan", 4000, due: "01-20"),
+      withdraw("01-11", "jan"),
+    ])
     expect run_command("replay rules bills")
       == complains("bills: history[1]: no earlier event of the right kind has this id")
   })
@@ -686,13 +520,13 @@ test "a withdrawn cut shows as a waiting raise, and as a version once confirmed"
     ]
     up_to_cut = signed_at_3000
       + `,{"number":2,"limit":2000,"since":"2027-01-02T09:00:00.000Z","amendment":"cut"}`
-    write_bills(history, limit: 3000)
+    write_bills(cycle_rules, 3000, history)
     expect run_command("replay rules bills") == prints(
       0,
       up_to_cut + `],"unconfirmed_raise":{"id":"cut","limit":3000},"cycles":[],"attempts":[]}`,
     )
 
-    write_bills(history + [confirm("01-05", "cut")], limit: 3000)
+    write_bills(cycle_rules, 3000, history + [confirm("01-05", "cut")])
     expect run_command("replay rules bills") == prints(
       0,
       up_to_cut
@@ -702,70 +536,16 @@ test "a withdrawn cut shows as a waiting raise, and as a version once confirmed"
   })
 }
 
-// Writes the same two files, with a retry window and a limit of 3000, and only these events.
-fn write_window_history(history: [Text]) {
-  write_bills(history, limit: 3000)
-  write_file("rules", window_rules)
-}
-
-test "what's taken unlawfully in February uses February's limit" with scenarios {
-  due = each("01-05", "03-05")
-  with_tool(() => {
-    write_window_history([
-      notice("01-01", "other", 3000, due),
-      notice("01-01", "feb", 3000, due: "02-05"),
-      attempt("02-04", "a", 3000, named: "other"),
-      event("02-04", "succeeded", "a"),
-    ])
-    expect decide("02-05", "3000 --notice feb") == prints(
-      1,
-      `{"approved":false,"cycle":2,"version":1,"notice":"feb","refusals":["over_limit"]}`,
-    )
-  })
-}
-
-test "an unlawful attempt counts once where it's made, until it fails" with scenarios {
-  with_tool(() => {
-    write_window_history([
-      notice("01-01", "mar", 2000, due: "03-05"),
-      notice("01-01", "x", 1000, due: "02-05"),
-      notice("01-01", "y", 500, due: "02-05"),
-      notice("01-01", "z", 1500, due: "02-05"),
-      attempt("02-04", "a", 2000, named: "mar"),
-      attempt("02-04", "b", 1000, named: "x"),
-      attempt("02-05", "c", 500, named: "y"),
-      event("02-06", "failed", "a"),
-      attempt("02-06", "d", 1500, named: "z"),
-    ])
-    expect run_command("replay rules bills") == prints(
-      1,
-      signed_at_3000
-        + `],"cycles":[{"cycle":2,"first_day":"2027-02-01","collected":0,"unknown":3000},`
-        + `{"cycle":3,"first_day":"2027-03-01","collected":0,"unknown":0}],`
-        + `"attempts":[{"id":"a","at":"2027-02-04T09:00:00.000Z","amount":2000,"outcome":"failed",`
-        + `"cycle":3,"version":1,"notice":"mar","violations":["notice_not_due"]},`
-        + `{"id":"b","at":"2027-02-04T09:00:00.000Z","amount":1000,"outcome":"unknown",`
-        + `"cycle":2,"version":1,"notice":"x","violations":["notice_not_due"]},`
-        + `{"id":"c","at":"2027-02-05T09:00:00.000Z","amount":500,"outcome":"unknown",`
-        + `"cycle":2,"version":1,"notice":"y","violations":["over_limit"]},`
-        + `{"id":"d","at":"2027-02-06T09:00:00.000Z","amount":1500,"outcome":"unknown",`
-        + `"cycle":2,"version":1,"notice":"z","violations":[]}]}`,
-    )
-  })
-}
-
-fn january_bill() -> Text { notice("01-01", "jan", 3000, due: "01-05") }
-
 test "a cut's confirmation that's delivered again doesn't undo the cut" with scenarios {
   with_tool(() => {
     history: List<Text> = [
-      january_bill(),
+      notice("01-01", "jan", 3000, due: "01-05"),
       amend("01-02", "cut", 1000),
       confirm("01-02", "cut"),
       withdraw("01-03", "cut"),
       confirm("01-04", "cut"),
     ]
-    write_bills(history, limit: 3000)
+    write_bills(cycle_rules, 3000, history)
     expect decide("01-05", "3000 --notice jan") == prints(
       1,
       `{"approved":false,"cycle":1,"version":2,"notice":"jan","refusals":["over_limit"]}`,
@@ -786,7 +566,7 @@ test "withdrawing a confirmed cut leaves a raise waiting, and other cuts go back
       withdraw("01-09", "slip"),
       confirm("01-10", "slip"),
     ]
-    write_bills(history, limit: 3000)
+    write_bills(cycle_rules, 3000, history)
     expect run_command("replay rules bills") == prints(
       0,
       signed_at_3000
@@ -799,19 +579,15 @@ test "withdrawing a confirmed cut leaves a raise waiting, and other cuts go back
   })
 }
 
-fn pause(day: Str, until: Str? = none) -> Text {
-  event_with_no_id(
-    day,
-    "pause",
-    if until is some(end) { optional_field("until", morning(end)) } else { "" },
-  )
-}
-
-const paused = `{"approved":false,"cycle":1,"version":1,"notice":"jan","refusals":["paused"]`
+// Pauses
 
 test "a short pause doesn't end one that has no end" with scenarios {
   with_tool(() => {
-    write_bills([january_bill(), pause("01-02"), pause("01-03", until: "01-04")], limit: 3000)
+    write_bills(cycle_rules, 3000, [
+      notice("01-01", "jan", 3000, due: "01-05"),
+      pause("01-02"),
+      pause("01-03", until: "01-04"),
+    ])
     expect decide("01-05", "3000 --notice jan") == prints(1, paused + "}")
   })
 }
@@ -820,20 +596,21 @@ test "a pause outlasts a resume in the same microsecond, whichever is listed fir
   (paused_at, resumed_at) = each(("00Z", "00Z"), ("00.000000900Z", "00.000000100Z"))
   tie: List<Text> = [
     pause("01-03").replace("00Z", paused_at),
-    event_with_no_id("01-03", "resume").replace("00Z", resumed_at),
+    event("01-03", "resume").replace("00Z", resumed_at),
   ]
   listed = each(tie, tie.reversed())
   with_tool(() => {
-    write_bills([january_bill()] + listed, limit: 3000)
+    write_bills(cycle_rules, 3000, [notice("01-01", "jan", 3000, due: "01-05")] + listed)
     expect decide("01-05", "3000 --notice jan") == prints(1, paused + "}")
   })
 }
 
 test "a resume and a shorter pause at the same instant leave the shorter pause" with scenarios {
-  tie: List<Text> = [pause("01-03", until: "01-10"), event_with_no_id("01-03", "resume")]
+  tie: List<Text> = [pause("01-03", until: "01-10"), event("01-03", "resume")]
   listed = each(tie, tie.reversed())
   with_tool(() => {
-    write_bills([january_bill(), pause("01-02")] + listed + [pause("01-04", until: "01-07")], 3000)
+    earlier: List<Text> = [notice("01-01", "jan", 3000, due: "01-05"), pause("01-02")]
+    write_bills(cycle_rules, 3000, earlier + listed + [pause("01-04", until: "01-07")])
     expect decide("01-05", "3000 --notice jan") == prints(
       1,
       paused + `,"earliest_retry":{"at":"2027-01-10T09:00:00.000Z","cycle":1,"notice":"jan"}}`,
@@ -841,14 +618,218 @@ test "a resume and a shorter pause at the same instant leave the shorter pause" 
   })
 }
 
+// Retries with a window
+
+test "a retry is offered after its notice and its cycle have ended" with scenarios {
+  with_tool(() => {
+    rules = window_rules.replace("}", `, "notice_valid_for": "3d"}`)
+    write_bills(rules, 3000, january_bill_fails())
+    expect decide("02-01", "3000 --notice jan") == prints(
+      1,
+      `{"approved":false,"cycle":1,"version":1,"notice":"jan","refusals":["retry_too_soon"],`
+        + `"earliest_retry":{"at":"2027-02-02T09:00:00.000Z","cycle":1,"notice":"jan"}}`,
+    )
+  })
+}
+
+test "January's retries count in January, beside February's charge" with scenarios {
+  with_tool(() => {
+    later: List<Text> = [
+      notice("01-31", "feb", 3000, due: "02-01"),
+      attempt("02-01", "b", 3000, named: "feb"),
+      attempt("02-02", "c", 3000, named: "jan"),
+      event("02-03", "succeeded", "b"),
+      failed("02-04", "c"),
+      attempt("02-08", "d", 3000, named: "jan"),
+    ]
+    write_bills(window_rules, 3000, january_bill_fails() + later)
+    expect run_command("replay rules bills") == prints(
+      0,
+      signed_at_3000
+        + `],"cycles":[{"cycle":1,"first_day":"2027-01-01","collected":0,"unknown":3000},`
+        + `{"cycle":2,"first_day":"2027-02-01","collected":3000,"unknown":0}],`
+        + `"attempts":[{"id":"a","at":"2027-01-29T09:00:00.000Z","amount":3000,"outcome":"failed",`
+        + `"cycle":1,"version":1,"notice":"jan","violations":[]},`
+        + `{"id":"b","at":"2027-02-01T09:00:00.000Z","amount":3000,"outcome":"succeeded",`
+        + `"cycle":2,"version":1,"notice":"feb","violations":[]},`
+        + `{"id":"c","at":"2027-02-02T09:00:00.000Z","amount":3000,"outcome":"failed",`
+        + `"cycle":1,"version":1,"notice":"jan","violations":[]},`
+        + `{"id":"d","at":"2027-02-08T09:00:00.000Z","amount":3000,"outcome":"unknown",`
+        + `"cycle":1,"version":1,"notice":"jan","violations":[]}]}`,
+    )
+  })
+}
+
+test "a raise in February gives January's retry no room" with scenarios {
+  with_tool(() => {
+    later: List<Text> = [
+      notice("01-30", "extra", 1000, due: "01-31"),
+      attempt("01-31", "b", 1000, named: "extra"),
+      amend("02-01", "up", 6000),
+      confirm("02-01", "up"),
+    ]
+    write_bills(window_rules, 3000, january_bill_fails() + later)
+    expect decide("02-02", "3000 --notice jan") == prints(
+      1,
+      `{"approved":false,"cycle":1,"version":1,"notice":"jan","refusals":["over_limit"]}`,
+    )
+  })
+}
+
+test "a cut and a pause in February apply to January's retry" with scenarios {
+  with_tool(() => {
+    later: List<Text> = [amend("02-01", "down", 2000), pause("02-01", until: "02-06")]
+    write_bills(window_rules, 3000, january_bill_fails() + later)
+    expect decide("02-03", "2000 --notice jan") == prints(
+      1,
+      `{"approved":false,"cycle":1,"version":2,"notice":"jan","refusals":["paused"],`
+        + `"earliest_retry":{"at":"2027-02-06T09:00:00.000Z","cycle":1,"notice":"jan"}}`,
+    )
+  })
+}
+
+test "neither a correction nor another failure extends the window" with scenarios {
+  with_tool(() => {
+    later: List<Text> = [
+      notice("02-01", "jan2", 3000, due: "02-10", replaces: "jan"),
+      attempt("02-10", "b", 3000, named: "jan2"),
+      failed("02-11", "b"),
+    ]
+    write_bills(window_rules, 3000, january_bill_fails() + later)
+    expect decide("02-14", "3000 --notice jan2") == prints(
+      1,
+      `{"approved":false,"cycle":2,"version":1,"notice":"jan2","refusals":["retry_window_closed"]}`,
+    )
+  })
+}
+
+test "new bank details clear a final decline, which still counts as a failure" with scenarios {
+  with_tool(() => {
+    history: List<Text> = [
+      notice("01-20", "jan", 3000, due: "01-29"),
+      notice("01-20", "fee", 500, due: "01-29"),
+      notice("01-20", "feb", 3000, due: "02-01"),
+      attempt("01-29", "a", 3000, named: "jan"),
+      attempt("01-29", "b", 500, named: "fee"),
+      failed("01-31", "a", "account_closed"),
+      attempt("02-01", "c", 3000, named: "feb"),
+      event("02-02", "account_updated"),
+      failed("02-03", "b", "account_closed"),
+      attempt("02-03", "d", 3000, named: "jan"),
+      attempt("02-04", "e", 500, named: "fee"),
+    ]
+    write_bills(window_rules, 3500, history)
+    expect run_command("replay rules bills") == prints(
+      1,
+      `{"revoked":false,"versions":[{"number":1,"limit":3500,"since":"2027-01-01T00:00:00.000Z"}],`
+        + `"cycles":[{"cycle":1,"first_day":"2027-01-01","collected":0,"unknown":3500},`
+        + `{"cycle":2,"first_day":"2027-02-01","collected":0,"unknown":3000}],`
+        + `"attempts":[{"id":"a","at":"2027-01-29T09:00:00.000Z","amount":3000,"outcome":"failed",`
+        + `"cycle":1,"version":1,"notice":"jan","violations":[]},`
+        + `{"id":"b","at":"2027-01-29T09:00:00.000Z","amount":500,"outcome":"failed",`
+        + `"cycle":1,"version":1,"notice":"fee","violations":[]},`
+        + `{"id":"c","at":"2027-02-01T09:00:00.000Z","amount":3000,"outcome":"unknown",`
+        + `"cycle":2,"version":1,"notice":"feb","violations":["final_decline"]},`
+        + `{"id":"d","at":"2027-02-03T09:00:00.000Z","amount":3000,"outcome":"unknown",`
+        + `"cycle":1,"version":1,"notice":"jan","violations":[]},`
+        + `{"id":"e","at":"2027-02-04T09:00:00.000Z","amount":500,"outcome":"unknown",`
+        + `"cycle":1,"version":1,"notice":"fee","violations":["retry_too_soon"]}]}`,
+    )
+  })
+}
+
+test "an attempt that came too late earns no late retry" with scenarios {
+  with_tool(() => {
+    write_bills(window_rules, 3000, [
+      notice("01-20", "jan", 3000, due: "01-29"),
+      attempt("02-01", "a", 3000, named: "jan"),
+      failed("02-02", "a"),
+    ])
+    expect decide("02-05", "3000 --notice jan") == prints(
+      1,
+      `{"approved":false,"cycle":1,"version":1,"notice":"jan","refusals":["notice_lapsed"]}`,
+    )
+  })
+}
+
+test "with a window, naming no notice is bad input" with scenarios {
+  with_tool(() => {
+    unnamed = "with a retry_window, each attempt and charge has to name its notice"
+    write_bills(window_rules, 3000, january_bill_fails())
+    expect decide("02-02", "3000")
+      == complains("can't decide a charge at 2027-02-02T09:00:00.000Z: {unnamed}")
+
+    write_bills(window_rules, 3000, [
+      notice("01-20", "jan", 3000, due: "01-29"),
+      attempt("01-29", "a", 3000),
+    ])
+    expect run_command("replay rules bills") == complains("bills: history[1]: {unnamed}")
+  })
+}
+
+test "README.md's late retry is approved in February, and belongs to January" with scenarios {
+  with_tool(() => {
+    write_file("rules", window_rules_json)
+    write_file("bills", late_json)
+    expect decide("02-02", "3000 --notice jan")
+      == prints(0, `{"approved":true,"cycle":1,"version":1,"notice":"jan","refusals":[]}`)
+  })
+}
+
+test "what's taken unlawfully in February uses February's limit" with scenarios {
+  due = each("01-05", "03-05")
+  with_tool(() => {
+    write_bills(window_rules, 3000, [
+      notice("01-01", "other", 3000, due),
+      notice("01-01", "feb", 3000, due: "02-05"),
+      attempt("02-04", "a", 3000, named: "other"),
+      event("02-04", "succeeded", "a"),
+    ])
+    expect decide("02-05", "3000 --notice feb") == prints(
+      1,
+      `{"approved":false,"cycle":2,"version":1,"notice":"feb","refusals":["over_limit"]}`,
+    )
+  })
+}
+
+test "an unlawful attempt counts once where it's made, until it fails" with scenarios {
+  with_tool(() => {
+    write_bills(window_rules, 3000, [
+      notice("01-01", "mar", 2000, due: "03-05"),
+      notice("01-01", "x", 1000, due: "02-05"),
+      notice("01-01", "y", 500, due: "02-05"),
+      notice("01-01", "z", 1500, due: "02-05"),
+      attempt("02-04", "a", 2000, named: "mar"),
+      attempt("02-04", "b", 1000, named: "x"),
+      attempt("02-05", "c", 500, named: "y"),
+      failed("02-06", "a"),
+      attempt("02-06", "d", 1500, named: "z"),
+    ])
+    expect run_command("replay rules bills") == prints(
+      1,
+      signed_at_3000
+        + `],"cycles":[{"cycle":2,"first_day":"2027-02-01","collected":0,"unknown":3000},`
+        + `{"cycle":3,"first_day":"2027-03-01","collected":0,"unknown":0}],`
+        + `"attempts":[{"id":"a","at":"2027-02-04T09:00:00.000Z","amount":2000,"outcome":"failed",`
+        + `"cycle":3,"version":1,"notice":"mar","violations":["notice_not_due"]},`
+        + `{"id":"b","at":"2027-02-04T09:00:00.000Z","amount":1000,"outcome":"unknown",`
+        + `"cycle":2,"version":1,"notice":"x","violations":["notice_not_due"]},`
+        + `{"id":"c","at":"2027-02-05T09:00:00.000Z","amount":500,"outcome":"unknown",`
+        + `"cycle":2,"version":1,"notice":"y","violations":["over_limit"]},`
+        + `{"id":"d","at":"2027-02-06T09:00:00.000Z","amount":1500,"outcome":"unknown",`
+        + `"cycle":2,"version":1,"notice":"z","violations":[]}]}`,
+    )
+  })
+}
+
 test "an update that's delivered again doesn't reopen a closed account" with scenarios {
   with_tool(() => {
-    write_window_history([
-      january_bill(),
+    write_bills(window_rules, 3000, [
+      notice("01-01", "jan", 3000, due: "01-05"),
       notice("01-01", "fee", 500, due: "01-08"),
       event("01-03", "account_updated", "u1"),
       attempt("01-05", "a", 2500, named: "jan"),
-      event("01-06", "failed", "a", optional_field("code", "account_closed")),
+      failed("01-06", "a", "account_closed"),
       event("01-07", "account_updated", "u1"),
       attempt("01-08", "b", 2500, named: "jan"),
       event("01-09", "account_updated", "u2"),

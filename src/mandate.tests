@@ -5,19 +5,59 @@ import ./history { Event }
 
 const rules = Rules { notice_period: 24h, confirm_above: 150, retry_waits: [48h] }
 
+const window_rules = Rules {
+  notice_period: 24h,
+  retry_waits: [48h, 96h],
+  final_declines: ["closed"],
+  retry_window: 24h * 14,
+}
+
 // Up to 100 a month, for the first half of 2027.
 fn terms() -> Terms {
   schedule = Schedule.of(day("2027-01-01"), :months(1), "UTC") else panic("UTC is a time zone")
   Terms { schedule, limit: 100, expires: day("2027-07-01") }
 }
 
-fn Mandate.add(edit self, time: Str, event: Event) { @record(Entry { at: on(time), event }) }
-
 // A mandate whose customer has been told of a charge on January 10.
 fn announced(amount: Amount) -> Mandate {
   var mandate = Mandate(rules, terms())
   mandate.add("01-05 09:00", notice("jan", amount, on("01-10 09:00")))
   mandate
+}
+
+// A mandate with a retry window, and a bill of 60 that's due near the end of January.
+fn with_window(company_rules: Rules = window_rules) -> Mandate {
+  var mandate = Mandate(company_rules, terms())
+  mandate.add("01-20 09:00", notice("jan", 60, on("01-29 09:00")))
+  mandate
+}
+
+// January's bill, whose lawful attempt has failed too late to be retried in January.
+fn failed_late(company_rules: Rules = window_rules) -> Mandate {
+  var mandate = with_window(company_rules)
+  mandate.add("01-29 09:00", attempt("a", 60, named: "jan"))
+  mandate.add("01-31 09:00", failed("a"))
+  mandate
+}
+
+fn replayed(events: [(Str, Event)]) -> Mandate {
+  replay(rules, terms(), events.map(((time, event)) => Entry { at: on(time), event }))
+}
+
+fn Mandate.add(edit self, time: Str, event: Event) { @record(Entry { at: on(time), event }) }
+
+fn Mandate.set_limit(edit self, time: Str, limit: Amount) {
+  id = "limit {@permission.version.number}"
+  @add(time, amend(id, limit))
+  @add(time, confirm_amendment(id))
+}
+
+fn Mandate.ask(self, time: Str, amount: Amount, named: Text? = none) -> Verdict {
+  @decide(Charge { amount, at: on(time), notice: named })
+}
+
+fn Mandate.retry(self, time: Str, amount: Amount, named: Text? = none) -> Moment? {
+  @earliest_retry(Charge { amount, at: on(time), notice: named })
 }
 
 test "each attempt gets its cycle, its notice and the version that was in force" {
@@ -83,19 +123,15 @@ test "impossible events are refused" {
   expect mandate.add(now, attempt("b", Int.max_value())) fails :total_too_large
 }
 
-fn Mandate.ask(self, time: Str, amount: Amount) -> List<Refusal> {
-  @decide(Charge { amount, at: on(time) }).refusals
-}
-
 test "an attempt counts toward the limit until it's known to have failed" {
   var mandate = announced(60)
   mandate.add("01-05 09:00", notice("extra", 60, on("01-10 09:00")))
   mandate.add("01-10 09:00", attempt("first", 60))
-  expect mandate.ask("01-10 09:00", 40).is_empty()
-  expect mandate.ask("01-10 09:00", 41) == [:over_limit]
+  expect mandate.ask("01-10 09:00", 40).is_approved()
+  expect mandate.ask("01-10 09:00", 41).refusals == [:over_limit]
 
   mandate.add("01-10 09:00", failed("first"))
-  expect mandate.ask("01-12 09:00", 60).is_empty()
+  expect mandate.ask("01-12 09:00", 60).is_approved()
 }
 
 test "another notice doesn't get around the retry rules" {
@@ -103,20 +139,20 @@ test "another notice doesn't get around the retry rules" {
   mandate.add("01-05 09:00", notice("extra", 30, on("01-10 09:00")))
   mandate.add("01-10 09:00", attempt("first", 30))
   mandate.add("01-10 09:00", failed("first"))
-  expect mandate.ask("01-11 09:00", 30) == [:retry_too_soon]
+  expect mandate.ask("01-11 09:00", 30).refusals == [:retry_too_soon]
 
   mandate.add("01-12 09:00", attempt("second", 30))
   mandate.add("01-12 09:00", failed("second"))
-  expect mandate.ask("01-30 09:00", 30) == [:retries_exhausted]
+  expect mandate.ask("01-30 09:00", 30).refusals == [:retries_exhausted]
 }
 
 test "no charge is approved after revocation, though its notice was sent" {
   var mandate = announced(100)
-  expect mandate.ask("01-10 09:00", 100).is_empty()
+  expect mandate.ask("01-10 09:00", 100).is_approved()
 
   mandate.add("01-10 09:00", :revoke)
   mandate.add("01-10 09:00", :resume)
-  expect mandate.ask("01-10 09:00", 100) == [:revoked]
+  expect mandate.ask("01-10 09:00", 100).refusals == [:revoked]
   expect mandate.ask("01-10 08:59", 100) fails :out_of_order
 }
 
@@ -164,10 +200,10 @@ test "a higher limit applies only after the customer confirms it" {
   var mandate = announced(120)
   mandate.add("01-06 09:00", amend("up", 120))
   mandate.add("01-07 09:00", confirm_notice("jan"))
-  expect mandate.ask("01-10 09:00", 120) == [:over_limit]
+  expect mandate.ask("01-10 09:00", 120).refusals == [:over_limit]
 
   mandate.add("01-10 09:00", confirm_amendment("up"))
-  expect mandate.ask("01-10 09:00", 120).is_empty()
+  expect mandate.ask("01-10 09:00", 120).is_approved()
 }
 
 test "a withdrawn amendment keeps its id, and only an amendment's id can be withdrawn" {
@@ -191,7 +227,7 @@ test "a withdrawal leaves earlier attempts as they were judged, and still counte
   expect mandate.permission.version.limit == 100
   expect mandate.verdicts["a"].version == 2
   expect mandate.verdicts["a"].is_approved() == (limit == 200)
-  expect mandate.ask("01-12 09:00", 1) == [:over_limit]
+  expect mandate.ask("01-12 09:00", 1).refusals == [:over_limit]
 }
 
 test "withdrawing a cut approves nothing more until the customer first confirms it" {
@@ -200,10 +236,10 @@ test "withdrawing a cut approves nothing more until the customer first confirms 
   is_agreed = each(false, true)
   if is_agreed { mandate.add("01-06 09:00", confirm_amendment("cut")) }
   mandate.add("01-07 09:00", withdraw_amendment("cut"))
-  expect mandate.ask("01-10 09:00", 100) == [:over_limit]
+  expect mandate.ask("01-10 09:00", 100).refusals == [:over_limit]
 
   mandate.add("01-10 09:00", confirm_amendment("cut"))
-  expect mandate.ask("01-10 09:00", 100) == if is_agreed { [:over_limit] } else { [] }
+  expect mandate.ask("01-10 09:00", 100).refusals == if is_agreed { [:over_limit] } else { [] }
 }
 
 test "a limit that's lowered below what was collected stops the cycle" {
@@ -211,7 +247,7 @@ test "a limit that's lowered below what was collected stops the cycle" {
   mandate.add("01-05 09:00", notice("extra", 10, on("01-10 09:00")))
   mandate.add("01-10 09:00", attempt("a", 60))
   mandate.add("01-11 09:00", amend("cut", 50))
-  expect mandate.ask("01-12 09:00", 1) == [:over_limit]
+  expect mandate.ask("01-12 09:00", 1).refusals == [:over_limit]
 }
 
 test "of two charges at once that each fit the limit, only the first is authorized" {
@@ -229,7 +265,7 @@ test "a correction withdraws its notice, and needs its own notice period and con
   mandate.add("01-05 09:00", notice("jan", 200, on("01-10 09:00")))
   mandate.add("01-05 09:00", confirm_notice("jan"))
   mandate.add("01-10 08:00", notice("jan-2", 200, on("01-10 09:00"), replaces: "jan"))
-  expect mandate.ask("01-10 09:00", 200) == [:notice_too_recent, :needs_confirmation]
+  expect mandate.ask("01-10 09:00", 200).refusals == [:notice_too_recent, :needs_confirmation]
   expect mandate.decide(Charge { amount: 200, at: on("01-10 09:00"), notice: "jan" }).refusals
     == [:no_notice]
 }
@@ -239,14 +275,10 @@ test "an attempt on a notice that was replaced holds its correction too" {
   mandate.add("01-06 09:00", notice("feb", 50, on("02-10 09:00"), replaces: "jan"))
   mandate.add("01-10 09:00", attempt("a", 50, named: "jan"))
   expect mandate.verdicts["a"].refusals == [:no_notice]
-  expect mandate.ask("02-10 09:00", 50) == [:notice_used]
+  expect mandate.ask("02-10 09:00", 50).refusals == [:notice_used]
 
   mandate.add("01-11 09:00", failed("a"))
-  expect mandate.ask("02-10 09:00", 50).is_empty()
-}
-
-fn replayed(events: [(Str, Event)]) -> Mandate {
-  replay(rules, terms(), events.map(((time, event)) => Entry { at: on(time), event }))
+  expect mandate.ask("02-10 09:00", 50).is_approved()
 }
 
 test "a history is replayed by time, and ties keep their order" {
@@ -269,8 +301,9 @@ test "a replayed history honors each way that a charge can be stopped" {
     (Event.revoke, Refusal.revoked),
   )
   announcement = ("01-05 09:00", notice("jan", 100, on("01-10 09:00")))
-  expect replayed([announcement]).ask("01-10 09:00", 100).is_empty()
-  expect replayed([("01-06 09:00", stop), announcement]).ask("01-10 09:00", 100) == [refusal]
+  expect replayed([announcement]).ask("01-10 09:00", 100).is_approved()
+  expect replayed([("01-06 09:00", stop), announcement]).ask("01-10 09:00", 100).refusals
+    == [refusal]
 }
 
 test "a bad entry is named by its place in the history as it was given" {
@@ -281,8 +314,8 @@ test "a bad entry is named by its place in the history as it was given" {
 }
 
 test "an empty history supports no charge" {
-  expect replayed([]).ask("01-10 09:00", 1) == [:no_notice]
-  expect replayed([]).ask("07-01 00:00", 1) == [:expired, :no_notice]
+  expect replayed([]).ask("01-10 09:00", 1).refusals == [:no_notice]
+  expect replayed([]).ask("07-01 00:00", 1).refusals == [:expired, :no_notice]
 }
 
 test "the term starts and ends at midnight in the mandate's own time zone" {
@@ -293,10 +326,6 @@ test "the term starts and ends at midnight in the mandate's own time zone" {
   schedule = Schedule.of(day("2027-01-01"), :months(1), time_zone) else panic("no such zone")
   permission = Mandate(rules, Terms { ..terms(), schedule }).permission
   expect permission.starts == moment(starts) and permission.expires == moment(expires)
-}
-
-fn Mandate.retry(self, time: Str, amount: Amount) -> Moment? {
-  @earliest_retry(Charge { amount, at: on(time) })
 }
 
 test "the earliest retry is after the notice, the wait and the pause" {
@@ -325,7 +354,7 @@ test "a second failure doesn't cut the first one's wait short" {
   expect mandate.retry("01-11 09:00", 40) == on("01-14 09:00")
 
   mandate.add("01-11 09:05", failed("b"))
-  expect mandate.ask("01-13 09:00", 40) == [:retry_too_soon]
+  expect mandate.ask("01-13 09:00", 40).refusals == [:retry_too_soon]
   expect mandate.retry("01-13 09:00", 40) == on("01-14 09:00")
 }
 
@@ -350,34 +379,16 @@ test "no retry is offered if waiting won't help" {
   expect mandate.retry("01-06 09:00", 100) is none
 }
 
-const window_rules = Rules {
-  notice_period: 24h,
-  retry_waits: [48h, 96h],
-  final_declines: ["closed"],
-  retry_window: 24h * 14,
-}
-
-// A mandate with a retry window, and a bill of 60 that's due near the end of January.
-fn with_window(company_rules: Rules = window_rules) -> Mandate {
-  var mandate = Mandate(company_rules, terms())
-  mandate.add("01-20 09:00", notice("jan", 60, on("01-29 09:00")))
-  mandate
-}
-
-fn Mandate.judge(self, time: Str, named: Str, amount: Amount = 60) -> Verdict {
-  @decide(Charge { amount, at: on(time), notice: named })
-}
-
 test "with a window, a missing name is treated like an unknown one" {
   var mandate = with_window()
   unnamed = Charge { amount: 60, at: on("01-29 09:00") }
   expect mandate.decide(unnamed) fails :unnamed_notice
   expect mandate.earliest_retry(unnamed) fails :unnamed_notice
   expect mandate.authorize("a", unnamed) fails :unnamed_notice
-  expect mandate.judge("01-29 09:00", "jan").is_approved()
+  expect mandate.ask("01-29 09:00", 60, named: "jan").is_approved()
 
   expect mandate.add("01-29 09:00", attempt("a", 60)) fails :unnamed_notice
-  expect mandate.judge("01-29 09:00", "jan") fails :needs_replay
+  expect mandate.ask("01-29 09:00", 60, named: "jan") fails :needs_replay
 }
 
 test "with a window, an attempt counts in its notice's cycle, early, late or withdrawn" {
@@ -401,15 +412,15 @@ test "an unlawful attempt uses the limit of the cycle that it's made in, until i
   var mandate = with_window()
   mandate.add("01-20 09:00", notice("feb", 100, on("02-10 09:00")))
   mandate.add("02-01 00:00", attempt("lapsed", 60, named: "jan"))
-  expect mandate.judge("02-10 09:00", "feb", 40).is_approved()
-  expect mandate.judge("02-10 09:00", "feb", 41).refusals == [:over_limit]
-  expect mandate.retry_of("02-01 00:00", "feb") is none
+  expect mandate.ask("02-10 09:00", 40, named: "feb").is_approved()
+  expect mandate.ask("02-10 09:00", 41, named: "feb").refusals == [:over_limit]
+  expect mandate.retry("02-01 00:00", 60, named: "feb") is none
 
   mandate.add("02-02 09:00", failed("lapsed"))
   mandate.add("02-02 09:00", attempt("again", 30, named: "jan"))
   mandate.add("02-03 09:00", failed("lapsed"))
-  expect mandate.judge("02-10 09:00", "feb", 70).is_approved()
-  expect mandate.judge("02-10 09:00", "feb", 71).refusals == [:over_limit]
+  expect mandate.ask("02-10 09:00", 70, named: "feb").is_approved()
+  expect mandate.ask("02-10 09:00", 71, named: "feb").refusals == [:over_limit]
 }
 
 test "unlawful attempts that belong to several cycles may add up to more than 64 bits" {
@@ -419,15 +430,9 @@ test "unlawful attempts that belong to several cycles may add up to more than 64
     mandate.add("01-20 09:00", attempt(month, Int.max_value(), named: month))
   }
 
-  expect mandate.judge("01-29 09:00", "jan").refusals == [:over_limit]
+  expect mandate.ask("01-29 09:00", 60, named: "jan").refusals == [:over_limit]
   for month in ["02", "03", "04"] { mandate.add("01-21 09:00", failed(month)) }
-  expect mandate.judge("01-29 09:00", "jan").is_approved()
-}
-
-fn Mandate.set_limit(edit self, time: Str, limit: Amount) {
-  id = "limit {@permission.version.number}"
-  @add(time, amend(id, limit))
-  @add(time, confirm_amendment(id))
+  expect mandate.ask("01-29 09:00", 60, named: "jan").is_approved()
 }
 
 test "a cycle that's over has the lower of its last limit and the current one" {
@@ -441,9 +446,9 @@ test "a cycle that's over has the lower of its last limit and the current one" {
   (made, limit, version) = each((1, 80, 2), (2, 80, 2), (3, 80, 4), (4, 70, 5), (5, 80, 2))
   var mandate = with_window()
   for (time, new_limit) in changes[..made] { mandate.set_limit(time, new_limit) }
-  expect mandate.judge("02-05 09:00", "jan").version == version
-  expect not mandate.judge("02-05 09:00", "jan", limit).refusals.has(:over_limit)
-  expect mandate.judge("02-05 09:00", "jan", limit + 1).refusals.has(:over_limit)
+  expect mandate.ask("02-05 09:00", 60, named: "jan").version == version
+  expect not mandate.ask("02-05 09:00", limit, named: "jan").refusals.has(:over_limit)
+  expect mandate.ask("02-05 09:00", limit + 1, named: "jan").refusals.has(:over_limit)
 }
 
 test "going back on a cut only gives a cycle room if it's confirmed before that cycle ends" {
@@ -452,7 +457,7 @@ test "going back on a cut only gives a cycle room if it's confirmed before that 
   mandate.add("01-30 09:00", amend("cut", 50))
   mandate.add("01-31 09:00", withdraw_amendment("cut"))
   mandate.add(confirmed, confirm_amendment("cut"))
-  verdict = mandate.judge("02-02 09:00", "jan")
+  verdict = mandate.ask("02-02 09:00", 60, named: "jan")
   expect verdict.version == version and verdict.refusals.has(:over_limit) == (version == 2)
 }
 
@@ -463,7 +468,7 @@ test "cycle 0 keeps the limit that it had when the mandate started" {
   mandate.record(Entry { at: eve, event: notice("early", 60, eve) })
   if is_cut_early { mandate.record(Entry { at: eve, event: amend("cut", 50) }) }
   mandate.set_limit("01-01 00:00", 200)
-  expect mandate.judge("01-02 09:00", "early").version == if is_cut_early { 2 } else { 1 }
+  expect mandate.ask("01-02 09:00", 60, named: "early").version == if is_cut_early { 2 } else { 1 }
 }
 
 test "with a window, one bill's failure doesn't hold up another" {
@@ -471,8 +476,8 @@ test "with a window, one bill's failure doesn't hold up another" {
   mandate.add("01-20 09:00", notice("fee", 10, on("01-30 09:00")))
   mandate.add("01-29 09:00", attempt("a", 60, named: "jan"))
   mandate.add("01-30 09:00", failed("a"))
-  expect mandate.judge("01-30 09:00", "jan").refusals == [:retry_too_soon]
-  expect mandate.judge("01-30 09:00", "fee", 10).is_approved()
+  expect mandate.ask("01-30 09:00", 60, named: "jan").refusals == [:retry_too_soon]
+  expect mandate.ask("01-30 09:00", 10, named: "fee").is_approved()
 }
 
 test "a bill keeps its failures and its window through corrections and cycles" {
@@ -480,7 +485,7 @@ test "a bill keeps its failures and its window through corrections and cycles" {
   mandate.add("01-29 09:00", attempt("a", 60, named: "jan"))
   mandate.add("01-30 09:00", notice("jan-2", 60, on("02-01 09:00"), replaces: "jan"))
   mandate.add("01-31 09:00", failed("a"))
-  expect mandate.judge("02-01 09:00", "jan-2").refusals == [:retry_too_soon]
+  expect mandate.ask("02-01 09:00", 60, named: "jan-2").refusals == [:retry_too_soon]
 
   mandate.add("02-01 09:00", attempt("unlawful", 60, named: "jan-2"))
   mandate.add("02-02 09:00", failed("unlawful"))
@@ -488,35 +493,23 @@ test "a bill keeps its failures and its window through corrections and cycles" {
   mandate.add("02-03 09:00", notice("jan-3", 60, on("02-04 09:00"), replaces: "jan-2"))
   charge = Charge { amount: 60, at: on("02-04 09:00"), notice: "jan-3" }
   expect mandate.earliest_retry(charge) == on("02-06 09:00")
-  expect mandate.judge("02-14 09:00", "jan-3").refusals == [:retry_window_closed]
+  expect mandate.ask("02-14 09:00", 60, named: "jan-3").refusals == [:retry_window_closed]
 
   mandate.add("02-06 09:00", attempt("last", 60, named: "jan-3"))
   mandate.add("02-07 09:00", failed("last"))
-  expect mandate.judge("02-13 09:00", "jan-3").refusals == [:retries_exhausted]
-}
-
-// January's bill, whose lawful attempt has failed too late to be retried in January.
-fn failed_late(company_rules: Rules = window_rules) -> Mandate {
-  var mandate = with_window(company_rules)
-  mandate.add("01-29 09:00", attempt("a", 60, named: "jan"))
-  mandate.add("01-31 09:00", failed("a"))
-  mandate
-}
-
-fn Mandate.retry_of(self, time: Str, named: Str) -> Moment? {
-  @earliest_retry(Charge { amount: 60, at: on(time), notice: named })
+  expect mandate.ask("02-13 09:00", 60, named: "jan-3").refusals == [:retries_exhausted]
 }
 
 test "a late retry uses its own cycle's limit, and leaves the next one's free" {
   var mandate = failed_late(Rules { ..window_rules, notice_valid_for: 24h })
   mandate.add("01-31 09:00", notice("feb", 100, on("02-02 09:00")))
-  expect mandate.retry_of("01-31 09:00", "jan") == on("02-02 09:00")
+  expect mandate.retry("01-31 09:00", 60, named: "jan") == on("02-02 09:00")
 
   retry = Charge { amount: 60, at: on("02-02 09:00"), notice: "jan" }
   expect mandate.authorize("b", retry)
     == Verdict { cycle: 1, version: 1, notice: "jan", refusals: [] }
   expect mandate.authorize("c", retry).refusals == [:over_limit, :notice_used]
-  expect mandate.judge("02-02 09:00", "feb", 100).is_approved()
+  expect mandate.ask("02-02 09:00", 100, named: "feb").is_approved()
 }
 
 test "a late retry is stopped by all that would stop any other charge" {
@@ -527,32 +520,32 @@ test "a late retry is stopped by all that would stop any other charge" {
     (Event.revoke, Refusal.revoked),
   )
   var mandate = failed_late(Rules { ..window_rules, retry_window: 24h * 365 })
-  expect mandate.judge("02-02 09:00", "jan", 61).refusals == [:above_notice]
-  expect mandate.judge("07-01 00:00", "jan").refusals == [:expired]
+  expect mandate.ask("02-02 09:00", 61, named: "jan").refusals == [:above_notice]
+  expect mandate.ask("07-01 00:00", 60, named: "jan").refusals == [:expired]
 
   mandate.add("02-01 09:00", stop)
-  expect mandate.judge("02-02 09:00", "jan").refusals == [refusal]
+  expect mandate.ask("02-02 09:00", 60, named: "jan").refusals == [refusal]
 }
 
 test "no retry is offered outside the window" {
   var mandate = failed_late()
   mandate.add("02-01 09:00", pause(on("02-14 08:59")))
-  expect mandate.retry_of("02-01 09:00", "jan") == on("02-14 08:59")
+  expect mandate.retry("02-01 09:00", 60, named: "jan") == on("02-14 08:59")
 
   mandate.add("02-01 09:00", pause(on("02-14 09:00")))
-  expect mandate.retry_of("02-01 09:00", "jan") is none
-  expect mandate.judge("02-14 09:00", "jan").refusals == [:retry_window_closed]
+  expect mandate.retry("02-01 09:00", 60, named: "jan") is none
+  expect mandate.ask("02-14 09:00", 60, named: "jan").refusals == [:retry_window_closed]
 }
 
 test "a flagged attempt earns no extension, and a correction doesn't inherit one" {
   var flagged = with_window()
   flagged.add("01-28 09:00", attempt("early", 60, named: "jan"))
   flagged.add("01-31 09:00", failed("early"))
-  expect flagged.judge("02-02 09:00", "jan").refusals == [:notice_lapsed]
+  expect flagged.ask("02-02 09:00", 60, named: "jan").refusals == [:notice_lapsed]
 
   var corrected = failed_late()
   corrected.add("01-31 09:00", notice("jan-2", 60, on("01-31 09:00"), replaces: "jan"))
-  expect corrected.judge("02-02 09:00", "jan-2").refusals == [:notice_lapsed]
+  expect corrected.ask("02-02 09:00", 60, named: "jan-2").refusals == [:notice_lapsed]
 }
 
 test "with a window, a final decline stops every bill until the account is updated" {
@@ -560,14 +553,14 @@ test "with a window, a final decline stops every bill until the account is updat
   mandate.add("01-20 09:00", notice("feb", 60, on("02-01 09:00")))
   mandate.add(each("01-28 09:00", "01-29 09:00"), attempt("a", 60, named: "jan"))
   mandate.add("01-30 09:00", failed("a", "closed"))
-  expect mandate.judge("01-31 09:00", "jan").refusals == [:final_decline]
-  expect mandate.judge("02-01 09:00", "feb").refusals == [:final_decline]
-  expect mandate.retry_of("02-01 09:00", "feb") is none
+  expect mandate.ask("01-31 09:00", 60, named: "jan").refusals == [:final_decline]
+  expect mandate.ask("02-01 09:00", 60, named: "feb").refusals == [:final_decline]
+  expect mandate.retry("02-01 09:00", 60, named: "feb") is none
 
   mandate.add("01-31 09:00", account_updated())
   mandate.add("01-31 09:00", failed("a", "closed"))
-  expect mandate.judge("01-31 09:00", "jan").refusals == [:retry_too_soon]
-  expect mandate.judge("02-01 09:00", "feb").is_approved()
+  expect mandate.ask("01-31 09:00", 60, named: "jan").refusals == [:retry_too_soon]
+  expect mandate.ask("02-01 09:00", 60, named: "feb").is_approved()
 }
 
 test "an update clears the declines of earlier attempts alone, whenever they're reported" {
@@ -577,7 +570,7 @@ test "an update clears the declines of earlier attempts alone, whenever they're 
   mandate.add("01-29 09:00", attempt("a", 60, named: "jan"))
   if not is_updated_first { mandate.add("01-29 09:00", account_updated()) }
   mandate.add("01-31 09:00", failed("a", "closed"))
-  expect mandate.judge("02-01 09:00", "jan").refusals
+  expect mandate.ask("02-01 09:00", 60, named: "jan").refusals
     == [if is_updated_first { Refusal.final_decline } else { Refusal.retry_too_soon }]
 }
 
@@ -589,10 +582,10 @@ test "an update with a repeated id clears nothing, whatever came between" {
   mandate.add("01-29 09:00", account_updated("jan"))
   mandate.add("01-30 09:00", failed("a", "closed"))
   mandate.add("01-31 09:00", account_updated("jan"))
-  expect mandate.judge("02-01 09:00", "jan").refusals == [:final_decline]
+  expect mandate.ask("02-01 09:00", 60, named: "jan").refusals == [:final_decline]
 
   mandate.add("02-01 09:00", account_updated(each<Text?>(none, "new")))
-  expect mandate.judge("02-01 09:00", "jan").is_approved()
+  expect mandate.ask("02-01 09:00", 60, named: "jan").is_approved()
 }
 
 test "without a window, an update clears nothing" {
@@ -600,5 +593,5 @@ test "without a window, an update clears nothing" {
   mandate.add("01-29 09:00", attempt("a", 60))
   mandate.add("01-29 09:00", failed("a", "closed"))
   mandate.add("01-30 09:00", account_updated())
-  expect mandate.ask("01-31 09:00", 60) == [:final_decline]
+  expect mandate.ask("01-31 09:00", 60).refusals == [:final_decline]
 }

@@ -232,6 +232,83 @@ test "a stop that comes after every attempt refuses the next, but isn't a violat
   })
 }
 
+// Cycles and time zones
+
+test "the term's first and last instants are in the mandate's time zone" with scenarios {
+  with_tool(() => {
+    terms = `"starts": "2027-02-01", "period": {"months": 1}, "time_zone": "America/New_York", `
+      + `"expires": "2027-04-01"`
+    history: List<Text> = [
+      notice("01-01", "first", 1000, due: "02-01T05:00:00"),
+      notice("01-01", "last", 1000, due: "03-31"),
+      notice("01-01", "extra", 1000, due: "03-31"),
+      attempt("02-01T04:59:59", "a", 1000, named: "first"),
+      attempt("04-01T03:59:59", "b", 1000, named: "last"),
+      attempt("04-01T04:00:00", "c", 1000, named: "extra"),
+    ]
+    write_bills(rules_json, 3000, history, terms)
+    expect run_command("replay rules bills") == prints(
+      1,
+      `{"revoked":false,"versions":[{"number":1,"limit":3000,`
+        + `"since":"2027-02-01T05:00:00.000Z"}],`
+        + `"cycles":[{"cycle":0,"collected":0,"unknown":1000},`
+        + `{"cycle":1,"first_day":"2027-02-01","collected":0,"unknown":0},`
+        + `{"cycle":2,"first_day":"2027-03-01","collected":0,"unknown":1000},`
+        + `{"cycle":3,"first_day":"2027-04-01","collected":0,"unknown":1000}],`
+        + `"attempts":[{"id":"a","at":"2027-02-01T04:59:59.000Z","amount":1000,`
+        + `"outcome":"unknown","cycle":0,"version":1,"notice":"first",`
+        + `"violations":["not_started","notice_not_due"]},`
+        + `{"id":"b","at":"2027-04-01T03:59:59.000Z","amount":1000,"outcome":"unknown","cycle":2,`
+        + `"version":1,"notice":"last","violations":[]},`
+        + `{"id":"c","at":"2027-04-01T04:00:00.000Z","amount":1000,"outcome":"unknown","cycle":3,`
+        + `"version":1,"notice":"extra","violations":["expired","notice_lapsed"]}]}`,
+    )
+  })
+}
+
+test "a mandate of January 31 has cycles from February 28 and March 31" with scenarios {
+  with_tool(() => {
+    terms = `"starts": "2027-01-31", "period": {"months": 1}, "time_zone": "Europe/London"`
+    history: List<Text> = [
+      notice("01-01", "one", 3000, due: "02-27"),
+      notice("01-01", "two", 3000, due: "03-30"),
+      notice("01-01", "three", 3000, due: "03-30T23:00:00"),
+      attempt("02-27T23:59:59", "a", 3000),
+      attempt("03-30T22:59:59", "b", 3000),
+      attempt("03-30T23:00:00", "c", 3000),
+      event("03-31", "succeeded", "a"),
+    ]
+    write_bills(rules_json, 3000, history, terms)
+    expect run_command("replay rules bills") == prints(
+      0,
+      `{"revoked":false,"versions":[{"number":1,"limit":3000,`
+        + `"since":"2027-01-31T00:00:00.000Z"}],`
+        + `"cycles":[{"cycle":1,"first_day":"2027-01-31","collected":3000,"unknown":0},`
+        + `{"cycle":2,"first_day":"2027-02-28","collected":0,"unknown":3000},`
+        + `{"cycle":3,"first_day":"2027-03-31","collected":0,"unknown":3000}],`
+        + `"attempts":[{"id":"a","at":"2027-02-27T23:59:59.000Z","amount":3000,`
+        + `"outcome":"succeeded","cycle":1,"version":1,"notice":"one","violations":[]},`
+        + `{"id":"b","at":"2027-03-30T22:59:59.000Z","amount":3000,"outcome":"unknown","cycle":2,`
+        + `"version":1,"notice":"two","violations":[]},`
+        + `{"id":"c","at":"2027-03-30T23:00:00.000Z","amount":3000,"outcome":"unknown","cycle":3,`
+        + `"version":1,"notice":"three","violations":[]}]}`,
+    )
+  })
+}
+
+test "a notice period of 24 hours isn't shortened when the clocks go forward" with scenarios {
+  with_tool(() => {
+    terms = `"starts": "2027-01-04", "period": {"weeks": 2}, "time_zone": "America/New_York"`
+    history: List<Text> = [notice("03-13T17:00:00", "n", 3000, due: "03-14T04:00:00")]
+    write_bills(rules_json, 3000, history, terms)
+    expect decide("03-14T16:00:00", "3000") == prints(
+      1,
+      `{"approved":false,"cycle":5,"version":1,"notice":"n","refusals":["notice_too_recent"],`
+        + `"earliest_retry":{"at":"2027-03-14T17:00:00.000Z","cycle":5,"notice":"n"}}`,
+    )
+  })
+}
+
 // Notices and bills
 
 test "a bill that was taken before its cycle began isn't approved again" with scenarios {
@@ -380,6 +457,37 @@ test "replacing a notice that's unknown or already replaced is bad input" with s
       notice("01-04", "jan-3", 2900, due: "01-08", replaces),
     ])
     expect run_command("replay rules bills") == complains("bills: history[2]: {problem}")
+  })
+}
+
+test "only a charge above the threshold needs confirming, and none may be above its notice"
+    with scenarios {
+  with_tool(() => {
+    write_bills(rules_json, 50000, [
+      notice("01-01", "at", 10000, due: "01-05"),
+      notice("01-01", "over", 10001, due: "01-05"),
+      notice("01-01", "agreed", 10001, due: "01-05"),
+      notice("01-01", "small", 500, due: "01-05"),
+      event("01-02", "confirm_notice", "agreed"),
+      attempt("01-05", "a", 10000, named: "at"),
+      attempt("01-05", "b", 10001, named: "over"),
+      attempt("01-05", "c", 10001, named: "agreed"),
+      attempt("01-05", "d", 501, named: "small"),
+    ])
+    expect run_command("replay rules bills") == prints(
+      1,
+      `{"revoked":false,"versions":[{"number":1,"limit":50000,`
+        + `"since":"2027-01-01T00:00:00.000Z"}],`
+        + `"cycles":[{"cycle":1,"first_day":"2027-01-01","collected":0,"unknown":30503}],`
+        + `"attempts":[{"id":"a","at":"2027-01-05T09:00:00.000Z","amount":10000,`
+        + `"outcome":"unknown","cycle":1,"version":1,"notice":"at","violations":[]},`
+        + `{"id":"b","at":"2027-01-05T09:00:00.000Z","amount":10001,"outcome":"unknown",`
+        + `"cycle":1,"version":1,"notice":"over","violations":["needs_confirmation"]},`
+        + `{"id":"c","at":"2027-01-05T09:00:00.000Z","amount":10001,"outcome":"unknown",`
+        + `"cycle":1,"version":1,"notice":"agreed","violations":[]},`
+        + `{"id":"d","at":"2027-01-05T09:00:00.000Z","amount":501,"outcome":"unknown","cycle":1,`
+        + `"version":1,"notice":"small","violations":["above_notice"]}]}`,
+    )
   })
 }
 
@@ -579,6 +687,31 @@ test "withdrawing a confirmed cut leaves a raise waiting, and other cuts go back
   })
 }
 
+test "an amendment that changes nothing goes back at once, and a withdrawn cut stays withdrawn"
+    with scenarios {
+  with_tool(() => {
+    write_bills(rules_json, 3000, [
+      amend("01-02", "same", 3000),
+      confirm("01-03", "same"),
+      withdraw("01-04", "same"),
+      amend("01-05", "cut", 1000),
+      withdraw("01-06", "cut"),
+      amend("01-07", "up", 2000),
+      withdraw("01-08", "cut"),
+      confirm("01-09", "cut"),
+    ])
+    expect run_command("replay rules bills") == prints(
+      0,
+      `{"revoked":false,"versions":[{"number":1,"limit":3000,"since":"2027-01-01T00:00:00.000Z"},`
+        + `{"number":2,"limit":3000,"since":"2027-01-02T09:00:00.000Z","amendment":"same"},`
+        + `{"number":3,"limit":3000,"since":"2027-01-04T09:00:00.000Z","withdraws":"same"},`
+        + `{"number":4,"limit":1000,"since":"2027-01-05T09:00:00.000Z","amendment":"cut"}],`
+        + `"unconfirmed_raise":{"id":"up","limit":2000},"cycles":[],`
+        + `"attempts":[]}`,
+    )
+  })
+}
+
 // Pauses
 
 test "a short pause doesn't end one that has no end" with scenarios {
@@ -614,6 +747,47 @@ test "a resume and a shorter pause at the same instant leave the shorter pause" 
     expect decide("01-05", "3000 --notice jan") == prints(
       1,
       paused + `,"earliest_retry":{"at":"2027-01-10T09:00:00.000Z","cycle":1,"notice":"jan"}}`,
+    )
+  })
+}
+
+// Retries without a window
+
+test "once a cycle's retries have run out, the next cycle's notice is offered" with scenarios {
+  with_tool(() => {
+    write_bills(rules_json, 3000, [
+      notice("01-01", "jan", 3000, due: "01-05"),
+      notice("01-01", "feb", 3000, due: "02-05"),
+      attempt("01-05", "a", 3000),
+      failed("01-06", "a"),
+      attempt("01-08", "b", 3000),
+      failed("01-09", "b"),
+      attempt("01-13", "c", 3000),
+      failed("01-14", "c"),
+    ])
+    expect decide("01-18", "3000") == prints(
+      1,
+      `{"approved":false,"cycle":1,"version":1,"notice":"jan","refusals":["retries_exhausted"],`
+        + `"earliest_retry":{"at":"2027-02-05T09:00:00.000Z","cycle":2,"notice":"feb"}}`,
+    )
+  })
+}
+
+test "without a window, a final decline outlasts an update, but not its cycle" with scenarios {
+  with_tool(() => {
+    terms = `"starts": "2027-01-01", "period": {"days": 10}, "time_zone": "UTC"`
+    history: List<Text> = [
+      notice("01-01", "n1", 3000, due: "01-05"),
+      notice("01-01", "n2", 3000, due: "01-11"),
+      attempt("01-05", "a", 3000),
+      failed("01-06", "a", "account_closed"),
+      event("01-07", "account_updated", "u"),
+    ]
+    write_bills(rules_json, 3000, history, terms)
+    expect decide("01-09", "3000") == prints(
+      1,
+      `{"approved":false,"cycle":1,"version":1,"notice":"n1","refusals":["final_decline"],`
+        + `"earliest_retry":{"at":"2027-01-11T09:00:00.000Z","cycle":2,"notice":"n2"}}`,
     )
   })
 }
@@ -846,5 +1020,20 @@ test "an update that's delivered again doesn't reopen a closed account" with sce
         + `{"id":"c","at":"2027-01-09T09:00:00.000Z","amount":500,"outcome":"unknown",`
         + `"cycle":1,"version":1,"notice":"fee","violations":[]}]}`,
     )
+  })
+}
+
+test "with a window, neither a resume nor new details undo a revocation" with scenarios {
+  with_tool(() => {
+    write_bills(window_rules, 3000, [
+      notice("01-01", "jan", 3000, due: "01-29"),
+      attempt("01-29", "a", 3000, named: "jan"),
+      failed("01-31", "a"),
+      event("02-01", "revoke"),
+      event("02-02", "resume"),
+      event("02-02", "account_updated", "u"),
+    ])
+    expect decide("02-03", "3000 --notice jan")
+      == prints(1, `{"approved":false,"cycle":1,"version":1,"notice":"jan","refusals":["revoked"]}`)
   })
 }

@@ -31,13 +31,12 @@
 - Withdrawing an amendment that left the limit as it was makes a version at once, even if it was confirmed.
 - Confirming a raise doesn't confirm a large charge, nor the other way around. `confirm_above` applies to each charge, and not to the cycle's total.
 - A pause that ends no later than it starts is an error. Pauses don't move cycles or cancel notices.
-- A `resume` has no id, so a copy that's dated after a newer pause ends that pause.
 
 ### Notices and attempts
 - A charge that names no notice takes the unused notice of its cycle that has the fewest faults, then the nearest amount, then the earliest due time, then the first id. An attempt that broke the rules uses up that notice too. If there's none, it holds no bill.
 - If a charge names a withdrawn or replaced notice, its only reason about notices is `no_notice`. Otherwise, if the notice is used, it's `notice_used`. Otherwise the usual ones apply, with `notice_not_due` before the notice's cycle and `notice_lapsed` after it. A notice that no longer lapses gets `retry_window_closed` instead, once the window ends.
 - An attempt that broke the rules is counted like any other, since the money may have moved. It holds the bill of the notice that it names, in whichever cycle that's due, and even if it's withdrawn or replaced. So unlawful attempts may share a bill, which stays used until all of them have failed.
-- A repeated result changes nothing. A result can't be reversed, so refunds and chargebacks aren't modeled, and two different decline codes for one attempt are an error.
+- A repeated result or confirmation changes nothing. A result can't be reversed, so refunds and chargebacks aren't modeled, and two different decline codes for one attempt are an error.
 - A wait runs from its `failed` event, and not from the attempt. If two waits overlap, both have to end.
 
 ### Without `retry_window`

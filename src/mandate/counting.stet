@@ -93,6 +93,8 @@ fn Mandate.tally_by_bill(self, notice: Str) -> Tally {
 // Returns the version that gives the cycle its limit. If the cycle is over, a raise since then
 // gives it no room, and a cut still applies.
 fn Mandate.version_for(self, cycle: Cycle) -> read Version {
+  claim if @rules.retry_window is not none { result.limit == @limit_for(cycle) }
+
   current = @permission.version
   last = @permission.version_before(@schedule.end_of(cycle) else return current)
   if last.limit < current.limit { last } else { current }

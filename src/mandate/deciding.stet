@@ -32,6 +32,7 @@ pub spec fn Mandate.can_decide(self, charge: Charge) -> Bool {
     and @is_well_named(charge.notice)
 }
 
+// True if the charge breaks no rule. This and the specs below it say what `assess` has to work out.
 pub spec fn Mandate.allows(self, charge: Charge) -> Bool {
   cycle = @cycle_of(charge)
   book = @ledger(cycle)
@@ -83,6 +84,7 @@ fn Mandate.check_charge(self, charge: Charge) fails Problem {
   @check_named(charge.notice)
 }
 
+// Judges a charge by the events so far. `decide` asks it of a proposal, and `record` of an attempt.
 fn Mandate.assess(self, charge: Charge) -> Verdict {
   proved require @is_well_named(charge.notice)
   claim result.is_approved() == @allows(charge)
@@ -195,6 +197,7 @@ pub fn Mandate.earliest_retry(self, charge: Charge) -> Moment? fails Problem {
   first
 }
 
+// Returns the first time at which a notice of this cycle would get the charge approved.
 fn Mandate.earliest_in(self, cycle: Cycle, charge: Charge) -> Moment? {
   require charge.at >= @permission.ready_at()
   proved require @is_well_named(charge.notice)

@@ -73,6 +73,7 @@ fn Mandate.tally_by_cycle(self, cycle: Cycle) -> Tally {
 fn Mandate.count_failure_by_cycle(edit self, id: Str, failure: Failure) {
   proved require not @counts_by_bill(), @is_awaited(id)
   claim @has_counted_failure(old self, id, failure)
+  claim @keeps_the_past(old self, id)
 
   free_attempt(edit @ledgers[@verdicts[id].cycle], edit @bills, id, failure)
 }
@@ -112,6 +113,7 @@ fn Mandate.count_attempt_by_bill(edit self, id: Str, charge: Charge, verdict: Ve
 fn Mandate.count_failure_by_bill(edit self, id: Str, failure: Failure) {
   proved require @counts_by_bill(), @is_awaited(id)
   claim @has_counted_failure(old self, id, failure)
+  claim @keeps_the_past(old self, id)
 
   verdict = @verdicts[id]
   edit ledger = @ledgers[verdict.cycle]

@@ -121,6 +121,53 @@ proof fn same_notices_follow(before: Mandate, after: Mandate, entry: Entry) {
   claim after.follows_notices(before.history + [entry])
 }
 
+proof fn a_notice_keeps_up(before: Mandate, after: Mandate, sent: Announcement, at: Moment) {
+  require after.changes_just_notices(before), after.has_announced(before, sent, at)
+  claim after.keeps_up(before, :notice(sent), at)
+
+  if before.follows_history() { notices_follow(before, after, sent, at) }
+}
+
+proof fn notices_follow(before: Mandate, after: Mandate, sent: Announcement, at: Moment) {
+  require before.follows_notices(before.history), after.has_announced(before, sent, at)
+
+  spec past = before.history + [Entry { at, event: :notice(sent) }]
+  claim after.follows_notices(past)
+
+  // These are quicker to prove one at a time.
+  prove every id: Text {
+    after.bills.replaced.has(id) == meaning.is_replaced(past, id)
+  }
+
+  prove every id: Text { after.bills.bill_of(id) == meaning.bill(past, id) }
+  prove every id: Text { after.notice(id) == meaning.notice(past, id) }
+}
+
+spec fn Mandate.changes_just_notices(self, before: Mandate) -> Bool {
+  identical(@permission, before.permission)
+    and identical(@amendment_ids, before.amendment_ids)
+    and identical(@account, before.account)
+    and @has_same_attempts(before)
+}
+
+spec fn Mandate.has_announced(self, before: Mandate, sent: Announcement, at: Moment) -> Bool {
+  every id: Text {
+    is_new = id == sent.id
+    is_replaced = id == sent.replaces
+    @notice_cycles.has(id) == (before.notice_cycles.has(id) or is_new)
+      and @bills.replaced.has(id) == (before.bills.replaced.has(id) or is_replaced)
+      and @bills.bill_of(id)
+        == before.bills.bill_of(if is_new { sent.replaces else id } else { id })
+      and if is_new {
+        @notice(id) == Notice { amount: sent.amount, sent: at, due: sent.due }
+      } else if is_replaced {
+        @notice(id) is none
+      } else {
+        @notice(id) == before.notice(id)
+      }
+  }
+}
+
 // The account
 
 spec fn is_about_account(event: Event) -> Bool {

@@ -40,59 +40,19 @@ pub fn Mandate.record(edit self, entry: Entry) fails Problem {
       }
   }
 
-  // An attempt is flagged just if it would have been refused, and nothing changes that later.
-  claim if succeeds and entry.event is :attempt(attempt) {
-    charge = Charge { amount: attempt.amount, at: entry.at, notice: attempt.notice }
-    @verdicts.get(attempt.id) is some(verdict)
-      and verdict == (old self).assess(charge)
-      and verdict.is_approved() == (old self).allows(charge)
-      and (charge.notice is none or verdict.notice == charge.notice)
-      and @ledger(verdict.cycle).attempts.get(attempt.id)
-        == Attempt { charge, notice: verdict.notice }
+  // An attempt gets the verdict that a charge would have had.
+  claim if succeeds and entry.event is :attempt(it) {
+    charge = Charge { amount: it.amount, at: entry.at, notice: it.notice }
+    @verdicts.get(it.id) == (old self).assess(charge)
+      and @has_added_attempt(old self, it.id, charge)
   }
 
-  // An attempt only takes a bill that's already charged if it names it, and then it's flagged.
-  claim if succeeds and entry.event is :attempt(attempt) {
-    if @verdicts.get(attempt.id)?.notice is some(id) and (old self).is_charged(id) {
-      attempt.notice == id and @is_flagged(attempt.id)
-    }
-  }
-
-  claim every id, verdict in old @verdicts { @verdicts.get(id) == verdict }
-
-  // A correction joins the bill of the notice that it replaces, and no notice ever leaves its bill.
+  // A correction joins the bill of the notice that it replaces.
   claim if succeeds and entry.event is :notice(sent) and sent.replaces is some(earlier) {
     @bills.bill_of(sent.id) == @bills.bill_of(earlier)
   }
 
-  claim every id, _ in old @notice_cycles { @bills.bill_of(id) == (old @bills).bill_of(id) }
-
-  // A notice stays in the cycle in which it was due, even once it's withdrawn.
-  claim every id, cycle in old @notice_cycles { @notice_cycles.get(id) == cycle }
-
-  // An attempt is counted in its cycle at once, and only a failure takes anything off a cycle.
-  claim if succeeds and entry.event is :attempt(attempt) {
-    cycle = @cycle_of(Charge { amount: attempt.amount, at: entry.at, notice: attempt.notice })
-    @ledger(cycle).committed == (old self).ledger(cycle).committed + attempt.amount
-  }
-
-  claim every cycle: Cycle {
-    entry.event is :failed(_) or @ledger(cycle).committed >= (old self).ledger(cycle).committed
-  }
-
-  // An attempt keeps its amount and its notice until that very attempt is reported to have failed.
-  claim every cycle: Cycle {
-    every id, before in (old self).ledger(cycle).attempts {
-      (entry.event is :failed(decline) and decline.id == id)
-        or (@ledger(cycle).attempts.get(id) is some(after)
-          and after.exposure() == before.exposure()
-          and after.held_notice() == before.held_notice())
-    }
-  }
-
-  prove every id: Text {
-    if @is_charged(id) { @bills.is_used(id) }
-  }
+  claim @keeps_the_past(old self, failed_attempt(entry.event))
 
   @apply(entry) catch problem {
     @has_missed_event = true
@@ -126,19 +86,66 @@ pub spec fn Mandate.accepts(self, entry: Entry) -> Bool {
   }
 }
 
-// Changes nothing if it fails. Each handler claims `keeps_up` for its own event, and that's all
-// that the proof here needs to know about the history.
-fn Mandate.apply(edit self, entry: Entry) fails Problem {
-  claim if succeeds and (old self).follows_history() { @follows_history() }
-
-  // `record` claims this too, and it's quicker to prove here.
-  claim every cycle: Cycle {
-    every id, before in (old self).ledger(cycle).attempts {
-      (entry.event is :failed(decline) and decline.id == id)
-        or (@ledger(cycle).attempts.get(id) is some(after)
-          and after.exposure() == before.exposure()
-          and after.held_notice() == before.held_notice())
+// True if the charge is now an attempt, which is flagged just if it would have been refused, and is
+// counted in its cycle at once. It only takes a bill that's already charged if it names it, and
+// then it's flagged.
+pub spec fn Mandate.has_added_attempt(self, before: Mandate, id: Text, charge: Charge) -> Bool {
+  opaque
+  cycle = @cycle_of(charge)
+  @verdicts.get(id) is some(verdict)
+    and verdict.is_approved() == before.allows(charge)
+    and (charge.notice is none or verdict.notice == charge.notice)
+    and @ledger(verdict.cycle).attempts.get(id) == Attempt { charge, notice: verdict.notice }
+    and @ledger(cycle).committed == before.ledger(cycle).committed + charge.amount
+    and if verdict.notice is some(notice) and before.is_charged(notice) {
+      charge.notice == notice and @is_flagged(id)
     }
+}
+
+// True if no verdict has changed, and no notice has left its bill or its cycle, even if it's
+// withdrawn. Only a failure takes anything off a cycle, and every attempt but the one that `failed`
+// keeps its amount and its notice.
+pub spec fn Mandate.keeps_the_past(self, before: Mandate, failed: Text?) -> Bool {
+  opaque
+  (every id, verdict in before.verdicts { @verdicts.get(id) == verdict })
+    and (every id, cycle in before.notice_cycles {
+      @notice_cycles.get(id) == cycle and @bills.bill_of(id) == before.bills.bill_of(id)
+    })
+    and (every cycle: Cycle {
+      failed is not none or @ledger(cycle).committed >= before.ledger(cycle).committed
+    })
+    and every cycle: Cycle {
+      every id, earlier in before.ledger(cycle).attempts {
+        failed == id
+          or (@ledger(cycle).attempts.get(id) is some(later)
+            and later.exposure() == earlier.exposure()
+            and later.held_notice() == earlier.held_notice())
+      }
+    }
+}
+
+pub spec fn failed_attempt(event: Event) -> Text? {
+  if event is :failed(decline) { decline.id } else { none }
+}
+
+// The claims here and on `record` rest on each handler's own, which keeps their proofs short. So a
+// handler claims `keeps_up` for its event, and `keeps_the_past` if it touches a ledger.
+fn Mandate.apply(edit self, entry: Entry) fails Problem {
+  claim succeeds == (old self).accepts(entry)
+  claim if fails { identical(self, old self) }
+  claim if succeeds and (old self).follows_history() { @follows_history() }
+  claim @keeps_the_past(old self, failed_attempt(entry.event))
+  claim @permission.is_revoked
+    == (old @permission.is_revoked or (succeeds and entry.event is :revoke))
+
+  claim if succeeds and entry.event is :attempt(it) {
+    charge = Charge { amount: it.amount, at: entry.at, notice: it.notice }
+    @verdicts.get(it.id) == (old self).assess(charge)
+      and @has_added_attempt(old self, it.id, charge)
+  }
+
+  claim if succeeds and entry.event is :notice(sent) and sent.replaces is some(earlier) {
+    @bills.bill_of(sent.id) == @bills.bill_of(earlier)
   }
 
   at = entry.at
@@ -225,7 +232,6 @@ fn Mandate.update_account(edit self, update: AccountUpdate) {
   @account.update(update.id)
 }
 
-// A notice belongs to the cycle in which it's due, which may be later than the one it's sent in.
 fn Mandate.announce(edit self, announcement: Announcement, sent: Moment) fails Problem {
   claim if succeeds {
     @notice(announcement.id) == Notice { amount: announcement.amount, sent, due: announcement.due }
@@ -239,24 +245,48 @@ fn Mandate.announce(edit self, announcement: Announcement, sent: Moment) fails P
         or @notice(other) == (old self).notice(other))
   }
 
+  claim if succeeds and announcement.replaces is some(earlier) {
+    @bills.bill_of(announcement.id) == @bills.bill_of(earlier)
+  }
+
+  claim @keeps_the_past(old self, none)
   claim if succeeds { @keeps_up(old self, :notice(announcement), sent) }
 
   Announcement { id, amount, due, replaces } = announcement
   if @notice_cycles.has(id) { fail :duplicate_id }
-  if replaces is some(earlier) {
-    if @bills.replaced.has(earlier) { fail :already_replaced }
-    @withdraw_notice(earlier)
-    @bills.correct(earlier, id)
-  }
+  if replaces is some(earlier) { @replace_notice(earlier, id) }
+  @enter_notice(id, Notice { amount, sent, due })
+  proof a_notice_keeps_up(old self, self, announcement, sent)
+}
 
-  cycle = @schedule.cycle_at(due)
+// Withdraws the earlier notice, and gives its bill to the correction that's about to be entered.
+fn Mandate.replace_notice(edit self, earlier: Str, correction: Str) fails Problem {
+  proved require not @notice_cycles.has(correction)
+  claim if succeeds { @notice(earlier) is none }
+  claim @keeps_all_but_notice(old self, earlier)
+  claim @keeps_the_past(old self, none)
+
+  if @bills.replaced.has(earlier) { fail :already_replaced }
+  @withdraw_notice(earlier)
+  @bills.correct(earlier, correction)
+}
+
+// A notice belongs to the cycle in which it's due, which may be later than the one it's sent in.
+fn Mandate.enter_notice(edit self, id: Str, notice: Notice) {
+  proved require not @notice_cycles.has(id), not notice.is_extended
+  claim @notice(id) == notice
+  claim @keeps_all_but_notice(old self, id)
+  claim @keeps_the_past(old self, none)
+
+  cycle = @schedule.cycle_at(notice.due)
   @notice_cycles[id] = cycle
-  @ledgers.get_or_insert(cycle, Ledger()).add_notice(id, Notice { amount, sent, due })
+  @ledgers.get_or_insert(cycle, Ledger()).add_notice(id, notice)
 }
 
 fn Mandate.confirm_notice(edit self, id: Str) fails Problem {
   claim @notice(id) == (old self).notice(id).map(sent => Notice { ..sent, is_confirmed: true })
   claim @keeps_all_but_notice(old self, id)
+  claim @keeps_the_past(old self, none)
   claim every at: Moment {
     if succeeds { @keeps_up(old self, :confirm_notice(Reference { id }), at) }
   }
@@ -267,6 +297,7 @@ fn Mandate.confirm_notice(edit self, id: Str) fails Problem {
 fn Mandate.withdraw_notice(edit self, id: Str) fails Problem {
   claim @notice(id) is none
   claim @keeps_all_but_notice(old self, id)
+  claim @keeps_the_past(old self, none)
   claim every at: Moment {
     if succeeds { @keeps_up(old self, :withdraw_notice(Reference { id }), at) }
   }
@@ -301,8 +332,17 @@ fn Mandate.add_attempt(edit self, id: Str, charge: Charge) fails Problem {
   claim if succeeds { @verdicts.keys() == (old @verdicts).keys() + [id] }
   claim if succeeds and charge.notice is not none { @verdicts[id].notice == charge.notice }
   claim if succeeds {
+    @verdicts.get(id) == (old self).assess(charge) and @has_added_attempt(old self, id, charge)
+  }
+
+  claim @keeps_the_past(old self, none)
+  claim if succeeds {
     made = Collection { id, amount: charge.amount, notice: charge.notice }
     @keeps_up(old self, :attempt(made), charge.at)
+  }
+
+  prove every notice: Text {
+    if @is_charged(notice) { @bills.is_used(notice) }
   }
 
   if @verdicts.has(id) { fail :duplicate_id }
@@ -331,6 +371,7 @@ fn Mandate.enter_attempt(edit self, id: Str, charge: Charge, take verdict: Verdi
 
   claim @attempt(id) == Attempt { charge, notice: (old verdict).notice }
   claim @keeps_all_but_attempt(old self, id)
+  claim @keeps_the_past(old self, none)
   claim every cycle: Cycle {
     added = if cycle == (old verdict).cycle { charge.amount } else { 0 }
     @ledger(cycle).committed == (old self).ledger(cycle).committed + added
@@ -354,6 +395,7 @@ fn Mandate.succeed(edit self, id: Str) fails Problem {
 
   claim @keeps_all_but_attempt(old self, id)
   claim @counts_stray(old self, id)
+  claim @keeps_the_past(old self, none)
   claim every at: Moment {
     if succeeds { @keeps_up(old self, :succeeded(Reference { id }), at) }
   } by {
@@ -373,6 +415,7 @@ fn Mandate.decline(edit self, decline: Decline, at: Moment) fails Problem {
     @has_counted_failure(old self, decline.id, Failure { at, code: decline.code })
   }
 
+  claim @keeps_the_past(old self, decline.id)
   claim if succeeds { @keeps_up(old self, :failed(decline), at) }
   claim if fails { identical(self, old self) }
 

@@ -1,6 +1,6 @@
 // A mandate's state, and what's always true of it. Each of its jobs has a part of its own.
-part mandate/replaying, mandate/recording, mandate/deciding, mandate/counting
-part mandate/following, mandate/promises, mandate/lemmas
+part mandate/replaying, mandate/recording, mandate/handlers, mandate/deciding
+part mandate/counting, mandate/following, mandate/promises, mandate/lemmas
 
 import time
 import ./account { Account }

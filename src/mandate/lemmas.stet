@@ -134,13 +134,10 @@ proof fn notices_follow(before: Mandate, after: Mandate, sent: Announcement, at:
   spec past = before.history + [Entry { at, event: :notice(sent) }]
   claim after.follows_notices(past)
 
-  // These are quicker to prove one at a time.
+  // This is quicker to prove by itself.
   prove every id: Text {
     after.bills.replaced.has(id) == meaning.is_replaced(past, id)
   }
-
-  prove every id: Text { after.bills.bill_of(id) == meaning.bill(past, id) }
-  prove every id: Text { after.notice(id) == meaning.notice(past, id) }
 }
 
 spec fn Mandate.changes_just_notices(self, before: Mandate) -> Bool {
